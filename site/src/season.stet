@@ -1,0 +1,179 @@
+// Finds a season: the shortest run of days that holds a chosen share of a species' sightings.
+import ./calendar { Length, Place, Run, Slot, slot_at, slots_per_year }
+
+// In percent.
+pub type Share = Int where 1 <= it <= 100
+
+// Each bird that was counted is one sighting, so this stands for `count` of them.
+pub data Sighting { place: Place, count: u32 }
+
+pub spec fn total(sightings: [Sighting]) -> Int { sightings.sum(it => Int(it.count)) }
+
+// How many of the sightings fall in the run, whatever their year.
+pub spec fn held_by(run: Run, sightings: [Sighting]) -> Int {
+  sightings.sum(it => if run.has(slot_at(it.place)) { Int(it.count) } else { 0 })
+}
+
+pub spec fn holds_share(run: Run, sightings: [Sighting], share: Share) -> Bool {
+  held_by(run, sightings) * 100 >= total(sightings) * share
+}
+
+pub data Season { run: Run, held: Int, total: Int }
+
+pub spec fn is_season(season: Season, sightings: [Sighting], share: Share) -> Bool {
+  season.held == held_by(season.run, sightings)
+    and season.total == total(sightings)
+    and holds_share(season.run, sightings, share)
+    and every other: Run {
+      other.length >= season.run.length or not holds_share(other, sightings, share)
+    }
+}
+
+// Of equally short runs, this takes the fullest, and then the one that begins first in the year.
+pub fn season_of(sightings: [Sighting], share: Share) -> Season? {
+  claim (result is none) == (total(sightings) == 0)
+  claim if result is some(season) { is_season(season, sightings, share) }
+  claim if result is some(season) {
+    every other: Run {
+      other.length != season.run.length or held_by(other, sightings) <= season.held
+    }
+  }
+
+  tally = Tally.of(sightings)
+  if tally.total() == 0 { return none }
+  shortest = tally.shortest_run((tally.total() * share).ceil_div(100))
+  run = tally.fullest_run(shortest.length)
+  Season { run, held: tally.held_by(run), total: tally.total() }
+}
+
+// How many sightings come before each slot of the calendar, and lastly how many there are in all.
+type Tally { before: List<Int> }
+  claim @before.size == slots_per_year + 1 and @before[0] == 0
+  claim every later in 0..@before.size {
+    every earlier in 0..later { @before[earlier] <= @before[later] }
+  }
+
+fn Tally.of(sightings: [Sighting]) -> Tally {
+  claim result.total() == total(sightings)
+  claim every run: Run { result.held_by(run) == held_by(run, sightings) }
+
+  var counts = List.filled(slots_per_year, 0)
+  for done, sighting in sightings {
+    invariant every slot in 0..slots_per_year { counts[slot] == seen_on(slot, sightings[..done]) }
+
+    counts[slot_at(sighting.place)] += sighting.count
+  }
+
+  var before: List<Int> = [0]
+  proof ends_of_calendar(sightings)
+  for slot in 0..slots_per_year {
+    invariant before.size == slot + 1
+    invariant every done in 0..=slot { before[done] == seen_before(done, sightings) }
+
+    proof one_more_slot(slot, sightings)
+    before.push(before[slot] + counts[slot])
+  }
+
+  prove every run: Run { held_by(run, sightings) == seen_between(run, sightings) } by {
+    run_is_difference(run, sightings)
+  }
+
+  Tally { before }
+}
+
+fn Tally.total(self) -> Int { @before[slots_per_year] }
+
+fn Tally.held_by(self, run: Run) -> Int {
+  end = run.first + run.length
+  if end <= slots_per_year { return @before[end] - @before[run.first] }
+  @total() - @before[run.first] + @before[end - slots_per_year]
+}
+
+// Each first day only has to beat the best run so far, so this goes once round the calendar.
+fn Tally.shortest_run(self, needed: Int) -> Run {
+  require needed <= @total()
+  claim @held_by(result) >= needed
+  claim every other: Run { other.length >= result.length or @held_by(other) < needed }
+
+  var best = Run { first: 0, length: slots_per_year }
+  for first in 0..slots_per_year {
+    invariant @held_by(best) >= needed and @beats_runs_before(first, best, needed)
+
+    while best.length > 1 {
+      invariant @held_by(best) >= needed and @beats_runs_before(first, best, needed)
+
+      shorter = Run { first, length: best.length - 1 }
+      if @held_by(shorter) < needed { break }
+      best = shorter
+    }
+  }
+
+  best
+}
+
+fn Tally.fullest_run(self, length: Length) -> Run {
+  claim result.length == length
+  claim every other: Run {
+    other.length != length or @held_by(other) <= @held_by(result)
+  }
+
+  var best = Run { first: 0, length }
+  for first in 1..slots_per_year {
+    invariant best.length == length
+    invariant every other: Run {
+      other.length != length or other.first >= first or @held_by(other) <= @held_by(best)
+    }
+
+    run = Run { first, length }
+    if @held_by(run) > @held_by(best) { best = run }
+  }
+
+  best
+}
+
+// The rest is for the proofs.
+
+spec fn Tally.beats_runs_before(self, first: Int, best: Run, needed: Int) -> Bool {
+  every other: Run {
+    other.first >= first or other.length >= best.length or @held_by(other) < needed
+  }
+}
+
+spec fn seen_on(slot: Int, sightings: [Sighting]) -> Int {
+  sightings.sum(it => if slot_at(it.place) == slot { Int(it.count) } else { 0 })
+}
+
+spec fn seen_before(slot: Int, sightings: [Sighting]) -> Int {
+  sightings.sum(it => if slot_at(it.place) < slot { Int(it.count) } else { 0 })
+}
+
+spec fn seen_between(run: Run, sightings: [Sighting]) -> Int {
+  end = run.first + run.length
+  until_end = if end <= slots_per_year {
+    seen_before(end, sightings)
+  } else {
+    total(sightings) + seen_before(end - slots_per_year, sightings)
+  }
+
+  until_end - seen_before(run.first, sightings)
+}
+
+proof fn ends_of_calendar(sightings: [Sighting]) {
+  claim seen_before(0, sightings) == 0
+  claim seen_before(slots_per_year, sightings) == total(sightings)
+
+  if sightings.size > 0 { ends_of_calendar(sightings[..sightings.size - 1]) }
+}
+
+proof fn one_more_slot(slot: Slot, sightings: [Sighting]) {
+  claim seen_before(slot + 1, sightings) == seen_before(slot, sightings) + seen_on(slot, sightings)
+  claim seen_on(slot, sightings) >= 0
+
+  if sightings.size > 0 { one_more_slot(slot, sightings[..sightings.size - 1]) }
+}
+
+proof fn run_is_difference(run: Run, sightings: [Sighting]) {
+  claim held_by(run, sightings) == seen_between(run, sightings)
+
+  if sightings.size > 0 { run_is_difference(run, sightings[..sightings.size - 1]) }
+}
