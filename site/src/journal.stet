@@ -1,0 +1,107 @@
+// A birder's journal, which keeps a day that she didn't watch apart from one when she saw nothing.
+import json { Json }
+import time { Date }
+import unicode
+import ./calendar { Place, date_at, place_of }
+import ./season { Sighting, total }
+
+pub type Count = Int where 0 <= it <= 1_000_000, "Enter a whole number from 0 to 1,000,000."
+
+// One day's counts, by species. A species that isn't listed has a count of zero.
+pub type Counts = Map<Text, Count>
+
+// Only the days that were watched are here.
+pub data Journal { days: Map<Date, Counts> = Map() }
+pub Journal is Json
+
+// What the journal says about one species at one place on the spiral.
+pub type Reading = no_such_day | unwatched | zero | seen(Count)
+
+pub fn Journal.reading(self, place: Place, species: Str) -> Reading {
+  date = date_at(place) else return :no_such_day
+  counts = @days.get(date) else return :unwatched
+  count = counts.get(species) else 0
+  if count == 0 { :zero } else { :seen(count) }
+}
+
+pub proof fn unwatched_is_not_zero(journal: Journal, date: Date, species: Str) {
+  spec reading = journal.reading(place_of(date), species)
+  claim reading != :no_such_day
+  claim (reading == :unwatched) == not journal.days.has(date)
+  claim if journal.days.get(date) is some(counts) {
+    (reading == :zero) == ((counts.get(species) else 0) == 0)
+  }
+}
+
+// The day becomes one that wasn't watched.
+pub fn Journal.forget(edit self, date: Date) {
+  claim not @days.has(date)
+  claim every other: Date { other == date or @days.get(other) == (old @days).get(other) }
+
+  _ = @days.swap_remove(date)
+}
+
+// Each of the other journal's days replaces that date here, so merging twice counts no bird twice.
+pub fn Journal.merge(edit self, other: Journal) {
+  claim every date, counts in other.days { @days.get(date) == counts }
+  claim every date: Date {
+    other.days.has(date) or @days.get(date) == (old @days).get(date)
+  }
+
+  for date, counts in other.days { @days[date] = counts }
+}
+
+// Every species that was seen at least once, in alphabetical order.
+pub fn Journal.species(self) -> List<Text> {
+  var names = Set<Text>()
+  for _, counts in @days {
+    for name, count in counts {
+      if count > 0 { names.add(name) }
+    }
+  }
+
+  names.keys().sorted()
+}
+
+pub fn Journal.sightings_of(self, species: Str) -> List<Sighting> {
+  // Every bird is there, once, on the date when it was counted.
+  claim total(result) == @days.values().sum(counts => counts.get(species) else 0)
+  claim every date, counts in @days {
+    count = counts.get(species) else 0
+    count == 0 or result.has(Sighting { place: place_of(date), count: u32(count) })
+  }
+
+  var sightings = List<Sighting>()
+  for date, counts in @days {
+    count = counts.get(species) else 0
+    if count > 0 {
+      sightings.push(Sighting { place: place_of(date), count: u32(count) })
+    }
+  }
+
+  sightings
+}
+
+// A date before this is taken for a slip of the fingers.
+pub const earliest_year = 1900
+
+// Why a date can't go in the journal, as the end of a sentence about it.
+pub fn date_problem(date: Date, today: Date) -> Text? {
+  if date > today { return "hasn't come yet" }
+  if date.year < earliest_year { return "is before {earliest_year}" }
+  none
+}
+
+// Gives each species one spelling, which is the first that it meets.
+pub type Spellings { by_key: Map<Text, Text> }
+
+pub fn Spellings.new(known: [Text]) -> Spellings {
+  Spellings { by_key: Map.of(known, name => (key_of(name), name)) }
+}
+
+pub fn Spellings.spell(edit self, typed: Str) -> Text {
+  @by_key.get_or_insert(key_of(typed), unicode.trim(typed))
+}
+
+// A phone types a curly apostrophe where a spreadsheet has a straight one.
+fn key_of(name: Str) -> Text { unicode.name_key(name).replace("’", "'") }

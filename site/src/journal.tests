@@ -1,0 +1,53 @@
+import ./helpers { day, journal_of }
+
+fn readings(journal: Journal, from: Str, days: Size) -> List<Reading> {
+  List.filled_by(days, offset => journal.reading(place_of(day(from)) + offset, "Rufous"))
+}
+
+test "a day that wasn't watched is not a zero" {
+  journal = journal_of([
+    ("2023-02-27", "Rufous", 3),
+    ("2023-03-01", "Rufous", 0),
+    ("2023-03-02", "Anna's", 2),
+  ])
+  expect readings(journal, "2023-02-27", 5) == [:seen(3), :unwatched, :no_such_day, :zero, :zero]
+}
+
+test "a forgotten day goes back to being unwatched" {
+  var journal = journal_of([("2023-05-01", "Rufous", 3), ("2023-05-02", "Rufous", 1)])
+  journal.forget(day("2023-05-01"))
+  expect readings(journal, "2023-05-01", 2) == [:unwatched, :seen(1)]
+}
+
+test "a merge replaces whole days, and leaves the others" {
+  var journal = journal_of([("2023-05-01", "Rufous", 3), ("2023-05-02", "Rufous", 1)])
+  for _ in 0..2 {
+    journal.merge(journal_of([("2023-05-02", "Anna's", 1), ("2023-05-03", "Rufous", 4)]))
+    expect readings(journal, "2023-05-01", 3) == [:seen(3), :zero, :seen(4)]
+  }
+}
+
+test "only birds that were seen are species and sightings" {
+  journal = journal_of([
+    ("2023-05-01", "Rufous", 3),
+    ("2023-05-02", "Rufous", 0),
+    ("2023-05-02", "Costa's", 0),
+    ("2023-05-02", "Anna's", 1),
+  ])
+  expect journal.species() == ["Anna's", "Rufous"]
+  expect journal.sightings_of("Rufous") == [Sighting { place: 2023 * 366 + 121, count: 3 }]
+}
+
+test "a species keeps its first spelling" {
+  var spellings = Spellings(["Anna's"])
+  expect spellings.spell(" ANNA’S ") == "Anna's"
+  expect spellings.spell(" Rufous") == "Rufous"
+  expect spellings.spell("rufous") == "Rufous"
+}
+
+test "a journal takes dates from 1900 until today" {
+  today = day("2027-01-08")
+  expect date_problem(day(each("1900-01-01", "2027-01-08")), today) is none
+  expect date_problem(day("2027-01-09"), today) == "hasn't come yet"
+  expect date_problem(day("1899-12-31"), today) == "is before 1900"
+}
