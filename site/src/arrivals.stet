@@ -1,0 +1,118 @@
+// Splits a species' sightings into years, and says whether each year's season opened early or late.
+import ./calendar { Place, Run, new_year, place_of, slot_at, slots_per_year, year_at }
+import ./journal { Journal }
+import ./season { Season, Share, Sighting, season_of }
+
+pub type Timing =
+  | early(days: Int)
+  | on_time
+  | late(days: Int)
+  | unsure    // Too many days went unwatched to tell.
+  | all_year  // The season runs through the time when the bird is usually away.
+  | not_seen
+
+// One year of one species. It runs from the middle of one off-season to the middle of the next, so
+// a winter stays in one piece. `year` is the one in which its usual season opens.
+pub data Visit { year: Int, from: Place, season: Season?, timing: Timing }
+
+// The places of the days that were watched.
+pub data Watched { places: Set<Place> }
+
+pub fn Watched.of(journal: Journal) -> Watched {
+  Watched { places: Set.of(journal.days.keys().map(place_of)) }
+}
+
+// Whether a single break in the watching took up more than half of these days.
+fn Watched.has_long_break(self, from: Place, days: Int) -> Bool {
+  claim result or days <= 0 or any place in from..from + days { @places.has(place) }
+
+  var missed = 0
+  for place in from..from + days {
+    invariant missed == 0 or missed * 2 <= days
+    invariant missed == place - from or any earlier in from..place { @places.has(earlier) }
+
+    missed = if @places.has(place) { 0 } else { missed + 1 }
+    if missed * 2 > days { return true }
+  }
+
+  false
+}
+
+// How many days before the usual season a species' year begins.
+fn lead(usual: Run) -> Int { (slots_per_year - usual.length) / 2 }
+
+// The year of the visit that a place belongs to.
+pub fn visit_year(place: Place, usual: Run) -> Int { year_at(place - usual.first + lead(usual)) }
+
+// `usual` is the season of all the years together. This leaves out a year that has no sightings,
+// and in which the usual season wasn't watched at all.
+pub fn visits(sightings: [Sighting], usual: Run, share: Share, watched: Watched) -> List<Visit> {
+  var by_year = Map<Int, List<Sighting>>()
+  for place in watched.places {
+    if usual.has(slot_at(place)) { by_year[visit_year(place, usual)] = [] }
+  }
+
+  for sighting in sightings {
+    by_year.get_or_insert(visit_year(sighting.place, usual), []).push(sighting)
+  }
+
+  found = by_year.map((year, seen) => visit(year, season_of(seen, share), usual, watched))
+  found.sorted_by(it => it.year)
+}
+
+fn visit(year: Int, own: Season?, usual: Run, watched: Watched) -> Visit {
+  due = new_year(year) + usual.first
+  Visit {
+    year,
+    from: due - lead(usual),
+    season: own,
+    timing: timing(own?.run, usual, due, watched),
+  }
+}
+
+// `due` is the place where the usual season opens in this year.
+fn timing(own: Run?, usual: Run, due: Place, watched: Watched) -> Timing {
+  // A bird is never called late, or missing, when nobody was there to see it.
+  claim if result is :late(days) {
+    any place in due..due + days { watched.places.has(place) }
+  }
+
+  claim if result is :not_seen {
+    any place in due..due + usual.length { watched.places.has(place) }
+  }
+
+  if watched.has_long_break(due, usual.length) { return :unsure }
+  run = own else return :not_seen
+  opens_after = slot_at(run.first - usual.first + lead(usual))
+  if opens_after + run.length > slots_per_year { return :all_year }
+  delay = opens_after - lead(usual)
+  if delay < 0 { return :early(-delay) }
+  if delay == 0 { return :on_time }
+  if watched.has_long_break(due, delay) { :unsure } else { :late(delay) }
+}
+
+pub fn Timing.label(self) -> Text {
+  match self {
+    :early(days) => "{days.with_noun("day", "days")} early"
+    :on_time => "on time"
+    :late(days) => "{days.with_noun("day", "days")} late"
+    :unsure => "too little watched"
+    :all_year => "no clear arrival"
+    :not_seen => "not seen"
+  }
+}
+
+// Negative if the season was early, and none if that can't be told.
+pub fn Timing.days_late(self) -> Int? {
+  match self {
+    :early(days) => -days
+    :on_time => 0
+    :late(days) => days
+    :unsure | :all_year | :not_seen => none
+  }
+}
+
+// Such as "2023", or "2023–24" for a winter bird.
+pub fn Visit.name(self, usual: Run) -> Text {
+  if usual.crosses_new_year() { "{@year}–{((@year + 1) % 100).zero_pad(2)}" } else { "{@year}" }
+}

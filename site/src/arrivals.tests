@@ -1,0 +1,67 @@
+import ./helpers { day, journal_of }
+
+// A wren is seen on each of `seen`, and the yard is watched through each of `watches` too.
+fn report(seen: [Str], watches: [(Str, Str)], usual: Run) -> List<Text> {
+  var log = journal_of(seen.map(date => (date, "Wren", 1)))
+  for (from, to) in watches {
+    for date in day(from).through(day(to)) { _ = log.days.get_or_insert(date, Map()) }
+  }
+
+  found = visits(log.sightings_of("Wren"), usual, 100, Watched.of(log))
+  found.map(it => "{it.name(usual)}: {it.timing.label()}")
+}
+
+const april = Run { first: 91, length: 30 }
+const always: [(Str, Str); 1] = [("2021-06-01", "2024-10-01")]
+
+test "each year is early, late, on time or missed" {
+  expect report(["2022-03-29", "2022-04-20", "2024-04-02"], always, april)
+    == ["2022: 3 days early", "2023: not seen", "2024: 1 day late"]
+}
+
+test "a leap year doesn't make the same date late" {
+  expect report(["2022-04-01", "2023-04-01", "2024-04-01"], always, april)
+    == ["2022: on time", "2023: on time", "2024: on time"]
+}
+
+test "a winter is one visit, even if the bird only comes in January" {
+  from_christmas = Run { first: 359, length: 30 }
+  seen = ["2021-12-20", "2022-01-15", "2023-01-04", "2023-12-25"]
+  expect report(seen, always, from_christmas)
+    == ["2021–22: 5 days early", "2022–23: 10 days late", "2023–24: on time"]
+}
+
+test "a January bird that comes in December is early" {
+  january = Run { first: 0, length: 31 }
+  expect report(["2022-12-30"], [("2023-01-01", "2023-02-01")], january) == ["2023: 2 days early"]
+}
+
+test "a bird isn't late because the birder was away" {
+  expect report(["2023-04-11"], [("2023-04-07", "2023-05-01")], april)
+    == ["2023: too little watched"]
+  expect report(["2023-04-11"], [("2023-04-06", "2023-05-01")], april) == ["2023: 10 days late"]
+}
+
+test "a season that has only begun isn't judged" {
+  expect report(["2023-03-20"], [("2023-03-01", "2023-04-05")], april)
+    == ["2023: too little watched"]
+}
+
+test "watching once a week is enough" {
+  sundays = ["2023-04-02", "2023-04-09", "2023-04-23", "2023-04-30"].map(date => (date, date))
+  expect report(["2023-04-16"], sundays, april) == ["2023: 15 days late"]
+}
+
+test "a season that joins the two ends of its year has no arrival" {
+  expect report(["2022-11-01", "2023-10-01"], [("2023-01-01", "2023-06-01")], april)
+    == ["2023: no clear arrival"]
+}
+
+test "every sighting is in exactly one visit" (places: List<u16>, usual: Run, share: Share) {
+  sightings = places.map(place => Sighting { place, count: 1 })
+  found = visits(sightings, usual, share, Watched { places: Set() })
+  expect found.sum(it => it.season?.total else 0) == places.size
+  for it in found {
+    expect it.season?.total == places.count(place => it.from <= place < it.from + 366)
+  }
+}

@@ -1,0 +1,46 @@
+// Gathers all that the page shows about each species.
+import ./arrivals { Visit, Watched, visits }
+import ./calendar { Slot, slot_at }
+import ./journal { Journal }
+import ./season { Season, Share, Sighting, season_of }
+
+pub data Bird {
+  key name: Text,
+  sightings: List<Sighting>,
+  // The highest count of any one day.
+  record: Int,
+  // The middle of its busiest weeks, which doesn't depend on the share.
+  peak: Slot,
+  season: Season,
+  visits: List<Visit>,
+  hue: F64 = 0.0,
+}
+
+const violet = 275.0
+
+// The birds come in the order of their peaks, and their hues make one rainbow round the year. A
+// species that was never seen is left out.
+pub fn birds_of(journal: Journal, names: [Text], share: Share) -> List<Bird> {
+  watched = Watched.of(journal)
+  var birds = names.filter_map(name => bird(name, journal.sightings_of(name), share, watched))
+  birds.sort_by(it => (it.peak, it.name[..]))
+  step = 360.0 / F64(max(birds.size, 3))
+  for index in 0..birds.size {
+    birds[index].hue = (violet - step * F64(index)).floor_mod(360.0)
+  }
+
+  birds
+}
+
+fn bird(name: Str, take sightings: List<Sighting>, share: Share, watched: Watched) -> Bird? {
+  usual = try season_of(sightings, share)
+  busiest = (try season_of(sightings, 50)).run
+  Bird {
+    name,
+    record: try sightings.map(it => Int(it.count)).max(),
+    peak: slot_at(busiest.first + busiest.length / 2),
+    season: usual,
+    visits: visits(sightings, usual.run, share, watched),
+    sightings,
+  }
+}
