@@ -1,0 +1,93 @@
+// The small things that the wheel is painted with: feathers, beads, arcs and words.
+import browser
+import math { tau }
+import ./calendar { Run }
+import ./spiral { Point, day_angle, polar, start_angle }
+
+pub type Pen = CanvasRenderingContext2D
+
+pub const night = "#080b14"
+pub const pearl = "#cfd8e6"
+
+// One unit long and about as wide, with its quill at the origin and its tip along the x axis.
+pub const feather_outline =
+  "M0 0C.3 -.04 .42 -.52 .74 -.46C.92 -.4 1 -.06 1 .2C.9 .5 .76 .56 .62 .5C.4 .4 .3 .08 0 0Z"
+
+const shaft_outline = "M0 0Q.55 -.04 .93 .16Q.55 .1 0 0Z"
+
+pub data Feather { angle: F64, radius: F64, length: F64 }
+
+pub type Quill { pen: Pen, vane: Path2D, shaft: Path2D }
+
+pub fn Quill.new(pen: Pen) -> Quill {
+  Quill { pen, vane: Path2D(feather_outline), shaft: Path2D(shaft_outline) }
+}
+
+// A feather points outward, and is narrow at its quill so that it hides no other day's bead or gap.
+pub fn Quill.draw(self, feather: Feather, color: Str, has_shaft: Bool) {
+  root = polar(feather.angle, feather.radius)
+  @pen.save()
+  @pen.translate(root.x, root.y)
+  @pen.rotate(feather.angle - tau / 4.0)
+  @pen.scale(feather.length, min(2.0 + feather.length * 0.25, 11.0))
+  @pen.fill_style = color
+  @pen.fill(@vane)
+  if has_shaft {
+    @pen.fill_style = "rgb(8 11 20 / 0.45)"
+    @pen.fill(@shaft)
+  }
+
+  @pen.restore()
+}
+
+// Adds a bead to the current path. It's always narrower than its day.
+pub fn add_bead(pen: Pen, angle: F64, radius: F64) {
+  center = polar(angle, radius)
+  size = min(radius * day_angle * 0.38, 1.5)
+  pen.move_to(center.x + size, center.y)
+  pen.arc(center.x, center.y, size, 0, tau)
+}
+
+pub fn stroke_run(pen: Pen, run: Run, radius: F64, width: F64, color: Str) {
+  from = start_angle(run.first) - tau / 4.0
+  pen.begin_path()
+  pen.arc(0, 0, radius, from, from + start_angle(run.length))
+  stroke(pen, width, color)
+}
+
+pub fn stroke_line(pen: Pen, from: Point, to: Point, width: F64, color: Str) {
+  pen.begin_path()
+  pen.move_to(from.x, from.y)
+  pen.line_to(to.x, to.y)
+  stroke(pen, width, color)
+}
+
+pub fn stroke(pen: Pen, width: F64, color: Str) {
+  pen.line_width = width
+  pen.stroke_style = color
+  pen.stroke()
+}
+
+// Writes along a circle, centered on the angle, and never upside down.
+pub fn write_round(pen: Pen, words: Str, angle: F64, radius: F64, size: F64, color: Str) {
+  pen.font = "500 {size.to_fixed(0)}px system-ui, Helvetica, Arial, sans-serif"
+  pen.text_align = :center
+  pen.text_baseline = :middle
+  pen.fill_style = color
+  way = if angle.cos() < -0.1 { -1.0 } else { 1.0 }
+  var along = -pen.measure_text(words).width / 2.0
+  for letter in words.chars {
+    width = pen.measure_text("{letter}").width
+    pen.save()
+    pen.rotate(angle + way * (along + width / 2.0) / radius)
+    pen.translate(0, -radius)
+    pen.scale(way, way)
+    pen.fill_text("{letter}", 0, 0)
+    pen.restore()
+    along += width
+  }
+}
+
+pub fn tint(hue: F64, lightness: F64, opacity: F64 = 1.0) -> Text {
+  "hsl({hue.to_fixed(0)} 95% {lightness.to_fixed(0)}% / {opacity.to_fixed(2)})"
+}

@@ -1,0 +1,44 @@
+// Where each day lies on the wheel, which is 1,000 units across and has its center at the origin.
+import math { tau }
+import ./calendar { Place, Slot, new_year, slot_at, slots_per_year }
+
+pub const wheel_radius = 500.0
+pub const inner_radius = 160.0
+pub const outer_radius = 416.0
+
+// As on a screen, y grows downward.
+pub data Point { x: F64 = 0.0, y: F64 = 0.0 }
+
+// Angles go clockwise from the top, where the year begins.
+pub fn polar(angle: F64, radius: F64) -> Point {
+  Point { x: radius * angle.sin(), y: -radius * angle.cos() }
+}
+
+pub fn Point.radius(self) -> F64 { @x.hypot(@y) }
+
+pub fn Point.angle(self) -> F64 { @x.atan2(-@y).floor_mod(tau) }
+
+pub fn Point.slot(self) -> Slot { slot_at((@angle() / day_angle).floor().to_int_clamped()) }
+
+pub const day_angle = tau / F64(slots_per_year)
+
+pub fn start_angle(slot: Int) -> F64 { F64(slot) * day_angle }
+
+pub fn middle_angle(slot: Int) -> F64 { start_angle(slot) + day_angle / 2.0 }
+
+// One turn for each year, from the inside out.
+pub data Spiral { first_year: Int, last_year: Int } where first_year <= last_year
+
+pub fn Spiral.start(self) -> Place { new_year(@first_year) }
+
+// The place just after the last one.
+pub fn Spiral.end(self) -> Place { new_year(@last_year + 1) }
+
+// The distance between two turns. The last turn needs as much again outside it, for its feathers.
+pub fn Spiral.pitch(self) -> F64 {
+  (outer_radius - inner_radius) / F64(@last_year - @first_year + 2)
+}
+
+pub fn Spiral.radius_at(self, place: Place) -> F64 {
+  inner_radius + @pitch() * F64(place - @start()) / F64(slots_per_year)
+}

@@ -1,0 +1,16 @@
+import ./calendar { place_of }
+import ./helpers { day }
+
+const three_years = Spiral { first_year: 2023, last_year: 2025 }
+
+test "the same date is exactly one turn further out each year, leap day or not" {
+  radii =
+    ["2023-03-01", "2024-03-01", "2025-03-01"].map(it => three_years.radius_at(place_of(day(it))))
+  expect (radii[1] - radii[0]).is_near(64.0, 1e-9) and (radii[2] - radii[1]).is_near(64.0, 1e-9)
+}
+
+test "the year goes clockwise from the top" {
+  expect Point { x: 1.0, y: -300.0 }.slot() == 0
+  expect Point { x: 300.0, y: 0.0 }.slot() == 91
+  expect Point { x: -1.0, y: -300.0 }.slot() == 365
+}
