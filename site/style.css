@@ -10,6 +10,9 @@
 
 :root, body, main.dark { background: #080b14; }
 
+/* The corners of the leaning canvas mustn't make the page scroll. */
+.stage { overflow: clip; overflow-clip-margin: 1rem; }
+
 main {
   display: grid;
   grid-template: "stage header" auto "stage notes" 1fr / minmax(0, 1fr) 25rem;
@@ -21,7 +24,8 @@ main {
 }
 
 main > header { grid-area: header; padding: 1.25rem 0 0.9rem; }
-h1 { font-size: 2.2rem; font-weight: 400; font-style: italic; line-height: 1.25; }
+h1 { margin: 0; font-size: 2.2rem; font-weight: 400; font-style: italic; line-height: 1.25; }
+main > header p { margin: 0; }
 h2 { font-size: 1.25rem; font-weight: 400; }
 
 .stage {

@@ -1,13 +1,13 @@
 import ./season_list { SeasonList }
-import ./wheel { Wheel }
+import ./stage { Stage }
 
 view Page() {
   <main class="dark">
     <header>
       <h1>"The Hummingbird Year"</h1>
-      <p class="muted">"One turn for each year, and one feather for each day a bird came."</p>
+      <p class="muted">"One turn a year. Tilt the wheel to make each bird flash."</p>
     </header>
-    <div class="stage"><Wheel/></div>
+    <Stage/>
     <div class="notes"><SeasonList/></div>
   </main>
 }

@@ -29,7 +29,7 @@ pub fn Quill.draw(self, feather: Feather, color: Str, has_shaft: Bool) {
   @pen.save()
   @pen.translate(root.x, root.y)
   @pen.rotate(feather.angle - tau / 4.0)
-  @pen.scale(feather.length, min(2.0 + feather.length * 0.25, 11.0))
+  @pen.scale(feather.length, min(1.6 + feather.length * 0.2, 9.0))
   @pen.fill_style = color
   @pen.fill(@vane)
   if has_shaft {
@@ -48,10 +48,14 @@ pub fn add_bead(pen: Pen, angle: F64, radius: F64) {
   pen.arc(center.x, center.y, size, 0, tau)
 }
 
-pub fn stroke_run(pen: Pen, run: Run, radius: F64, width: F64, color: Str) {
+pub fn trace_run(pen: Pen, run: Run, radius: F64) {
   from = start_angle(run.first) - tau / 4.0
   pen.begin_path()
   pen.arc(0, 0, radius, from, from + start_angle(run.length))
+}
+
+pub fn stroke_run(pen: Pen, run: Run, radius: F64, width: F64, color: Str) {
+  trace_run(pen, run, radius)
   stroke(pen, width, color)
 }
 
@@ -70,10 +74,7 @@ pub fn stroke(pen: Pen, width: F64, color: Str) {
 
 // Writes along a circle, centered on the angle, and never upside down.
 pub fn write_round(pen: Pen, words: Str, angle: F64, radius: F64, size: F64, color: Str) {
-  pen.font = "500 {size.to_fixed(0)}px system-ui, Helvetica, Arial, sans-serif"
-  pen.text_align = :center
-  pen.text_baseline = :middle
-  pen.fill_style = color
+  set_lettering(pen, size, color)
   way = if angle.cos() < -0.1 { -1.0 } else { 1.0 }
   var along = -pen.measure_text(words).width / 2.0
   for letter in words.chars {
@@ -86,6 +87,23 @@ pub fn write_round(pen: Pen, words: Str, angle: F64, radius: F64, size: F64, col
     pen.restore()
     along += width
   }
+}
+
+// Small words with a dark edge, which can be read over feathers.
+pub fn write_tag(pen: Pen, words: Str, center: Point, color: Str) {
+  set_lettering(pen, 13.0, color)
+  pen.line_join = :round
+  pen.line_width = 4
+  pen.stroke_style = night
+  pen.stroke_text(words, center.x, center.y)
+  pen.fill_text(words, center.x, center.y)
+}
+
+fn set_lettering(pen: Pen, size: F64, color: Str) {
+  pen.font = "500 {size.to_fixed(0)}px -apple-system, 'Segoe UI', Roboto, Arial, sans-serif"
+  pen.text_align = :center
+  pen.text_baseline = :middle
+  pen.fill_style = color
 }
 
 pub fn tint(hue: F64, lightness: F64, opacity: F64 = 1.0) -> Text {

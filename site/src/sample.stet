@@ -12,24 +12,24 @@ const last_year = 2026
 data Habit { name: Str, peak: Int, spread: F64, most: F64, shifts: [Int; 8] }
 
 const habits = [
-  Habit { name: "Costa's", peak: 66, spread: 21, most: 6, shifts: [0, 9, -6, 13, 2, -11, 5, -4] },
+  Habit { name: "Costa's", peak: 56, spread: 21, most: 6, shifts: [0, 9, -6, 13, 2, -11, 5, -4] },
   Habit {
     name: "Broad-billed",
-    peak: 128,
+    peak: 116,
     spread: 25,
     most: 9,
     shifts: [0, 17, 12, 7, 1, -5, -12, -19],
   },
-  Habit { name: "Rivoli's", peak: 176, spread: 23, most: 5, shifts: [0, -3, 8, -12, 15, 0, -7, 4] },
+  Habit { name: "Rivoli's", peak: 172, spread: 23, most: 5, shifts: [0, -3, 8, -12, 15, 0, -7, 4] },
   Habit {
     name: "Berylline",
-    peak: 216,
+    peak: 222,
     spread: 14,
     most: 3,
     shifts: [0, 6, -9, 3, 12, -4, 0, -10],
   },
-  Habit { name: "Rufous", peak: 257, spread: 18, most: 14, shifts: [0, -12, -7, 3, -4, 6, 9, 14] },
-  Habit { name: "Anna's", peak: 350, spread: 34, most: 10, shifts: [0, 10, -14, 4, 18, -8, -3, 0] },
+  Habit { name: "Rufous", peak: 272, spread: 18, most: 14, shifts: [0, -12, -7, 3, -4, 6, 9, 14] },
+  Habit { name: "Anna's", peak: 354, spread: 34, most: 10, shifts: [0, 10, -14, 4, 18, -8, -3, 0] },
 ]
 
 pub fn sample_journal() -> Journal {

@@ -16,6 +16,10 @@ input { width: 100%; }
   text-align: start;
 }
 
+.season:hover { background: #121828; }
+.season[aria-pressed="true"] { background: hsl(var(--hue) 70% 50% / 0.16); }
+.season[aria-pressed="true"] .name { color: var(--tone); }
+
 .season::before {
   content: "";
   grid-row: span 2;

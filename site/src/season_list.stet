@@ -18,15 +18,25 @@ pub view SeasonList() {
       />
     </label>
     <ul class="seasons">
-      for bird in viewing.birds { <li><SeasonRow bird={bird}/></li> }
+      for index, bird in viewing.birds {
+        <li><SeasonRow bird={bird} is_lit={index == viewing.lit}/></li>
+      }
     </ul>
   </section>
 }
 
-view SeasonRow(bird: Bird) {
+view SeasonRow(bird: Bird, is_lit: Bool) {
   season = bird.season
 
-  <div class="season" style.--hue={bird.hue}>
+  <button
+    type="button"
+    class="season plain"
+    style.--hue={bird.hue}
+    aria-label={bird.name}
+    aria-description={season.run.name()}
+    aria-pressed={is_lit}
+    on.click={viewing.choose(bird.name)}
+  >
     <span class="name">{bird.name}</span>
     <span class="dates">{season.run.name()}</span>
     <small class="held">
@@ -36,5 +46,5 @@ view SeasonRow(bird: Bird) {
       {season.run.length.with_noun("day", "days")}
       if season.run.crosses_new_year() { ", across New Year" }
     </small>
-  </div>
+  </button>
 }

@@ -1,2 +1,21 @@
-.wheel { position: relative; width: 100%; aspect-ratio: 1; }
+.wheel {
+  container-type: inline-size;
+  position: relative;
+  width: 100%;
+  aspect-ratio: 1;
+  border-radius: 50%;
+  cursor: crosshair;
+  touch-action: pinch-zoom;
+  user-select: none;
+}
+
+.plate {
+  position: absolute;
+  inset: 0;
+  border-radius: 50%;
+  background: radial-gradient(closest-side, #111828, #0b0f1b 30%, #0b0f1b 90%, transparent);
+  transform: perspective(var(--eye)) rotate3d(var(--axis-x), var(--axis-y), 0, var(--lean));
+  pointer-events: none;
+}
+
 canvas { position: absolute; inset: 0; width: 100%; height: 100%; }

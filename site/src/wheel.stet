@@ -1,31 +1,85 @@
-// The canvas, and the task that keeps it painted.
+// The wheel on the page: its canvas, the pointer over it, and the task that keeps it painted.
 import browser
+import ./hub { Hub }
 import ./paint { paint_wheel }
+import ./pose { Pose }
+import ./spiral { Point, wheel_radius }
+import ./tilt { eye_distance, lean }
 import ./viewing
 
+var pixels = 0
+var pose = Pose {}
+
+live goal = Pose {
+  toward: viewing.pointer else Point {},
+  glows: List.filled_by(viewing.birds.size, index => if index == viewing.lit { 1.0 } else { 0.0 }),
+  wound: 1.0,
+}
+
+// This paints until the picture has come to rest, so a still wheel costs nothing.
+task repaint {
+  restart on viewing.drawn, @goal, @pixels
+
+  is_calm = Window.matches_media("(prefers-reduced-motion: reduce)")
+  var last_frame: F64? = none
+  loop {
+    now = await Window.next_frame()
+    seconds = (now - (last_frame else (now - 16.0))).clamp(0.0, 250.0) / 1000.0
+    last_frame = now
+    @pose = if is_calm { @goal } else { @pose.eased(@goal, seconds) }
+    pen = document.element("canvas#wheel").get_context("2d") else return
+    paint_wheel(pen, viewing.drawn, viewing.lit, @pose)
+    if @pose == @goal { return }
+  }
+}
+
+fn fit(canvas: HTMLCanvasElement) {
+  @pixels = (F64(canvas.client_width) * window.device_pixel_ratio).round().to_int_clamped(0, 2400)
+}
+
+fn point_of(event: PointerEvent) -> Point {
+  scale = 2.0 * wheel_radius / event.width
+  Point { x: event.x * scale - wheel_radius, y: event.y * scale - wheel_radius }
+}
+
 pub view Wheel() {
-  var pixels = 0
+  var is_pressed = false
 
-  fn fit(canvas: HTMLCanvasElement) {
-    @pixels = (F64(canvas.client_width) * window.device_pixel_ratio).round().to_int_clamped(0, 2400)
+  fn let_go() {
+    @is_pressed = false
+    viewing.point_away()
   }
 
-  task repaint {
-    restart on viewing.drawn, @pixels
-
-    await next_draw()
-    canvas = document.element("canvas#wheel")
-    paint_wheel(canvas.get_context("2d") else return, @pixels, viewing.drawn)
-  }
-
-  <div class="wheel">
-    <canvas
-      id="wheel"
-      width={@pixels}
-      height={@pixels}
-      role="img"
-      aria-label="A spiral of sightings, with one turn for each year"
-      on.mount={ResizeObserver(_ => fit(element)).observe(element)}
-    ></canvas>
+  <div
+    class="wheel"
+    on.pointerdown={
+      @is_pressed = event.button == 0
+      viewing.point_at(point_of(event))
+    }
+    on.pointermove={viewing.point_at(point_of(event))}
+    on.pointerup={
+      if @is_pressed { viewing.choose_pointed() }
+      @is_pressed = false
+    }
+    on.pointerleave={let_go()}
+    on.pointercancel={let_go()}
+  >
+    <div
+      class="plate"
+      style.--eye="{eye_distance / wheel_radius * 50.0}cqw"
+      style.--axis-x={-@pose.toward.y}
+      style.--axis-y={@pose.toward.x}
+      style.--lean="{lean(@pose.toward)}rad"
+    >
+      <canvas
+        id="wheel"
+        width={@pixels}
+        height={@pixels}
+        role="img"
+        aria-label="A spiral of sightings, with one turn for each year"
+        on.mount={ResizeObserver(_ => fit(element)).observe(element)}
+      ></canvas>
+      if viewing.lit_bird is some(bird) { <Hub bird={bird}/> }
+    </div>
   </div>
 }

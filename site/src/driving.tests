@@ -1,0 +1,27 @@
+// Steps that the page tests share. They work out positions without the page's own geometry.
+import math { tau }
+import test_tabs { BrowserTab, css, open_tab }
+import ./spiral { Point }
+
+pub fn wheel() -> Text { css(".wheel") }
+
+// Few frames a second make the animations quick to get through.
+pub fn open_page() -> BrowserTab {
+  tab = open_tab("/")
+  tab.set_frame_rate(4)
+  tab
+}
+
+// The pixel in the middle of a slot, at a radius where the wheel's own is 500.
+pub fn on_wheel(tab: BrowserTab, slot: Int, radius: F64) -> Point {
+  scale = tab.bounding_box(wheel()).width / 1000.0
+  angle = (F64(slot) + 0.5) / 366.0 * tau
+  Point { x: (500.0 + radius * angle.sin()) * scale, y: (500.0 - radius * angle.cos()) * scale }
+}
+
+pub fn point_toward(tab: BrowserTab, slot: Int, radius: F64) {
+  at = on_wheel(tab, slot, radius)
+  tab.point_at(wheel(), at.x, at.y)
+}
+
+pub fn lit_name(tab: BrowserTab) -> Text { tab.texts(css(".hub strong")).join(" and ") }

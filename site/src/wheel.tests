@@ -1,0 +1,50 @@
+import test_tabs { css, wait }
+import ./driving { lit_name, on_wheel, open_page, point_toward, wheel }
+
+with test_tabs
+
+test "tilting round the wheel lights each species in turn, and one at a time" {
+  tab = open_page()
+  var names = List<Text>()
+  for slot in [45, 106, 167, 228, 289, 350] {
+    point_toward(tab, slot, 300.0)
+    expect tab.texts(css(".season[aria-pressed=true] .name")) == [lit_name(tab)]
+    names.push(lit_name(tab))
+  }
+
+  expect names.join(" ") == "Costa's Broad-billed Rivoli's Berylline Rufous Anna's"
+}
+
+test "a species stays lit after the pointer leaves only if it was clicked" {
+  tab = open_page()
+  tab.click("Rufous")
+  point_toward(tab, 45, 300.0)
+  tab.hover(css("h1"))
+  expect lit_name(tab) == "Rufous"
+  point_toward(tab, 45, 300.0)
+  tab.pointer_down()
+  tab.pointer_up()
+  tab.hover(css("h1"))
+  expect lit_name(tab) == "Costa's"
+}
+
+test "a held species stays lit however the wheel is tilted" {
+  tab = open_page()
+  tab.click("Rufous")
+  tab.click("Hold this bird")
+  point_toward(tab, 45, 300.0)
+  expect lit_name(tab) == "Rufous"
+}
+
+test "lifting a finger chooses a species, but an interrupted touch doesn't" {
+  tab = open_page()
+  (from, to) = (on_wheel(tab, 45, 300.0), on_wheel(tab, 167, 300.0))
+  tab.finger_down(wheel(), from.x, from.y)
+  tab.finger_move(wheel(), to.x, to.y)
+  tab.finger_up()
+  expect lit_name(tab) == "Rivoli's"
+  tab.finger_down(wheel(), from.x, from.y)
+  expect lit_name(tab) == "Costa's"
+  tab.cancel_touch()
+  expect lit_name(tab) == "Rivoli's"
+}
