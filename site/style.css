@@ -6,9 +6,16 @@
   --font-sans: -apple-system, "Segoe UI", Roboto, Helvetica, Arial, sans-serif;
   --font-heading: "Iowan Old Style", "Palatino Linotype", Palatino, Georgia, "Times New Roman", serif;
   --radius: 10px;
+  --early: #8fe3ff;
+  --late: #ffd479;
 }
 
-:root, body, main.dark { background: #080b14; }
+:root, main.dark {
+  --background: #080b14;
+  --card: #0f1524;
+  --popover: #121a2c;
+  background: var(--background);
+}
 
 /* The corners of the leaning canvas mustn't make the page scroll. */
 .stage { overflow: clip; overflow-clip-margin: 1rem; }

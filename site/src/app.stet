@@ -1,13 +1,18 @@
+import ./arrival_table { ArrivalTable }
+import ./viewing
 import ./season_list { SeasonList }
 import ./stage { Stage }
 
 view Page() {
-  <main class="dark">
+  <main class="dark" style.--hue={viewing.lit_bird?.hue else 160.0}>
     <header>
       <h1>"The Hummingbird Year"</h1>
       <p class="muted">"One turn a year. Tilt the wheel to make each bird flash."</p>
     </header>
     <Stage/>
-    <div class="notes"><SeasonList/></div>
+    <div class="notes">
+      <SeasonList/>
+      if viewing.layout == :rings and viewing.lit_bird is some(bird) { <ArrivalTable bird={bird}/> }
+    </div>
   </main>
 }

@@ -15,6 +15,9 @@ pub type Timing =
 // a winter stays in one piece. `year` is the one in which its usual season opens.
 pub data Visit { year: Int, from: Place, season: Season?, timing: Timing }
 
+// The place just after its last one.
+pub fn Visit.end(self) -> Place { @from + slots_per_year }
+
 // The places of the days that were watched.
 pub data Watched { places: Set<Place> }
 
@@ -42,7 +45,7 @@ fn Watched.has_long_break(self, from: Place, days: Int) -> Bool {
 fn lead(usual: Run) -> Int { (slots_per_year - usual.length) / 2 }
 
 // The year of the visit that a place belongs to.
-pub fn visit_year(place: Place, usual: Run) -> Int { year_at(place - usual.first + lead(usual)) }
+fn visit_year(place: Place, usual: Run) -> Int { year_at(place - usual.first + lead(usual)) }
 
 // `usual` is the season of all the years together. This leaves out a year that has no sightings,
 // and in which the usual season wasn't watched at all.

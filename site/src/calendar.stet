@@ -77,6 +77,8 @@ pub fn date_name(date: Date) -> Text { "{slot_name(slot_of(date))}, {date.year}"
 pub data Run { first: Slot, length: Length }
 pub type Length = Int where 1 <= it <= slots_per_year
 
+pub const whole_year = Run { first: 0, length: slots_per_year }
+
 pub fn Run.last(self) -> Slot { slot_at(@first + @length - 1) }
 
 pub fn Run.has(self, slot: Slot) -> Bool {

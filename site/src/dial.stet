@@ -3,7 +3,7 @@ import browser
 import ./calendar { Run, first_slot_of, month_name, slot_at }
 import ./chart { Chart }
 import ./flock { Bird }
-import ./marks { Pen, stroke_line, stroke_run, tint, trace_run, write_round }
+import ./marks { Pen, stroke_line, stroke_run, tint, trace_run, write_along, write_round }
 import ./pose { Pose, blend }
 import ./spiral { inner_radius, middle_angle, outer_radius, polar, start_angle }
 
@@ -44,18 +44,12 @@ pub fn paint_rim(pen: Pen, chart: Chart, pose: Pose) {
     (run, glow, hue) = (sectors.run_of(index), pose.glow(index), strand.bird.hue)
     inset = Run { first: slot_at(run.first + 1), length: max(run.length - 2, 1) }
     stroke_run(pen, inset, rim_radius, 1.0, "rgb(160 180 220 / {blend(0.16, 0.5, glow)})")
-    room = (start_angle(run.length) * name_radius / (size * 0.6)).to_int_clamped(2, 40)
-    angle = start_angle(run.first) + start_angle(run.length) / 2.0
     color = tint(hue, 76.0, opacity: blend(0.62, 1.0, glow))
-    write_round(pen, shortened(strand.bird.name, room), angle, name_radius, size, color)
+    write_along(pen, strand.bird.name, run, name_radius, size, color)
   }
 }
 
 // On a small wheel, lettering is drawn larger so that it can still be read.
 fn legible(pen: Pen, size: F64) -> F64 {
   size * (640.0 / F64(max(pen.canvas.client_width, 1))).clamp(1.0, 1.6)
-}
-
-fn shortened(name: Str, most: Size) -> Text {
-  if name.char_count() <= most { name } else { "{name.first_chars(most - 1)}…" }
 }

@@ -13,7 +13,7 @@ pub const pearl = "#cfd8e6"
 pub const feather_outline =
   "M0 0C.3 -.04 .42 -.52 .74 -.46C.92 -.4 1 -.06 1 .2C.9 .5 .76 .56 .62 .5C.4 .4 .3 .08 0 0Z"
 
-const shaft_outline = "M0 0Q.55 -.04 .93 .16Q.55 .1 0 0Z"
+pub const shaft_outline = "M0 0Q.55 -.04 .93 .16Q.55 .1 0 0Z"
 
 pub data Feather { angle: F64, radius: F64, length: F64 }
 
@@ -87,6 +87,15 @@ pub fn write_round(pen: Pen, words: Str, angle: F64, radius: F64, size: F64, col
     pen.restore()
     along += width
   }
+}
+
+// Writes as much of a name as fits along a run of days.
+pub fn write_along(pen: Pen, name: Str, run: Run, radius: F64, size: F64, color: Str) {
+  sweep = start_angle(run.length)
+  room = (sweep * radius / (size * 0.56)).to_int_clamped(0, 60)
+  if room < 4 { return }
+  words = if name.char_count() <= room { "{name}" } else { "{name.first_chars(room - 1)}…" }
+  write_round(pen, words, start_angle(run.first) + sweep / 2.0, radius, size, color)
 }
 
 // Small words with a dark edge, which can be read over feathers.

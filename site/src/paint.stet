@@ -4,13 +4,15 @@ import ./calendar { new_year, slot_at }
 import ./chart { Chart, Day }
 import ./dial { paint_months, paint_rim, paint_season }
 import ./marks { Feather, Pen, Quill, add_bead, pearl, write_tag }
+import ./paint_rings { paint_arrivals, paint_closed_ring, paint_lanes }
 import ./plumage { feather_color, feather_size }
-import ./pose { Pose }
-import ./spiral { Point, middle_angle, wheel_radius }
+import ./pose { Pose, blend }
+import ./rings { perch, ring_of }
+import ./spiral { Point, Spiral, middle_angle, wheel_radius }
 
 const longest_feather = 64.0
 
-// `lit` is the index of the species that flashes.
+// `lit` is the index of the species that flashes, which is painted over the others.
 pub fn paint_wheel(pen: Pen, chart: Chart, lit: Int, pose: Pose) {
   pen.reset()
   scale = F64(pen.canvas.width) / (2.0 * wheel_radius)
@@ -18,17 +20,37 @@ pub fn paint_wheel(pen: Pen, chart: Chart, lit: Int, pose: Pose) {
   pen.translate(wheel_radius, wheel_radius)
   paint_months(pen)
   paint_rim(pen, chart, pose)
-  for index, strand in chart.strands { paint_season(pen, strand.bird, pose.glow(index)) }
+  paint_seasons(pen, chart, pose)
   for index in 0..chart.strands.size {
     if index != lit { paint_feathers(pen, chart, index, pose) }
   }
 
-  if lit < chart.strands.size {
-    paint_beads(pen, chart, lit, pose)
-    paint_feathers(pen, chart, lit, pose)
-  }
+  if lit >= chart.strands.size { return }
+  paint_feathers(pen, chart, lit, pose)
+  faded(pen, 1.0 - pose.fan, () => paint_years(pen, chart.spiral))
+  ring = ring_of(lit, pose)
+  faded(pen, pose.fan * pose.glow(lit), () => paint_arrivals(pen, chart.strands[lit], ring))
+  faded(pen, blend(1.0, 0.6, pose.fan), () => paint_beads(pen, chart, lit, pose))
+}
 
-  paint_years(pen, chart)
+fn faded(pen: Pen, opacity: F64, paint: fn()) {
+  if opacity == 0.0 { return }
+  pen.global_alpha = opacity
+  paint()
+  pen.global_alpha = 1
+}
+
+fn paint_seasons(pen: Pen, chart: Chart, pose: Pose) {
+  for index, strand in chart.strands {
+    (ring, glow) = (ring_of(index, pose), pose.glow(index))
+    paint_season(pen, strand.bird, glow * (1.0 - pose.fan / 2.0))
+    faded(pen, pose.fan * glow, () => paint_lanes(pen, strand, ring))
+    faded(
+      pen,
+      pose.fan * (1.0 - glow),
+      () => paint_closed_ring(pen, strand.bird, ring, pose.toward),
+    )
+  }
 }
 
 fn wound_days(days: [Day], pose: Pose) -> [Day] {
@@ -36,14 +58,19 @@ fn wound_days(days: [Day], pose: Pose) -> [Day] {
 }
 
 fn paint_feathers(pen: Pen, chart: Chart, index: Int, pose: Pose) {
-  (quill, glow) = (Quill(pen), pose.glow(index))
+  (quill, ring, glow) = (Quill(pen), ring_of(index, pose), pose.glow(index))
   strand = chart.strands[index]
-  longest = min(chart.spiral.pitch() * 0.9, longest_feather)
+
+  // The feathers of a closed ring fold away.
+  unfolded = blend(1.0, glow, pose.fan)
+  if unfolded == 0.0 { return }
   for day in wound_days(strand.days, pose) {
     :seen(count) = day.reading else continue
+    band = perch(day.place, strand, chart.spiral, ring, pose.fan) else continue
+    longest = min(band.width * 0.9, longest_feather) * unfolded
     feather = Feather {
       angle: middle_angle(slot_at(day.place)),
-      radius: chart.spiral.radius_at(day.place),
+      radius: band.inner,
       length: longest * feather_size(count, strand.bird.record),
     }
 
@@ -52,20 +79,23 @@ fn paint_feathers(pen: Pen, chart: Chart, index: Int, pose: Pose) {
   }
 }
 
-// A bead is a count of zero. A day without watching gets neither a bead nor a feather.
+// A bead is a count of zero. A day without watching gets neither a bead nor a feather. The beads
+// are painted last, so that nothing can cover one.
 fn paint_beads(pen: Pen, chart: Chart, index: Int, pose: Pose) {
+  strand = chart.strands[index]
+  ring = ring_of(index, pose)
   pen.begin_path()
-  for day in wound_days(chart.strands[index].days, pose) {
+  for day in wound_days(strand.days, pose) {
     if day.reading is not :zero { continue }
-    add_bead(pen, middle_angle(slot_at(day.place)), chart.spiral.radius_at(day.place))
+    band = perch(day.place, strand, chart.spiral, ring, pose.fan) else continue
+    add_bead(pen, middle_angle(slot_at(day.place)), band.inner)
   }
 
   pen.fill_style = pearl
   pen.fill()
 }
 
-fn paint_years(pen: Pen, chart: Chart) {
-  spiral = chart.spiral
+fn paint_years(pen: Pen, spiral: Spiral) {
   for year in spiral.first_year..=spiral.last_year {
     radius = spiral.radius_at(new_year(year)) + min(spiral.pitch() / 2.0, 16.0)
     write_tag(pen, "{year}", Point { x: 20.0, y: -radius }, pearl)

@@ -8,6 +8,8 @@ pub data Pose {
   glows: List<F64> = [],
   // How much of the spiral has been wound, from 0 to 1.
   wound: F64 = 0.0,
+  // 0 for the spiral, and 1 for the rings.
+  fan: F64 = 0.0,
 }
 
 pub fn Pose.glow(self, index: Int) -> F64 { @glows.get(index) else 0.0 }
@@ -22,6 +24,7 @@ pub fn Pose.eased(self, goal: Pose, seconds: F64) -> Pose {
     },
     glows: List.filled_by(goal.glows.size, at => ease(@glow(at), goal.glows[at], part, 0.005)),
     wound: step(@wound, goal.wound, seconds / 1.6),
+    fan: ease(@fan, goal.fan, 1.0 - (-seconds * 4.5).exp(), 0.002),
   }
 }
 

@@ -1,5 +1,5 @@
 // Finds a season: the shortest run of days that holds a chosen share of a species' sightings.
-import ./calendar { Length, Place, Run, Slot, slot_at, slots_per_year }
+import ./calendar { Length, Place, Run, Slot, slot_at, slots_per_year, whole_year }
 
 // In percent.
 pub type Share = Int where 1 <= it <= 100
@@ -95,7 +95,7 @@ fn Tally.shortest_run(self, needed: Int) -> Run {
   claim @held_by(result) >= needed
   claim every other: Run { other.length >= result.length or @held_by(other) < needed }
 
-  var best = Run { first: 0, length: slots_per_year }
+  var best = whole_year
   for first in 0..slots_per_year {
     invariant @held_by(best) >= needed and @beats_runs_before(first, best, needed)
 

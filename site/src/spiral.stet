@@ -34,6 +34,8 @@ pub fn Spiral.start(self) -> Place { new_year(@first_year) }
 // The place just after the last one.
 pub fn Spiral.end(self) -> Place { new_year(@last_year + 1) }
 
+pub fn Spiral.has(self, place: Place) -> Bool { @start() <= place < @end() }
+
 // The distance between two turns. The last turn needs as much again outside it, for its feathers.
 pub fn Spiral.pitch(self) -> F64 {
   (outer_radius - inner_radius) / F64(@last_year - @first_year + 2)

@@ -1,1 +1,18 @@
-.hold { position: absolute; top: 1.5rem; right: 0; color: var(--muted-foreground); }
+.controls {
+  position: absolute;
+  inset: 1.25rem 0 auto;
+  z-index: 1;
+  display: flex;
+  align-items: center;
+  justify-content: space-between;
+  pointer-events: none;
+}
+
+.controls > :global(*) { pointer-events: auto; }
+.hold { color: var(--muted-foreground); }
+.panel { margin: 0; padding: 0; }
+
+@media (max-width: 62rem) {
+  .controls { position: static; margin-bottom: 0.75rem; }
+  .panel { margin-inline: -0.9rem; }
+}

@@ -7,6 +7,12 @@ import ./spiral { Point, Spiral }
 
 live shown = sample_journal()
 
+pub table Layout | label: Str {
+  spiral         | "Spiral"
+  rings          | "Rings"
+}
+
+pub var layout = Layout.spiral
 pub var share: Share = 80
 
 // Where the pointer is, while it's over the wheel.
@@ -34,6 +40,8 @@ live pointed_index: Int? = match (@pointer, @drawn.sectors) {
 
 // This near the center the wheel is almost level, and the least move would light another species.
 const level_radius = 60.0
+
+pub fn set_layout(layout: Layout) { @layout = layout }
 
 pub fn set_share(share: Share) { @share = share }
 

@@ -5,7 +5,7 @@ import ./paint { paint_wheel }
 import ./pose { Pose }
 import ./spiral { Point, wheel_radius }
 import ./tilt { eye_distance, lean }
-import ./viewing
+import ./viewing { Layout }
 
 var pixels = 0
 var pose = Pose {}
@@ -14,6 +14,7 @@ live goal = Pose {
   toward: viewing.pointer else Point {},
   glows: List.filled_by(viewing.birds.size, index => if index == viewing.lit { 1.0 } else { 0.0 }),
   wound: 1.0,
+  fan: if viewing.layout == :rings { 1.0 } else { 0.0 },
 }
 
 // This paints until the picture has come to rest, so a still wheel costs nothing.
@@ -31,6 +32,11 @@ task repaint {
     paint_wheel(pen, viewing.drawn, viewing.lit, @pose)
     if @pose == @goal { return }
   }
+}
+
+table description(layout: Layout) -> Str {
+  :spiral => "A spiral of sightings, with one turn for each year"
+  :rings  => "A ring for each species' season, with the lit one fanned out by year"
 }
 
 fn fit(canvas: HTMLCanvasElement) {
@@ -76,7 +82,7 @@ pub view Wheel() {
         width={@pixels}
         height={@pixels}
         role="img"
-        aria-label="A spiral of sightings, with one turn for each year"
+        aria-label={description(viewing.layout)}
         on.mount={ResizeObserver(_ => fit(element)).observe(element)}
       ></canvas>
       if viewing.lit_bird is some(bird) { <Hub bird={bird}/> }

@@ -1,0 +1,4 @@
+.arrivals :global(th), .arrivals :global(td) { height: auto; padding-block: 0.2rem; font-size: 0.8rem; }
+.arrivals :global(th button) { min-height: 0; height: auto; padding-block: 0.1rem; }
+.early { color: var(--early); }
+.late { color: var(--late); }
