@@ -1,5 +1,6 @@
 import ./arrival_table { ArrivalTable }
 import ./viewing
+import ./close_up { CloseUp }
 import ./season_list { SeasonList }
 import ./stage { Stage }
 
@@ -13,6 +14,7 @@ view Page() {
     <div class="notes">
       <SeasonList/>
       if viewing.layout == :rings and viewing.lit_bird is some(bird) { <ArrivalTable bird={bird}/> }
+      <CloseUp/>
     </div>
   </main>
 }

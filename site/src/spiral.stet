@@ -44,3 +44,10 @@ pub fn Spiral.pitch(self) -> F64 {
 pub fn Spiral.radius_at(self, place: Place) -> F64 {
   inner_radius + @pitch() * F64(place - @start()) / F64(slots_per_year)
 }
+
+// The day whose bead or feather is at this point.
+pub fn Spiral.place_at(self, point: Point) -> Place? {
+  innermost = @start() + point.slot()
+  turns = ((point.radius() - @radius_at(innermost)) / @pitch() + 0.15).floor()
+  innermost + (try turns.to_int(0, @last_year - @first_year)) * slots_per_year
+}

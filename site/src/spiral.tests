@@ -14,3 +14,15 @@ test "the year goes clockwise from the top" {
   expect Point { x: 300.0, y: 0.0 }.slot() == 91
   expect Point { x: -1.0, y: -300.0 }.slot() == 365
 }
+
+test "every day is found at its own bead, and at the tip of its feather" {
+  out = each(0.0, 50.0)
+  for place in three_years.start()..three_years.end() {
+    point = polar(middle_angle(slot_at(place)), three_years.radius_at(place) + out)
+    expect three_years.place_at(point) == place
+  }
+}
+
+test "there is no day in the hub or on the rim" {
+  expect three_years.place_at(polar(1.0, each(0.0, 100.0, 460.0))) is none
+}

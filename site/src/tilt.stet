@@ -40,3 +40,11 @@ const steepest_lean = 0.26
 
 // The wheel dips away under the pointer, by this many radians.
 pub fn lean(pointer: Point) -> F64 { steepest_lean * min(pointer.radius() / wheel_radius, 1.0) }
+
+// The point of the leaning wheel that appears under the pointer.
+pub fn point_under(pointer: Point) -> Point {
+  angle = lean(pointer)
+  reach = min(pointer.radius(), wheel_radius)
+  stretch = eye_distance / (eye_distance * angle.cos() - reach * angle.sin())
+  Point { x: pointer.x * stretch, y: pointer.y * stretch }
+}

@@ -1,9 +1,12 @@
 // What the person has chosen to look at, and all that follows from it.
-import ./chart { chart_of }
+import time { Date }
+import ./calendar { date_at, place_of }
+import ./chart { chart_of, days_between }
 import ./flock { birds_of }
 import ./sample { sample_journal }
 import ./season { Share }
 import ./spiral { Point, Spiral }
+import ./tilt { point_under }
 
 live shown = sample_journal()
 
@@ -21,6 +24,8 @@ pub var pointer: Point? = none
 // The species that's lit when the pointer isn't lighting one. While it's held, it always is.
 var chosen_name = "Anna's"
 pub var is_held = false
+
+var chosen_day: Date? = none
 
 pub live birds = birds_of(@shown, @shown.species(), @share)
 
@@ -41,6 +46,20 @@ live pointed_index: Int? = match (@pointer, @drawn.sectors) {
 // This near the center the wheel is almost level, and the least move would light another species.
 const level_radius = 60.0
 
+// The day in the close-up.
+pub live day: Date = @pointed_day else @chosen_day else @latest_day
+pub live day_counts = @shown.days.get(@day)
+
+pub live nearby_days =
+  days_between(place_of(@day) - 7, place_of(@day) + 8, @shown, @lit_bird?.name else "")
+
+live latest_day = @shown.days.keys().max() else panic("the journal that's shown is never empty")
+live pointed_day: Date? = if @layout == :spiral { day_under(@pointer, @turns) } else { none }
+
+fn day_under(pointer: Point?, spiral: Spiral) -> Date? {
+  date_at(try spiral.place_at(point_under(try pointer)))
+}
+
 pub fn set_layout(layout: Layout) { @layout = layout }
 
 pub fn set_share(share: Share) { @share = share }
@@ -51,7 +70,19 @@ pub fn point_away() { @pointer = none }
 
 pub fn choose(name: Str) { @chosen_name = name }
 
+pub fn choose_day(date: Date) { @chosen_day = date }
+
+// This is for the keys, which take over from a pointer that's resting on the wheel.
+pub fn walk(days: Int, years: Int) {
+  date = @day.plus_days(days)?.plus_months(12 * years) else return
+  if not @turns.has(place_of(date)) { return }
+  choose_pointed()
+  point_away()
+  choose_day(date)
+}
+
 pub fn choose_pointed() {
+  @chosen_day = @day
   if @lit_bird is some(bird) { @chosen_name = bird.name }
 }
 

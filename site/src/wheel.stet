@@ -1,9 +1,10 @@
 // The wheel on the page: its canvas, the pointer over it, and the task that keeps it painted.
 import browser
+import ./calendar { Place, place_of, slot_at }
 import ./hub { Hub }
 import ./paint { paint_wheel }
 import ./pose { Pose }
-import ./spiral { Point, wheel_radius }
+import ./spiral { Point, Spiral, middle_angle, polar, wheel_radius }
 import ./tilt { eye_distance, lean }
 import ./viewing { Layout }
 
@@ -58,6 +59,13 @@ pub view Wheel() {
 
   <div
     class="wheel"
+    role="group"
+    aria-label="The wheel. The arrow keys move by a day or a year."
+    tabindex="0"
+    on.keydown.left.prevent={viewing.walk(-1, 0)}
+    on.keydown.right.prevent={viewing.walk(1, 0)}
+    on.keydown.up.prevent={viewing.walk(0, 1)}
+    on.keydown.down.prevent={viewing.walk(0, -1)}
     on.pointerdown={
       @is_pressed = event.button == 0
       viewing.point_at(point_of(event))
@@ -86,6 +94,22 @@ pub view Wheel() {
         on.mount={ResizeObserver(_ => fit(element)).observe(element)}
       ></canvas>
       if viewing.lit_bird is some(bird) { <Hub bird={bird}/> }
+      if viewing.layout == :spiral and @pose.wound == 1.0 {
+        <Marker place={place_of(viewing.day)} spiral={viewing.drawn.spiral}/>
+      }
     </div>
   </div>
+}
+
+// A ring round the day that's in the close-up.
+view Marker(place: Place, spiral: Spiral) {
+  if not spiral.has(place) { return }
+
+  center = polar(middle_angle(slot_at(place)), spiral.radius_at(place) + 6.0)
+
+  <div
+    class="marker"
+    style.left="{50.0 + 50.0 * center.x / wheel_radius}%"
+    style.top="{50.0 + 50.0 * center.y / wheel_radius}%"
+  ></div>
 }

@@ -1,0 +1,40 @@
+import test_tabs { BrowserTab, css, wait }
+import ./driving { on_wheel, open_page, point_toward, wheel }
+
+with test_tabs
+
+fn shown_day(tab: BrowserTab) -> Text { tab.texts(css(".close-up h2")).join("") }
+
+// On a flat wheel this point would be in 2025. The lean brings the root of 2026's feather under it.
+test "the marked day is the one under the pointer, although the wheel leans" {
+  tab = open_page()
+  point_toward(tab, 60, 344.0)
+  wait(3s)
+  expect shown_day(tab) == "Mar 1, 2026"
+  (frame, marker) = (tab.bounding_box(wheel()), tab.bounding_box(css(".marker")))
+  pointer = on_wheel(tab, 60, 344.0)
+  expect (marker.x + marker.width / 2.0).is_near(frame.x + pointer.x, 4.0)
+  expect (marker.y + marker.height / 2.0).is_near(frame.y + pointer.y, 4.0)
+}
+
+test "a day stays in the close-up once it's clicked" {
+  tab = open_page()
+  point_toward(tab, 60, 175.0)
+  tab.pointer_down()
+  tab.pointer_up()
+  point_toward(tab, 200, 300.0)
+  tab.hover(css("h1"))
+  expect shown_day(tab) == "Mar 1, 2020"
+}
+
+test "the arrow keys walk by days and years, and stop at the spiral's ends" {
+  tab = open_page()
+  point_toward(tab, 60, 175.0)
+  var days = List<Text>()
+  for key in ["left", "down", "up", "right"] {
+    tab.press_in(wheel(), key)
+    days.push(shown_day(tab))
+  }
+
+  expect days == ["Feb 29, 2020", "Feb 29, 2020", "Feb 28, 2021", "Mar 1, 2021"]
+}
