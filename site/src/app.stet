@@ -1,3 +1,8 @@
+import time { Date }
+import widgets/dialog
+import ./day_form { DayForm }
+import ./journal_bar { JournalBar }
+import ./notebook
 import ./arrival_table { ArrivalTable }
 import ./viewing
 import ./close_up { CloseUp }
@@ -5,6 +10,8 @@ import ./season_list { SeasonList }
 import ./stage { Stage }
 
 view Page() {
+  var logging: Date? = none
+
   <main class="dark" style.--hue={viewing.lit_bird?.hue else 160.0}>
     <header>
       <h1>"The Hummingbird Year"</h1>
@@ -12,9 +19,12 @@ view Page() {
     </header>
     <Stage/>
     <div class="notes">
+      <JournalBar on.log={@logging = notebook.today()}/>
       <SeasonList/>
       if viewing.layout == :rings and viewing.lit_bird is some(bird) { <ArrivalTable bird={bird}/> }
-      <CloseUp/>
+      <CloseUp on.log={@logging = viewing.day}/>
     </div>
+    if @logging is some(date) { <DayForm first_date={date} on.close={@logging = none}/> }
+    <dialog.ConfirmDialog/>
   </main>
 }

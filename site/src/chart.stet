@@ -12,13 +12,24 @@ pub data Day { key place: Place, reading: Reading }
 // the spiral and those.
 pub data Strand { bird: Bird, lanes: List<Visit>, days: List<Day> }
 
-pub data Chart { spiral: Spiral, strands: List<Strand>, sectors: Sectors? }
+pub data Chart {
+  spiral: Spiral,
+  strands: List<Strand>,
+  sectors: Sectors?,
+  // If there are no strands, these days stand in, so that the zeros still show.
+  bare_days: List<Day>,
+}
 
 pub fn chart_of(journal: Journal, birds: [Bird], spiral: Spiral) -> Chart {
   Chart {
     spiral,
     strands: birds.map(bird => strand_of(journal, bird, spiral)),
     sectors: Sectors.facing(birds.map(bird => bird.peak)),
+    bare_days: if birds.is_empty() {
+      days_between(spiral.start(), spiral.end(), journal, "")
+    } else {
+      []
+    },
   }
 }
 

@@ -1,11 +1,12 @@
 .close-up { position: relative; padding: 0.7rem 0.75rem; margin-inline: -0.75rem; border-radius: var(--radius); background: var(--card); }
-h2, p { margin: 0; }
+h2, p { margin: 0 0 0.15rem; }
 p { max-height: 3em; overflow-y: auto; color: var(--muted-foreground); overflow-wrap: anywhere; }
+.change { position: absolute; top: 0.55rem; right: 0.75rem; }
 
 ol { display: flex; gap: 2px; margin: 0.5rem 0 0; padding: 0; list-style: none; }
 li { flex: 1; min-width: 0; margin: 0; }
 
-button {
+li button {
   display: grid;
   justify-items: center;
   width: 100%;
@@ -17,7 +18,7 @@ button {
   color: var(--muted-foreground);
 }
 
-button :global(svg) { width: 100%; height: 2.6rem; }
-button.unwatched { border: 1px dashed #38425c; background: none; }
-button:hover { border-color: #5b6888; }
-button[aria-pressed="true"] { border-color: white; color: white; }
+li button :global(svg) { width: 100%; height: 2.6rem; }
+li button.unwatched { border: 1px dashed #38425c; background: none; }
+li button:hover { border-color: #5b6888; }
+li button[aria-pressed="true"] { border-color: white; color: white; }

@@ -3,14 +3,18 @@ import time { Date }
 import ./calendar { date_at, date_name }
 import ./journal { Counts, Reading }
 import ./legend { DayMark }
+import ./notebook
 import ./viewing
 
-pub view CloseUp() {
+pub view CloseUp(on.log) {
   <section class="close-up" aria-label="Close-up">
     <div role="status">
       <h2>{date_name(viewing.day)}</h2>
       <p>{summary(viewing.day_counts)}</p>
     </div>
+    if not notebook.is_sample {
+      <button class="change small" on.click={on.log()}>"Edit this day"</button>
+    }
     <ol>
       for day in viewing.nearby_days {
         <li>

@@ -1,6 +1,8 @@
 // Steps that the page tests share. They work out positions without the page's own geometry.
+import json
 import math { tau }
 import test_tabs { BrowserTab, css, open_tab }
+import ./journal { Journal }
 import ./spiral { Point }
 
 pub fn wheel() -> Text { css(".wheel") }
@@ -25,3 +27,14 @@ pub fn point_toward(tab: BrowserTab, slot: Int, radius: F64) {
 }
 
 pub fn lit_name(tab: BrowserTab) -> Text { tab.texts(css(".hub strong")).join(" and ") }
+
+pub fn open_journal(journal: Journal) -> BrowserTab {
+  tab = open_page()
+  tab.store(:unsent, "journal", json.encode(journal))
+  tab
+}
+
+// Each row of the list of seasons.
+pub fn seasons(tab: BrowserTab) -> List<Text> {
+  tab.texts(css(".season > *")).chunks(4).map(row => row.join(" | "))
+}

@@ -1,6 +1,6 @@
 // Paints one frame of the wheel.
 import browser
-import ./calendar { new_year, slot_at }
+import ./calendar { Place, new_year, slot_at }
 import ./chart { Chart, Day }
 import ./dial { paint_months, paint_rim, paint_season }
 import ./marks { Feather, Pen, Quill, add_bead, pearl, write_tag }
@@ -25,12 +25,23 @@ pub fn paint_wheel(pen: Pen, chart: Chart, lit: Int, pose: Pose) {
     if index != lit { paint_feathers(pen, chart, index, pose) }
   }
 
-  if lit >= chart.strands.size { return }
+  if lit < chart.strands.size {
+    paint_lit(pen, chart, lit, pose)
+  } else {
+    paint_years(pen, chart.spiral)
+    paint_beads(pen, chart.bare_days, place => chart.spiral.radius_at(place))
+  }
+}
+
+fn paint_lit(pen: Pen, chart: Chart, lit: Int, pose: Pose) {
+  strand = chart.strands[lit]
+  ring = ring_of(lit, pose)
   paint_feathers(pen, chart, lit, pose)
   faded(pen, 1.0 - pose.fan, () => paint_years(pen, chart.spiral))
-  ring = ring_of(lit, pose)
-  faded(pen, pose.fan * pose.glow(lit), () => paint_arrivals(pen, chart.strands[lit], ring))
-  faded(pen, blend(1.0, 0.6, pose.fan), () => paint_beads(pen, chart, lit, pose))
+  faded(pen, pose.fan * pose.glow(lit), () => paint_arrivals(pen, strand, ring))
+  pen.global_alpha = blend(1.0, 0.6, pose.fan)
+  days = wound_days(strand.days, pose)
+  paint_beads(pen, days, place => perch(place, strand, chart.spiral, ring, pose.fan)?.inner)
 }
 
 fn faded(pen: Pen, opacity: F64, paint: fn()) {
@@ -81,14 +92,11 @@ fn paint_feathers(pen: Pen, chart: Chart, index: Int, pose: Pose) {
 
 // A bead is a count of zero. A day without watching gets neither a bead nor a feather. The beads
 // are painted last, so that nothing can cover one.
-fn paint_beads(pen: Pen, chart: Chart, index: Int, pose: Pose) {
-  strand = chart.strands[index]
-  ring = ring_of(index, pose)
+fn paint_beads(pen: Pen, days: [Day], radius_at: fn(Place) -> F64?) {
   pen.begin_path()
-  for day in wound_days(strand.days, pose) {
+  for day in days {
     if day.reading is not :zero { continue }
-    band = perch(day.place, strand, chart.spiral, ring, pose.fan) else continue
-    add_bead(pen, middle_angle(slot_at(day.place)), band.inner)
+    add_bead(pen, middle_angle(slot_at(day.place)), radius_at(day.place) else continue)
   }
 
   pen.fill_style = pearl

@@ -22,6 +22,9 @@ pub view SeasonList() {
         <li><SeasonRow bird={bird} is_lit={index == viewing.lit}/></li>
       }
     </ul>
+    if viewing.birds.is_empty() {
+      <p class="muted">"No birds yet. A season appears with the first one that you count."</p>
+    }
   </section>
 }
 

@@ -3,12 +3,10 @@ import time { Date }
 import ./calendar { date_at, place_of }
 import ./chart { chart_of, days_between }
 import ./flock { birds_of }
-import ./sample { sample_journal }
+import ./notebook
 import ./season { Share }
 import ./spiral { Point, Spiral }
 import ./tilt { point_under }
-
-live shown = sample_journal()
 
 pub table Layout | label: Str {
   spiral         | "Spiral"
@@ -27,11 +25,11 @@ pub var is_held = false
 
 var chosen_day: Date? = none
 
-pub live birds = birds_of(@shown, @shown.species(), @share)
+pub live birds = birds_of(notebook.shown, notebook.shown.species(), @share)
 
-live years = @shown.days.keys().map(date => date.year)
+live years = notebook.shown.days.keys().map(date => date.year)
 live turns = Spiral { first_year: @years.min() else 0, last_year: @years.max() else 0 }
-pub live drawn = chart_of(@shown, @birds, @turns)
+pub live drawn = chart_of(notebook.shown, @birds, @turns)
 
 // The index of the one species that flashes.
 pub live lit: Int = @pointed_index else @birds.find_where(bird => bird.name == @chosen_name) else 0
@@ -47,13 +45,17 @@ live pointed_index: Int? = match (@pointer, @drawn.sectors) {
 const level_radius = 60.0
 
 // The day in the close-up.
-pub live day: Date = @pointed_day else @chosen_day else @latest_day
-pub live day_counts = @shown.days.get(@day)
+pub live day: Date = @pointed_day else @resting_day
+pub live day_counts = notebook.shown.days.get(@day)
 
 pub live nearby_days =
-  days_between(place_of(@day) - 7, place_of(@day) + 8, @shown, @lit_bird?.name else "")
+  days_between(place_of(@day) - 7, place_of(@day) + 8, notebook.shown, @lit_bird?.name else "")
 
-live latest_day = @shown.days.keys().max() else panic("the journal that's shown is never empty")
+live resting_day: Date = match @chosen_day {
+  some(date) if @turns.has(place_of(date)) => date
+  else => notebook.shown.days.keys().max() else panic("the journal that's shown is never empty")
+}
+
 live pointed_day: Date? = if @layout == :spiral { day_under(@pointer, @turns) } else { none }
 
 fn day_under(pointer: Point?, spiral: Spiral) -> Date? {

@@ -1,0 +1,116 @@
+import test_tabs { BrowserTab, css, role }
+import ./driving { open_journal, open_page, seasons }
+import ./helpers { journal_of }
+
+with test_tabs
+
+fn close_up(tab: BrowserTab) -> List<Text> { tab.texts(css(".close-up :is(h2, p)")) }
+
+fn open_wrens() -> BrowserTab {
+  open_journal(journal_of([("2026-05-01", "Wren", 3), ("2026-05-03", "Wren", 1)]))
+}
+
+test "the first day that's logged takes the sample's place, and outlasts a reload" {
+  tab = open_page()
+  tab.click("Log a day")
+  tab.type("Species 1", " Wren ")
+  tab.type("Count 1", "2")
+  tab.click("Add a species")
+  tab.type("Species 2", "Junco")
+  tab.type("Count 2", "5")
+  tab.click("Save")
+  tab.reload()
+  expect close_up(tab) == ["Mar 1, 2027", "5 Junco, 2 Wren"]
+  expect seasons(tab)
+    == ["Junco | Mar 1 | 5 of 5 sightings | 1 day", "Wren | Mar 1 | 2 of 2 sightings | 1 day"]
+  expect tab.has_text(css(".whose"), "Your journal, with 1 day watched.")
+}
+
+test "a day can be made a zero or unwatched, and Undo takes back each" {
+  tab = open_wrens()
+  tab.click("Edit this day")
+  expect tab.value(role(:field, "Wren")) == "1"
+  tab.type(role(:field, "Wren"), "")
+  tab.click("Save")
+  expect close_up(tab) == ["May 3, 2026", "Watched, and saw no birds."]
+  expect tab.is_visible("May 3, 2026: saw none")
+  tab.click("Edit this day")
+  tab.click("I didn't watch")
+  expect close_up(tab) == ["May 3, 2026", "Didn't watch."]
+  expect tab.is_visible("May 3, 2026: didn't watch")
+  tab.click("Undo")
+  tab.click("Undo")
+  expect close_up(tab) == ["May 3, 2026", "1 Wren"] and not tab.is_visible("Undo")
+}
+
+test "the counts follow the date until one has been typed" {
+  tab = open_wrens()
+  tab.click("Log a day")
+  tab.type("Date", "2026-05-01")
+  expect tab.value(role(:field, "Wren")) == "3"
+  tab.type(role(:field, "Wren"), "8")
+  tab.type("Date", "2026-05-02")
+  tab.click("Save")
+  expect tab.is_visible("May 1, 2026: saw 3") and tab.is_visible("May 2, 2026: saw 8")
+}
+
+test "a mistake is explained, and saves nothing" {
+  tab = open_wrens()
+  tab.click("Edit this day")
+  tab.click("Add a species")
+  steps = [
+    ("Count 2", "4", "Give each new species a name."),
+    ("Species 2", "WREN", "Wren has two counts. Keep one."),
+    ("Count 2", "", "Enter how many Wren you saw, or clear the name."),
+    ("Date", "2027-03-02", "Mar 2, 2027 hasn't come yet."),
+  ]
+  for (field, typed, message) in steps {
+    tab.type(field, typed)
+    tab.click("Save")
+    expect tab.texts(css("dialog .alert")) == [message]
+  }
+
+  tab.click("Cancel")
+  expect close_up(tab) == ["May 3, 2026", "1 Wren"] and not tab.is_visible("Undo")
+}
+
+test "a count that isn't one is never saved as zero" {
+  tab = open_wrens()
+  tab.click("Edit this day")
+  for typed in ["-1", "lots", "2.5"] {
+    tab.type(role(:field, "Wren"), typed)
+    tab.click("Save")
+  }
+
+  tab.click("Cancel")
+  expect close_up(tab) == ["May 3, 2026", "1 Wren"]
+}
+
+test "two tabs with forms open keep each other's days" {
+  first = open_wrens()
+  second = open_page()
+  for (tab, date) in [(first, "2026-05-04"), (second, "2026-05-05")] {
+    tab.click("Log a day")
+    tab.type("Date", date)
+  }
+
+  first.click("Save")
+  expect first.is_visible("Undo")
+  second.click("Save")
+  expect first.has_text(css(".whose"), "with 4 days") and not first.is_visible("Undo")
+  second.click("Undo")
+  expect first.is_visible("May 4, 2026: saw none") and first.is_visible("May 5, 2026: didn't watch")
+}
+
+test "erasing asks first, brings the sample back, and can be undone" {
+  tab = open_wrens()
+  for (answer, species) in [("Cancel", 1), ("Erase", 6)] {
+    tab.click("More")
+    tab.click("Erase my journal")
+    tab.click(answer)
+    expect seasons(tab).size == species
+  }
+
+  tab.click("Undo")
+  expect seasons(tab) == ["Wren | May 1 – May 3 | 4 of 4 sightings | 3 days"]
+}

@@ -1,0 +1,3 @@
+section { display: grid; gap: 0.4rem; }
+.row { --gap: 0.5rem; }
+p { margin: 0; overflow-wrap: anywhere; }

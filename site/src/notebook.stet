@@ -1,0 +1,46 @@
+// The person's own journal, which is kept in the browser. The sample stands in while it's empty.
+import locale
+import storage
+import time { Date }
+import extra/undo
+import ./journal { Journal }
+import ./sample { sample_journal }
+
+var history = undo.History<Journal>.new(max_steps: 20)
+
+// Undo mustn't erase what another tab has saved.
+live saved = storage.slot("journal", Journal {}, area: :unsent, on.outside_change: @history.clear())
+
+live example = sample_journal()
+
+pub live own = @saved.value
+pub live is_sample = @own.days.is_empty()
+pub live shown = if @is_sample { @example } else { @own }
+pub live can_undo = @history.can_undo()
+pub live is_unreadable = @saved.is_unreadable
+
+pub fn today() -> Date { locale.local_date(Clock.now()) else time.date(Clock.now()) }
+
+// Each of these days replaces what the journal had for its date.
+pub fn write(days: Journal) { change(it => it.merge(days)) }
+
+pub fn forget(date: Date) { change(it => it.forget(date)) }
+
+pub fn erase() { change(it => it.days.clear()) }
+
+fn change(make_change: pure fn(edit Journal)) {
+  before = @saved.change(it => {
+    was = copy it
+    make_change(edit it)
+    was
+  })
+
+  if before != @own { @history.record(before) }
+}
+
+pub fn undo_change() {
+  // A tab that was asleep may not have heard of another's save.
+  @saved.read_again()
+  var earlier = copy @own
+  if @history.undo(edit earlier) { @saved.set(earlier) }
+}
