@@ -1,0 +1,133 @@
+// These read back the figures and the canvas for a journal whose answers were worked out by hand.
+import test_tabs { BrowserTab, TestColor, css, wait }
+import ./driving { on_wheel, open_journal, seasons }
+import ./helpers { day, journal_of }
+
+with test_tabs
+
+// Every day of 2023 to 2025 is watched, but for March 2, 2024. Juncos are violet and wrens green.
+fn open_yard() -> BrowserTab {
+  var journal = journal_of([
+    ("2023-03-01", "Wren", 1),
+    ("2024-03-01", "Wren", 4),
+    ("2025-03-01", "Wren", 9),
+    ("2023-12-28", "Junco", 3),
+    ("2024-01-02", "Junco", 4),
+    ("2024-12-20", "Junco", 1),
+    ("2024-12-31", "Junco", 1),
+    ("2025-01-03", "Junco", 1),
+  ])
+  for date in day("2023-01-01").through(day("2025-12-31")) {
+    if date != day("2024-03-02") { _ = journal.days.get_or_insert(date, Map()) }
+  }
+
+  sharp(open_journal(journal))
+}
+
+// With three pixels to the point, even a bead has one that's all its own.
+fn sharp(tab: BrowserTab) -> BrowserTab {
+  tab.resize(1280, 800, pixel_ratio: 3.0)
+  wait(3s)
+  tab
+}
+
+fn press(tab: BrowserTab, label: Str) {
+  tab.click(label)
+  wait(3s)
+}
+
+fn color(tab: BrowserTab, slot: Int, radius: F64) -> TestColor {
+  at = on_wheel(tab, slot, radius)
+  tab.color_at(css("canvas"), at.x, at.y)
+}
+
+fn paint(tab: BrowserTab, slot: Int, radius: F64) -> Text {
+  TestColor { r, g, b, a } = color(tab, slot, radius)
+  if a < 128 { return "none" }
+  if max(r, max(g, b)) < 190 { return "dim" }
+  if (r - 207).abs() < 20 and (g - 216).abs() < 20 and (b - 230).abs() < 20 { return "bead" }
+  if (r, g, b) == (143, 227, 255) { return "early" }
+  if (r, g, b) == (255, 212, 121) { return "late" }
+  if g > b { "green" } else { "violet" }
+}
+
+// Three years leave 64 units between turns.
+fn turn(year: Int, slot: Int) -> F64 { 160.0 + 64.0 * (F64(year - 2023) + F64(slot) / 366.0) }
+
+test "the list gives each season for the share that's chosen" {
+  tab = open_yard()
+  expect seasons(tab) == [
+    "Junco | Dec 28 – Jan 2 | 8 of 10 sightings | 6 days, across New Year",
+    "Wren | Mar 1 | 14 of 14 sightings | 1 day",
+  ]
+  tab.type("Share of sightings", "50")
+  expect seasons(tab)[0] == "Junco | Jan 2 – Jan 3 | 5 of 10 sightings | 2 days"
+  tab.type("Share of sightings", "100")
+  expect seasons(tab)[0] == "Junco | Dec 20 – Jan 3 | 10 of 10 sightings | 15 days, across New Year"
+  expect tab.texts(css(".hub span")) == ["Dec 20 – Jan 3"]
+}
+
+test "a zero is a bead and an unwatched day is a gap, in the spiral and in the rings" {
+  tab = open_yard()
+  expect [60, 61, 62].map(slot => paint(tab, slot, turn(2024, slot))) == ["bead", "none", "bead"]
+  press(tab, "Wren")
+  press(tab, "Rings")
+  expect [59, 61, 62].map(slot => paint(tab, slot, 261.5)) == ["bead", "none", "bead"]
+}
+
+test "the zeros show even before any bird has been seen" {
+  tab = sharp(open_journal(journal_of([("2023-03-01", "Wren", 0), ("2025-03-01", "Wren", 0)])))
+  expect [60, 61].map(slot => paint(tab, slot, turn(2025, slot))) == ["bead", "none"]
+  expect tab.has_text(css(".notes"), "No birds yet.")
+}
+
+test "March 1 is on one spoke every year, and only a leap year fills the slot before it" {
+  tab = open_yard()
+  years = [2023, 2024, 2025]
+  expect years.map(year => paint(tab, 59, turn(year, 59))) == ["none", "bead", "none"]
+
+  // These are the widest parts of the feathers for 1, 4 and 9 birds.
+  for (year, out) in [(2023, 20.0), (2024, 31.0), (2025, 43.0)] {
+    expect color(tab, 60, turn(year, 60) + out).a == 255
+    expect paint(tab, 60, turn(year, 60) + out * 1.4) == "none"
+    expect [58, 62].map(slot => paint(tab, slot, turn(year, slot) + out)) == ["none", "none"]
+  }
+}
+
+test "only the lit species flashes, and its season is marked to the day" {
+  tab = open_yard()
+  (junco, wren) = (turn(2024, 1) + 54.0, turn(2025, 60) + 54.0)
+  expect [paint(tab, 1, junco), paint(tab, 60, wren)] == ["violet", "dim"]
+  expect [361, 362, 1, 2].map(slot => paint(tab, slot, 421.0))
+    == ["none", "violet", "violet", "none"]
+  press(tab, "Wren")
+  expect [paint(tab, 1, junco), paint(tab, 60, wren)] == ["dim", "green"]
+  expect [1, 59, 60, 61].map(slot => paint(tab, slot, 421.0)) == ["none", "none", "green", "none"]
+}
+
+test "a closed ring is exactly its species' season" {
+  tab = open_yard()
+  press(tab, "Wren")
+  press(tab, "Rings")
+  expect [361, 362, 1, 2].map(slot => paint(tab, slot, 174.0))
+    == ["none", "violet", "violet", "none"]
+}
+
+test "the rings and their table agree on which winters were early and late" {
+  tab = open_yard()
+  press(tab, "Rings")
+  expect tab.texts(css(".arrivals tbody tr")) == [
+    "2025–26 – not seen",
+    "2024–25 Dec 20 – Jan 3 8 days early",
+    "2023–24 Dec 28 – Jan 2 on time",
+    "2022–23 – too little watched",
+  ]
+
+  // These are December 17, 24 and 30. The lane of 2023–24 is at 248, and the next at 306.7.
+  slots = [351, 358, 364]
+  expect slots.map(slot => paint(tab, slot, 306.7)) == ["none", "early", "dim"]
+  tab.type("Share of sightings", "100")
+  wait(1s)
+  expect tab.texts(css(".arrivals tbody tr"))[2] == "2023–24 Dec 28 – Jan 2 8 days late"
+  expect paint(tab, 358, 248.0) == "late" and paint(tab, 351, 248.0) == "none"
+}
