@@ -10,7 +10,7 @@
   --late: #ffd479;
 }
 
-:root, main.dark {
+:root, .dark {
   --background: #080b14;
   --card: #0f1524;
   --popover: #121a2c;
@@ -19,6 +19,9 @@
 
 /* The corners of the leaning canvas mustn't make the page scroll. */
 .stage { overflow: clip; overflow-clip-margin: 1rem; }
+
+.drop-zone { display: block; padding: 0; border: 0; border-radius: 0; }
+.drop-zone.dropping { outline: 2px dashed var(--primary); outline-offset: -8px; }
 
 main {
   display: grid;

@@ -1,30 +1,38 @@
 import time { Date }
+import uploads
 import widgets/dialog
+import widgets/toasts
+import ./arrival_table { ArrivalTable }
+import ./close_up { CloseUp }
 import ./day_form { DayForm }
 import ./journal_bar { JournalBar }
 import ./notebook
-import ./arrival_table { ArrivalTable }
-import ./viewing
-import ./close_up { CloseUp }
 import ./season_list { SeasonList }
 import ./stage { Stage }
+import ./transfer
+import ./viewing
 
 view Page() {
   var logging: Date? = none
 
-  <main class="dark" style.--hue={viewing.lit_bird?.hue else 160.0}>
-    <header>
-      <h1>"The Hummingbird Year"</h1>
-      <p class="muted">"One turn a year. Tilt the wheel to make each bird flash."</p>
-    </header>
-    <Stage/>
-    <div class="notes">
-      <JournalBar on.log={@logging = notebook.today()}/>
-      <SeasonList/>
-      if viewing.layout == :rings and viewing.lit_bird is some(bird) { <ArrivalTable bird={bird}/> }
-      <CloseUp on.log={@logging = viewing.day}/>
-    </div>
-    if @logging is some(date) { <DayForm first_date={date} on.close={@logging = none}/> }
-    <dialog.ConfirmDialog/>
-  </main>
+  <uploads.DropZone class="dark" on.files={transfer.open_files(value)}>
+    <main style.--hue={viewing.lit_bird?.hue else 160.0}>
+      <header>
+        <h1>"The Hummingbird Year"</h1>
+        <p class="muted">"One turn a year. Tilt the wheel to make each bird flash."</p>
+      </header>
+      <Stage/>
+      <div class="notes">
+        <JournalBar on.log={@logging = notebook.today()}/>
+        <SeasonList/>
+        if viewing.layout == :rings and viewing.lit_bird is some(bird) {
+          <ArrivalTable bird={bird}/>
+        }
+        <CloseUp on.log={@logging = viewing.day}/>
+      </div>
+      if @logging is some(date) { <DayForm first_date={date} on.close={@logging = none}/> }
+      <dialog.ConfirmDialog/>
+      <toasts.ToastList/>
+    </main>
+  </uploads.DropZone>
 }

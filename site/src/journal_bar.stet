@@ -1,8 +1,11 @@
 // Says whose journal is on the wheel, and has the buttons that change it.
 import icons { Icon }
+import uploads
 import widgets/dialog
 import widgets/menus
+import ./help { Help }
 import ./notebook
+import ./transfer
 
 action erase() {
   skip if running
@@ -19,16 +22,29 @@ action erase() {
 }
 
 pub view JournalBar(on.log) {
+  var shows_help = false
+
   watched = notebook.shown.days.size.with_noun("day", "days")
 
   <section aria-label="Journal">
     <div class="row">
       <button class="primary small" on.click={on.log()}>"Log a day"</button>
+      <uploads.FileButton
+        class="small"
+        accept=".csv,.tsv,.txt"
+        on.files={transfer.open_files(value)}
+      >
+        "Open a CSV"
+      </uploads.FileButton>
       if notebook.can_undo {
         <button class="ghost small" on.click={notebook.undo_change()}>"Undo"</button>
       }
-      <menus.Menu aria-label="More" class="ghost icon small end">
+      <button class="ghost icon small end" aria-label="How it works" on.click={@shows_help = true}>
+        <Icon name={icons.info}/>
+      </button>
+      <menus.Menu aria-label="More" class="ghost icon small">
         view label() { <Icon name={icons.ellipsis}/> }
+        <menus.MenuItem on.click={transfer.download_journal()}>"Download as CSV"</menus.MenuItem>
         <menus.MenuItem disabled={notebook.is_sample} on.click={erase()}>
           "Erase my journal"
         </menus.MenuItem>
@@ -46,5 +62,15 @@ pub view JournalBar(on.log) {
         "The journal saved in this browser couldn't be read."
       </p>
     }
+    if not transfer.refusals.is_empty() {
+      <div role="alert" class="alert danger refusals">
+        for index, refusal in transfer.refusals key index { <p>{refusal}</p> }
+        <div class="row">
+          <button class="small" on.click={@shows_help = true}>"See an example"</button>
+          <button class="ghost small" on.click={transfer.dismiss_refusals()}>"Dismiss"</button>
+        </div>
+      </div>
+    }
+    if @shows_help { <Help on.close={@shows_help = false}/> }
   </section>
 }

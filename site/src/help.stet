@@ -1,0 +1,29 @@
+// How to read the wheel, and what a spreadsheet has to look like.
+import widgets/dialog
+
+pub view Help(on.close) {
+  <dialog.Dialog aria-label="How it works" class="help" on.close={on.close()}>
+    <h2 tabindex="-1" autofocus>"Reading the wheel"</h2>
+    <p>
+      "Each turn is a year, with the oldest in the middle. Point toward a bird's name to light it, "
+      "and click to keep that bird and that day. Its season is the shortest run of days that holds "
+      "your chosen share of all the birds counted."
+    </p>
+    <p>
+      "In the rings, each year gets a season of its own. It's early or late by how its first day "
+      "compares with the season of all the years together. A year isn't judged if one break in "
+      "your watching took up most of the season, or most of the wait for a late bird."
+    </p>
+    <h2>"Bringing your own counts"</h2>
+    <p>"Open a CSV file, or drop it on the page, in either of these shapes."</p>
+    <div class="shapes">
+      <pre>"Date,Rufous,Anna's\n2024-03-01,2,1\n2024-03-02,0,0\n2024-03-03,,"</pre>
+      <pre>"Date,Species,Count\n2024-03-01,Rufous,2\n2024-03-01,Anna's,1\n2024-03-02,,0"</pre>
+    </div>
+    <p>
+      "Both say that you saw nothing on March 2, and didn't watch on March 3. A day with a count in "
+      "the file replaces the same day in your journal."
+    </p>
+    <footer><button on.click={on.close()}>"Close"</button></footer>
+  </dialog.Dialog>
+}

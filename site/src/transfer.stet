@@ -1,0 +1,36 @@
+// Brings spreadsheets into the journal, and hands the journal out as one.
+import browser
+import widgets/toasts
+import ./notebook
+import ./spreadsheet { BadFile, read_journal, write_journal }
+
+// Why each of the latest files was refused.
+pub var refusals = List<Text>()
+
+pub action open_files(files: List<File>) {
+  queue if running
+
+  @refusals = []
+  for file in files {
+    await open_file(file) catch problem {
+      @refusals.push("Nothing was taken from {Files.name(file)}. {problem.message}")
+    }
+  }
+}
+
+fn open_file(file: File) {
+  text = await Files.read_text(file) else fail BadFile { message: "Save it as CSV in UTF-8 first." }
+  found = read_journal(text, notebook.own.species(), notebook.today())
+  replaced = found.days.count((date, _) => notebook.own.days.has(date))
+  notebook.write(found)
+  days = found.days.size.with_noun("day", "days")
+  overlap = if replaced == 0 { "" } else { ", replacing {replaced.with_commas()} that you had" }
+  toasts.show("Read {days}{overlap}.", kind: :success)
+}
+
+pub fn dismiss_refusals() { @refusals = [] }
+
+pub fn download_journal() {
+  name = if notebook.is_sample { "sample-journal.csv" } else { "bird-journal.csv" }
+  Files.download(File([write_journal(notebook.shown)], name))
+}
