@@ -5,6 +5,8 @@ import widgets/toasts
 import ./arrival_table { ArrivalTable }
 import ./close_up { CloseUp }
 import ./day_form { DayForm }
+import ./framing
+import ./framing_fields { SpeciesPicker, YearSlider }
 import ./journal_bar { JournalBar }
 import ./notebook
 import ./season_list { SeasonList }
@@ -24,6 +26,8 @@ view Page() {
       <Stage/>
       <div class="notes">
         <JournalBar on.log={@logging = notebook.today()}/>
+        if framing.has_many_species { <SpeciesPicker/> }
+        if framing.turns != framing.all_years { <YearSlider/> }
         <SeasonList/>
         if viewing.layout == :rings and viewing.lit_bird is some(bird) {
           <ArrivalTable bird={bird}/>

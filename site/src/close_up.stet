@@ -1,6 +1,7 @@
 // One day's counts, and the days round it at a size where each can be seen and pressed.
 import time { Date }
-import ./calendar { date_at, date_name }
+import ./calendar { date_at, date_name, place_of }
+import ./framing
 import ./journal { Counts, Reading }
 import ./legend { DayMark }
 import ./notebook
@@ -35,6 +36,7 @@ view DayButton(date: Date, reading: Reading) {
     class="plain"
     class.unwatched={reading == :unwatched}
     aria-label="{date_name(date)}: {reading_name(reading)}"
+    disabled={not framing.all_years.has(place_of(date))}
     aria-pressed={date == viewing.day}
     on.click={viewing.choose_day(date)}
   >

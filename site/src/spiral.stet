@@ -29,6 +29,12 @@ pub fn middle_angle(slot: Int) -> F64 { start_angle(slot) + day_angle / 2.0 }
 // One turn for each year, from the inside out.
 pub data Spiral { first_year: Int, last_year: Int } where first_year <= last_year
 
+// At most this many of the years, ending as near to `last_year` as they can.
+pub fn Spiral.window(self, turns: Int, last_year: Int) -> Spiral {
+  last = min(max(last_year, @first_year + turns - 1), @last_year)
+  Spiral { first_year: max(last - turns + 1, @first_year), last_year: last }
+}
+
 pub fn Spiral.start(self) -> Place { new_year(@first_year) }
 
 // The place just after the last one.

@@ -3,6 +3,7 @@ import time { Date }
 import ./calendar { date_at, place_of }
 import ./chart { chart_of, days_between }
 import ./flock { birds_of }
+import ./framing
 import ./notebook
 import ./season { Share }
 import ./spiral { Point, Spiral }
@@ -25,11 +26,8 @@ pub var is_held = false
 
 var chosen_day: Date? = none
 
-pub live birds = birds_of(notebook.shown, notebook.shown.species(), @share)
-
-live years = notebook.shown.days.keys().map(date => date.year)
-live turns = Spiral { first_year: @years.min() else 0, last_year: @years.max() else 0 }
-pub live drawn = chart_of(notebook.shown, @birds, @turns)
+pub live birds = birds_of(notebook.shown, framing.species, @share)
+pub live drawn = chart_of(notebook.shown, @birds, framing.turns)
 
 // The index of the one species that flashes.
 pub live lit: Int = @pointed_index else @birds.find_where(bird => bird.name == @chosen_name) else 0
@@ -52,11 +50,11 @@ pub live nearby_days =
   days_between(place_of(@day) - 7, place_of(@day) + 8, notebook.shown, @lit_bird?.name else "")
 
 live resting_day: Date = match @chosen_day {
-  some(date) if @turns.has(place_of(date)) => date
+  some(date) if framing.all_years.has(place_of(date)) => date
   else => notebook.shown.days.keys().max() else panic("the journal that's shown is never empty")
 }
 
-live pointed_day: Date? = if @layout == :spiral { day_under(@pointer, @turns) } else { none }
+live pointed_day: Date? = if @layout == :spiral { day_under(@pointer, framing.turns) } else { none }
 
 fn day_under(pointer: Point?, spiral: Spiral) -> Date? {
   date_at(try spiral.place_at(point_under(try pointer)))
@@ -72,12 +70,15 @@ pub fn point_away() { @pointer = none }
 
 pub fn choose(name: Str) { @chosen_name = name }
 
-pub fn choose_day(date: Date) { @chosen_day = date }
+pub fn choose_day(date: Date) {
+  @chosen_day = date
+  framing.bring_into_view(date.year)
+}
 
 // This is for the keys, which take over from a pointer that's resting on the wheel.
 pub fn walk(days: Int, years: Int) {
   date = @day.plus_days(days)?.plus_months(12 * years) else return
-  if not @turns.has(place_of(date)) { return }
+  if not framing.turns.has(place_of(date)) { return }
   choose_pointed()
   point_away()
   choose_day(date)

@@ -1,0 +1,44 @@
+// The fields for choosing species and years, which only a large journal needs.
+import text_search
+import widgets/combobox { Option }
+import ./framing { most_species, most_turns }
+
+fn option(name: Text) -> Option { Option { value: name, label: name } }
+
+pub view SpeciesPicker() {
+  var typed = ""
+  live matches = framing.all_species.filter(name => text_search.contains(name, @typed))
+
+  <div>
+    <combobox.MultiSelect
+      aria-label="Species on the wheel"
+      placeholder="Pick up to {most_species} species"
+      chosen={framing.picks.map(option)}
+      options={@matches.map(option)}
+      on.search={@typed = value}
+      on.change={framing.pick(value.map(it => it.value))}
+    />
+    if framing.picks.is_empty() {
+      <small class="muted">
+        "Showing the {most_species} most counted of your {framing.all_species.size} species."
+      </small>
+    }
+  </div>
+}
+
+pub view YearSlider() {
+  (turns, all) = (framing.turns, framing.all_years)
+
+  <label>
+    "The wheel shows {turns.first_year} to {turns.last_year}"
+    <input
+      type="range"
+      aria-label="Last year on the wheel"
+      min={all.first_year + most_turns - 1}
+      max={all.last_year}
+      value={turns.last_year}
+      on.input={framing.end_at(value)}
+    />
+    <small>"Seasons count every year, from {all.first_year} to {all.last_year}."</small>
+  </label>
+}

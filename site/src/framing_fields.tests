@@ -1,0 +1,32 @@
+import test_tabs { BrowserTab, css, role }
+import ./driving { open_journal, point_toward, seasons }
+import ./helpers { journal_of }
+
+with test_tabs
+
+fn names(tab: BrowserTab) -> Text { tab.texts(css(".season .name")).join(" ") }
+
+test "of many species, the most counted are shown until others are picked" {
+  common = ["Crow", "Dove", "Emu", "Finch", "Gull", "Hawk", "Ibis", "Jay"]
+  var journal = journal_of(common.map(name => ("2024-05-01", name, 2)))
+  journal.merge(journal_of([("2024-05-02", "Auk", 1)]))
+  tab = open_journal(journal)
+  expect names(tab) == common.join(" ")
+  expect tab.is_visible("Showing the 8 most counted of your 9 species.")
+  tab.type("Species on the wheel", "au")
+  tab.click(role(:option, "Auk"))
+  tab.reload()
+  expect names(tab) == "Auk"
+}
+
+test "a long journal shows twelve years at a time, and its seasons count them all" {
+  tab = open_journal(journal_of([("1990-03-01", "Wren", 1), ("2026-03-05", "Wren", 1)]))
+  expect tab.has_text(css(".notes"), "The wheel shows 2015 to 2026")
+  expect seasons(tab) == ["Wren | Mar 1 – Mar 5 | 2 of 2 sightings | 5 days"]
+  tab.type("Last year on the wheel", "2001")
+  point_toward(tab, 60, 166.0)
+  expect tab.texts(css(".close-up :is(h2, p)")) == ["Mar 1, 1990", "1 Wren"]
+  tab.click("Log a day")
+  tab.click("Save")
+  expect tab.has_text(css(".notes"), "The wheel shows 2016 to 2027")
+}
