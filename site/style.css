@@ -14,6 +14,10 @@
   --background: #080b14;
   --card: #0f1524;
   --popover: #121a2c;
+  --muted: #1b2439;
+  --secondary: #1f2940;
+  --accent: #1f2940;
+  --border: #232d45;
   background: var(--background);
 }
 
@@ -36,7 +40,7 @@ main {
 main > header { grid-area: header; padding: 1.25rem 0 0.9rem; }
 h1 { margin: 0; font-size: 2.2rem; font-weight: 400; font-style: italic; line-height: 1.25; }
 main > header p { margin: 0; }
-h2 { font-size: 1.25rem; font-weight: 400; }
+h2 { font: 400 1.4rem / 1.25 var(--font-heading); }
 
 .stage {
   grid-area: stage;

@@ -3,9 +3,9 @@ import browser
 import ./calendar { Run, first_slot_of, month_name, slot_at }
 import ./chart { Chart }
 import ./flock { Bird }
-import ./marks { Pen, stroke_line, stroke_run, tint, trace_run, write_along, write_round }
+import ./marks { Pen, stroke, stroke_line, stroke_run, tint, trace_run, write_along, write_round }
 import ./pose { Pose, blend }
-import ./spiral { inner_radius, middle_angle, outer_radius, polar, start_angle }
+import ./spiral { Spiral, inner_radius, middle_angle, outer_radius, polar, start_angle }
 
 const hub_radius = inner_radius - 12.0
 const season_radius = outer_radius + 5.0
@@ -21,6 +21,17 @@ pub fn paint_months(pen: Pen) {
     stroke_line(pen, polar(angle, hub_radius), polar(angle, month_radius + 8.0), 1.0, "#1e2536")
     write_round(pen, month_name(month), middle_angle(first + 15), month_radius, size, "#8f9bb3")
   }
+}
+
+// A faint line, so that a journal with few days still looks like a spiral.
+pub fn paint_track(pen: Pen, spiral: Spiral) {
+  pen.begin_path()
+  for place in spiral.start()..=spiral.end() by 3 {
+    point = polar(start_angle(slot_at(place)), spiral.radius_at(place))
+    pen.line_to(point.x, point.y)
+  }
+
+  stroke(pen, 1.0, "rgb(160 180 220 / 0.14)")
 }
 
 // A wedge of light behind the season, with a bright edge.
@@ -44,7 +55,7 @@ pub fn paint_rim(pen: Pen, chart: Chart, pose: Pose) {
     (run, glow, hue) = (sectors.run_of(index), pose.glow(index), strand.bird.hue)
     inset = Run { first: slot_at(run.first + 1), length: max(run.length - 2, 1) }
     stroke_run(pen, inset, rim_radius, 1.0, "rgb(160 180 220 / {blend(0.16, 0.5, glow)})")
-    color = tint(hue, 76.0, opacity: blend(0.62, 1.0, glow))
+    color = tint(hue, 76.0, opacity: blend(0.75, 1.0, glow))
     write_along(pen, strand.bird.name, run, name_radius, size, color)
   }
 }

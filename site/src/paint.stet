@@ -2,7 +2,7 @@
 import browser
 import ./calendar { Place, new_year, slot_at }
 import ./chart { Chart, Day }
-import ./dial { paint_months, paint_rim, paint_season }
+import ./dial { paint_months, paint_rim, paint_season, paint_track }
 import ./marks { Feather, Pen, Quill, add_bead, pearl, write_tag }
 import ./paint_rings { paint_arrivals, paint_closed_ring, paint_lanes }
 import ./plumage { feather_color, feather_size }
@@ -20,6 +20,7 @@ pub fn paint_wheel(pen: Pen, chart: Chart, lit: Int, pose: Pose) {
   pen.translate(wheel_radius, wheel_radius)
   paint_months(pen)
   paint_rim(pen, chart, pose)
+  faded(pen, 1.0 - pose.fan, () => paint_track(pen, chart.spiral))
   paint_seasons(pen, chart, pose)
   for index in 0..chart.strands.size {
     if index != lit { paint_feathers(pen, chart, index, pose) }
