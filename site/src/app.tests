@@ -1,4 +1,6 @@
-import test_tabs { css, open_tab }
+import test_tabs { css, open_tab, wait }
+import ./driving { open_page, seasons }
+import ./helpers { day }
 
 with test_tabs
 
@@ -13,4 +15,24 @@ test "the page fits a phone" {
   tab = open_tab("/")
   tab.resize(360, 740)
   expect not tab.overflows_horizontally(css("html"))
+}
+
+test "thirty years of daily counts open, and outlast a reload" {
+  set_time_limit(120s)
+  var text = "Date,Species,Count\n"
+  for index, date in day("1997-01-01").through(day("2026-12-31")) {
+    for bird in 0..4 {
+      text.add("{date},Warbler {date.month * 3 + bird},{1 + index % 7}\n")
+    }
+  }
+
+  tab = open_page()
+  tab.add_file("life.csv", "text/csv", text.bytes)
+  tab.drop_files(css("h1"), ["life.csv"])
+  tab.reload()
+  expect tab.has_text(css(".whose"), "with 10,957 days watched") and seasons(tab).size == 8
+  tab.click("Rings")
+  tab.scroll_by(css(".arrivals"), 0.0, 2000.0)
+  wait(1s)
+  expect tab.texts(css(".arrivals tbody tr > :first-child")).has("1997")
 }

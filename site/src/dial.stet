@@ -3,7 +3,9 @@ import browser
 import ./calendar { Run, first_slot_of, month_name, slot_at }
 import ./chart { Chart }
 import ./flock { Bird }
-import ./marks { Pen, stroke, stroke_line, stroke_run, tint, trace_run, write_along, write_round }
+import ./marks {
+  Pen, stroke, stroke_line, stroke_run, tint, trace_run, trace_spiral, write_along, write_round,
+}
 import ./pose { Pose, blend }
 import ./spiral { Spiral, inner_radius, middle_angle, outer_radius, polar, start_angle }
 
@@ -25,12 +27,7 @@ pub fn paint_months(pen: Pen) {
 
 // A faint line, so that a journal with few days still looks like a spiral.
 pub fn paint_track(pen: Pen, spiral: Spiral) {
-  pen.begin_path()
-  for place in spiral.start()..=spiral.end() by 3 {
-    point = polar(start_angle(slot_at(place)), spiral.radius_at(place))
-    pen.line_to(point.x, point.y)
-  }
-
+  trace_spiral(pen, spiral, spiral.start(), spiral.end())
   stroke(pen, 1.0, "rgb(160 180 220 / 0.14)")
 }
 

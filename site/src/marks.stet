@@ -1,8 +1,8 @@
 // The small things that the wheel is painted with: feathers, beads, arcs and words.
 import browser
 import math { tau }
-import ./calendar { Run }
-import ./spiral { Point, day_angle, polar, start_angle }
+import ./calendar { Place, Run, slot_at }
+import ./spiral { Point, Spiral, day_angle, polar, start_angle }
 
 pub type Pen = CanvasRenderingContext2D
 
@@ -46,6 +46,14 @@ pub fn add_bead(pen: Pen, angle: F64, radius: F64) {
   size = min(radius * day_angle * 0.38, 1.5)
   pen.move_to(center.x + size, center.y)
   pen.arc(center.x, center.y, size, 0, tau)
+}
+
+pub fn trace_spiral(pen: Pen, spiral: Spiral, from: Place, to: Place) {
+  pen.begin_path()
+  for place in from..=to by 3 {
+    point = polar(start_angle(slot_at(place)), spiral.radius_at(place))
+    pen.line_to(point.x, point.y)
+  }
 }
 
 pub fn trace_run(pen: Pen, run: Run, radius: F64) {

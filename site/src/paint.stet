@@ -1,9 +1,9 @@
 // Paints one frame of the wheel.
 import browser
-import ./calendar { Place, new_year, slot_at }
+import ./calendar { Place, new_year, slot_at, slots_per_year }
 import ./chart { Chart, Day }
 import ./dial { paint_months, paint_rim, paint_season, paint_track }
-import ./marks { Feather, Pen, Quill, add_bead, pearl, write_tag }
+import ./marks { Feather, Pen, Quill, add_bead, pearl, trace_spiral, write_tag }
 import ./paint_rings { paint_arrivals, paint_closed_ring, paint_lanes }
 import ./plumage { feather_color, feather_size }
 import ./pose { Pose, blend }
@@ -12,18 +12,23 @@ import ./spiral { Point, Spiral, middle_angle, wheel_radius }
 
 const longest_feather = 64.0
 
+// Every feather on the spiral, unlit. Painting this once leaves each frame only those that flash.
+pub fn paint_undercoat(pen: Pen, chart: Chart) {
+  begin_picture(pen)
+  unlit = Pose { glows: List.filled(chart.strands.size, 0.0), wound: 1.0 }
+  for index in 0..chart.strands.size { paint_feathers(pen, chart, index, unlit) }
+}
+
 // `lit` is the index of the species that flashes, which is painted over the others.
-pub fn paint_wheel(pen: Pen, chart: Chart, lit: Int, pose: Pose) {
-  pen.reset()
-  scale = F64(pen.canvas.width) / (2.0 * wheel_radius)
-  pen.scale(scale, scale)
-  pen.translate(wheel_radius, wheel_radius)
+pub fn paint_wheel(pen: Pen, undercoat: HTMLCanvasElement, chart: Chart, lit: Int, pose: Pose) {
+  begin_picture(pen)
   paint_months(pen)
   paint_rim(pen, chart, pose)
   faded(pen, 1.0 - pose.fan, () => paint_track(pen, chart.spiral))
   paint_seasons(pen, chart, pose)
+  faded(pen, 1.0 - pose.fan, () => lay_undercoat(pen, undercoat, chart.spiral, pose))
   for index in 0..chart.strands.size {
-    if index != lit { paint_feathers(pen, chart, index, pose) }
+    if index != lit and pose.glow(index) > 0.05 { paint_feathers(pen, chart, index, pose) }
   }
 
   if lit < chart.strands.size {
@@ -32,6 +37,26 @@ pub fn paint_wheel(pen: Pen, chart: Chart, lit: Int, pose: Pose) {
     paint_years(pen, chart.spiral)
     paint_beads(pen, chart.bare_days, place => chart.spiral.radius_at(place))
   }
+}
+
+fn begin_picture(pen: Pen) {
+  pen.reset()
+  scale = F64(pen.canvas.width) / (2.0 * wheel_radius)
+  pen.scale(scale, scale)
+  pen.translate(wheel_radius, wheel_radius)
+}
+
+fn lay_undercoat(pen: Pen, undercoat: HTMLCanvasElement, spiral: Spiral, pose: Pose) {
+  pen.save()
+  if pose.wound < 1.0 {
+    // All that has been wound lies inside the turn that comes next.
+    tip = blend(F64(spiral.start()), F64(spiral.end()), pose.wound).to_int_clamped()
+    trace_spiral(pen, spiral, tip, tip + slots_per_year)
+    pen.clip()
+  }
+
+  pen.draw_image(undercoat, -wheel_radius, -wheel_radius, 2.0 * wheel_radius, 2.0 * wheel_radius)
+  pen.restore()
 }
 
 fn paint_lit(pen: Pen, chart: Chart, lit: Int, pose: Pose) {

@@ -38,7 +38,7 @@ fn press(tab: BrowserTab, label: Str) {
 
 fn color(tab: BrowserTab, slot: Int, radius: F64) -> TestColor {
   at = on_wheel(tab, slot, radius)
-  tab.color_at(css("canvas"), at.x, at.y)
+  tab.color_at(css("#wheel"), at.x, at.y)
 }
 
 fn paint(tab: BrowserTab, slot: Int, radius: F64) -> Text {

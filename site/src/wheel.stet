@@ -2,7 +2,7 @@
 import browser
 import ./calendar { Place, place_of, slot_at }
 import ./hub { Hub }
-import ./paint { paint_wheel }
+import ./paint { paint_undercoat, paint_wheel }
 import ./pose { Pose }
 import ./spiral { Point, Spiral, middle_angle, polar, wheel_radius }
 import ./tilt { eye_distance, lean }
@@ -18,8 +18,17 @@ live goal = Pose {
   fan: if viewing.layout == :rings { 1.0 } else { 0.0 },
 }
 
+task repaint_undercoat {
+  restart on viewing.drawn, @pixels
+
+  await next_draw()
+  pen = document.element("canvas#undercoat").get_context("2d") else return
+  paint_undercoat(pen, viewing.drawn)
+}
+
 // This paints until the picture has come to rest, so a still wheel costs nothing.
 task repaint {
+  run while @pixels > 0
   restart on viewing.drawn, @goal, @pixels
 
   is_calm = Window.matches_media("(prefers-reduced-motion: reduce)")
@@ -30,7 +39,7 @@ task repaint {
     last_frame = now
     @pose = if is_calm { @goal } else { @pose.eased(@goal, seconds) }
     pen = document.element("canvas#wheel").get_context("2d") else return
-    paint_wheel(pen, viewing.drawn, viewing.lit, @pose)
+    paint_wheel(pen, document.element("canvas#undercoat"), viewing.drawn, viewing.lit, @pose)
     if @pose == @goal { return }
   }
 }
@@ -93,6 +102,7 @@ pub view Wheel() {
         aria-label={description(viewing.layout)}
         on.mount={ResizeObserver(_ => fit(element)).observe(element)}
       ></canvas>
+      <canvas id="undercoat" width={@pixels} height={@pixels} hidden></canvas>
       if viewing.lit_bird is some(bird) { <Hub bird={bird}/> }
       if viewing.layout == :spiral and @pose.wound == 1.0 {
         <Marker place={place_of(viewing.day)} spiral={viewing.drawn.spiral}/>
