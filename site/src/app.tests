@@ -36,3 +36,8 @@ test "thirty years of daily counts open, and outlast a reload" {
   wait(1s)
   expect tab.texts(css(".arrivals tbody tr > :first-child")).has("1997")
 }
+
+test "clicking and typing at random breaks nothing" {
+  set_time_limit(120s)
+  open_page().run_random_steps(60)
+}

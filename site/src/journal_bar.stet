@@ -53,6 +53,10 @@ pub view JournalBar(on.log) {
     <small class="whose muted">
       if notebook.is_sample {
         "This is a made-up yard, with {watched} watched."
+      } else if notebook.is_unsaved {
+        <span class="danger">
+          "This browser couldn't save your journal. Download it before you leave."
+        </span>
       } else {
         "Your journal, with {watched} watched. It stays in this browser."
       }

@@ -43,3 +43,21 @@ test "a file with one bad line changes nothing, and says which" {
   drop(tab, "Date,Wren\n2024-03-01,2")
   expect tab.count(css(".alert")) == 0
 }
+
+test "a journal that can't be saved says so, and can still be undone and downloaded" {
+  tab = open_page()
+  tab.set_storage_full(true)
+  for date in ["2024-03-01", "2024-03-02", "2024-03-03"] { drop(tab, "Date,Wren\n{date},2") }
+  tab.click("Undo")
+  expect tab.has_text(css(".whose"), "couldn't save your journal")
+  tab.click("More")
+  tab.click("Download as CSV")
+  expect tab.downloads()[0].text().ends_with("2024-03-01,Wren,2\r\n2024-03-02,Wren,2\r\n")
+}
+
+test "a damaged journal isn't passed off as an empty one" {
+  tab = open_page()
+  tab.store(:unsent, "journal", "oops")
+  tab.reload()
+  expect tab.is_visible("The journal saved in this browser couldn't be read.")
+}

@@ -18,6 +18,7 @@ pub live is_sample = @own.days.is_empty()
 pub live shown = if @is_sample { @example } else { @own }
 pub live can_undo = @history.can_undo()
 pub live is_unreadable = @saved.is_unreadable
+pub live is_unsaved = @saved.has_failed
 
 pub fn today() -> Date { locale.local_date(Clock.now()) else time.date(Clock.now()) }
 
