@@ -2,7 +2,7 @@
 import ./arrivals { Visit, Watched, visits }
 import ./calendar { Slot, slot_at }
 import ./journal { Journal }
-import ./season { Season, Share, Sighting, season_of }
+import ./season { Season, Share, Sighting, is_season, season_of }
 
 pub data Bird {
   key name: Text,
@@ -33,6 +33,8 @@ pub fn birds_of(journal: Journal, names: [Text], share: Share) -> List<Bird> {
 }
 
 fn bird(name: Str, take sightings: List<Sighting>, share: Share, watched: Watched) -> Bird? {
+  claim if result is some(found) { is_season(found.season, old sightings, share) }
+
   usual = try season_of(sightings, share)
   busiest = (try season_of(sightings, 50)).run
   Bird {

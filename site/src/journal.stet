@@ -31,6 +31,8 @@ pub proof fn unwatched_is_not_zero(journal: Journal, date: Date, species: Str) {
   claim if journal.days.get(date) is some(counts) {
     (reading == :zero) == ((counts.get(species) else 0) == 0)
   }
+
+  claim if reading is :seen(count) { journal.days.get(date)?.get(species) == count }
 }
 
 // The day becomes one that wasn't watched.

@@ -1,4 +1,4 @@
-import test_tabs { css, wait }
+import test_tabs { css }
 import ./driving { lit_name, on_wheel, open_page, point_toward, wheel }
 
 with test_tabs
