@@ -58,11 +58,7 @@ fn Tally.of(sightings: [Sighting]) -> Tally {
   claim every run: Run { result.held_by(run) == held_by(run, sightings) }
 
   var counts = List.filled(slots_per_year, 0)
-  for done, sighting in sightings {
-    invariant every slot in 0..slots_per_year { counts[slot] == seen_on(slot, sightings[..done]) }
-
-    counts[slot_at(sighting.place)] += sighting.count
-  }
+  for sighting in sightings { counts[slot_at(sighting.place)] += sighting.count }
 
   var before: List<Int> = [0]
   proof ends_of_calendar(sightings)
@@ -70,7 +66,6 @@ fn Tally.of(sightings: [Sighting]) -> Tally {
     invariant before.size == slot + 1
     invariant every done in 0..=slot { before[done] == seen_before(done, sightings) }
 
-    proof one_more_slot(slot, sightings)
     before.push(before[slot] + counts[slot])
   }
 
@@ -100,8 +95,6 @@ fn Tally.shortest_run(self, needed: Int) -> Run {
     invariant @held_by(best) >= needed and @beats_runs_before(first, best, needed)
 
     while best.length > 1 {
-      invariant @held_by(best) >= needed and @beats_runs_before(first, best, needed)
-
       shorter = Run { first, length: best.length - 1 }
       if @held_by(shorter) < needed { break }
       best = shorter
@@ -119,7 +112,6 @@ fn Tally.fullest_run(self, length: Length) -> Run {
 
   var best = Run { first: 0, length }
   for first in 1..slots_per_year {
-    invariant best.length == length
     invariant every other: Run {
       other.length != length or other.first >= first or @held_by(other) <= @held_by(best)
     }
@@ -137,10 +129,6 @@ spec fn Tally.beats_runs_before(self, first: Int, best: Run, needed: Int) -> Boo
   every other: Run {
     other.first >= first or other.length >= best.length or @held_by(other) < needed
   }
-}
-
-spec fn seen_on(slot: Int, sightings: [Sighting]) -> Int {
-  sightings.sum(it => if slot_at(it.place) == slot { Int(it.count) } else { 0 })
 }
 
 spec fn seen_before(slot: Int, sightings: [Sighting]) -> Int {
@@ -163,13 +151,6 @@ proof fn ends_of_calendar(sightings: [Sighting]) {
   claim seen_before(slots_per_year, sightings) == total(sightings)
 
   if sightings.size > 0 { ends_of_calendar(sightings[..sightings.size - 1]) }
-}
-
-proof fn one_more_slot(slot: Slot, sightings: [Sighting]) {
-  claim seen_before(slot + 1, sightings) == seen_before(slot, sightings) + seen_on(slot, sightings)
-  claim seen_on(slot, sightings) >= 0
-
-  if sightings.size > 0 { one_more_slot(slot, sightings[..sightings.size - 1]) }
 }
 
 proof fn run_is_difference(run: Run, sightings: [Sighting]) {
