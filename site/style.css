@@ -10,7 +10,9 @@
   --late: #ffd479;
 }
 
-:root, .dark {
+:root, body { background: #080b14; }
+
+.dark {
   --background: #080b14;
   --card: #0f1524;
   --popover: #121a2c;

@@ -1,4 +1,5 @@
 // Which species and years are on the wheel, when a journal has more than it can show clearly.
+import json { Json }
 import storage
 import ./flock { most_counted }
 import ./notebook
@@ -7,12 +8,15 @@ import ./spiral { Spiral }
 pub const most_species = 8
 pub const most_turns = 12
 
-live saved_picks = storage.slot("species", List<Text>())
+data Picks { species: List<Text> = [] }
+Picks is Json
+
+live saved_picks = storage.slot("picks", Picks {})
 var last_year: Int? = none
 
 pub live all_species = notebook.shown.species()
 pub live has_many_species = @all_species.size > most_species
-pub live picks = @saved_picks.value.filter(name => @all_species.has(name))
+pub live picks = @saved_picks.value.species.filter(name => @all_species.has(name))
 
 // Picks only count while the field that changes them is on the page.
 pub live species = if @has_many_species and not @picks.is_empty() {
@@ -26,7 +30,9 @@ pub live all_years = Spiral { first_year: @years.min() else 0, last_year: @years
 pub live turns = @all_years.window(most_turns, @last_year else @all_years.last_year)
 
 // One too many pushes out the oldest pick.
-pub fn pick(names: [Text]) { @saved_picks.set(names[max(names.size - most_species, 0)..]) }
+pub fn pick(names: [Text]) {
+  @saved_picks.set(Picks { species: names[max(names.size - most_species, 0)..] })
+}
 
 pub fn end_at(year: Int) { @last_year = year }
 
