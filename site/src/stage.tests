@@ -131,3 +131,19 @@ test "the rings and their table agree on which winters were early and late" {
   expect tab.texts(css(".arrivals tbody tr"))[2] == "2023–24 Dec 28 – Jan 2 8 days late"
   expect paint(tab, 358, 248.0) == "late" and paint(tab, 351, 248.0) == "none"
 }
+
+test "each lane is shaded for its own year's season, with a dot where that opens" {
+  tab = open_yard()
+  press(tab, "Rings")
+
+  // December 24 is in the season of 2024–25, which opens on the 20th, but not in the one before.
+  expect [paint(tab, 358, 325.0), paint(tab, 358, 266.0)] == ["dim", "none"]
+  expect paint(tab, 354, 310.5) == "early"
+}
+
+test "the close-up draws a zero, a count and an unwatched day differently" {
+  tab = open_journal(journal_of([("2024-02-29", "Wren", 0), ("2024-03-01", "Wren", 4)]))
+  expect tab.texts(css(".close-up li:has(circle)")) == ["29"]
+  expect tab.texts(css(".close-up li:has(.vane)")) == ["1"]
+  expect tab.texts(css(".close-up .unwatched")).join(" ") == "23 24 25 26 27 28 2 3 4 5 6 7 8"
+}
