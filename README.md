@@ -85,3 +85,11 @@ It's all in site/src.
 | Painting | paint, paint_rings, dial, marks |
 | State | notebook, transfer, framing, viewing |
 | Views | app, and the rest |
+
+Of Stet's parts it uses the look, data_table, undo, uploads, icons, dialog, toasts, tabs, menus and
+MultiSelect. It leaves these that might have fit:
+
+- zoomable and gestures, since a drag has to tilt the wheel. The close-up magnifies the days instead.
+- tooltips, since a day on the canvas isn't an element, and a tip would cover the feathers.
+- shortcuts, since the only keys are the arrows, and those belong to the wheel while it has the focus.
+- range_slider, since the window of years has a fixed width, and needs just one thumb.
