@@ -53,8 +53,8 @@ Where the brief is silent, the page decides as follows.
 These hold for every input to the functions that carry the rules.
 
 - **Seasons** (season.stet). A season holds the share, no shorter run anywhere round the calendar
-  does, and no run of the same length holds more. Its two totals are right, and there's a season
-  whenever a bird was seen.
+  does, no run of the same length holds more, and none that holds as many begins earlier in the year.
+  Only one run fits all that. Its two totals are right, and there's a season whenever a bird was seen.
 - **Leap days** (calendar.stet). Two dates share a position on the calendar exactly when they have the
   same month and day. The positions are in calendar order, and every date is found again from its
   year and position.
@@ -70,7 +70,7 @@ These hold for every input to the functions that carry the rules.
 
 - All that's drawn, so that a gap *looks* different from a zero, and that March 1 lies on one spoke.
   Page tests read pixels from the canvas and figures from the lists, for a journal worked out by hand.
-- That the page hands each rule the right species and share, and the last tie-break between seasons.
+- That the page hands each rule the right species and share.
 - Splitting sightings into years, finding when a bird was due, and how many days early or late it was.
 - Reading and writing CSV, the form, saving, Undo, two tabs at once, and the pointer, touch and keys.
 

@@ -27,17 +27,26 @@ pub spec fn is_season(season: Season, sightings: [Sighting], share: Share) -> Bo
     and every other: Run {
       other.length >= season.run.length or not holds_share(other, sightings, share)
     }
+    and every other: Run {
+      other.length != season.run.length or wins_tie(season.run, other, sightings)
+    }
 }
 
-// Of equally short runs, this takes the fullest, and then the one that begins first in the year.
+// Of equally short runs, the fullest wins, and then the one that begins first in the year.
+spec fn wins_tie(run: Run, other: Run, sightings: [Sighting]) -> Bool {
+  lead = held_by(run, sightings) - held_by(other, sightings)
+  lead > 0 or (lead == 0 and run.first <= other.first)
+}
+
+// The tie-breaks leave no choice, so a claim that something is the season says all there is to say.
+pub proof fn there_is_one_season(a: Season, b: Season, sightings: [Sighting], share: Share) {
+  require is_season(a, sightings, share) and is_season(b, sightings, share)
+  claim a == b
+}
+
 pub fn season_of(sightings: [Sighting], share: Share) -> Season? {
   claim (result is none) == (total(sightings) == 0)
   claim if result is some(season) { is_season(season, sightings, share) }
-  claim if result is some(season) {
-    every other: Run {
-      other.length != season.run.length or held_by(other, sightings) <= season.held
-    }
-  }
 
   tally = Tally.of(sightings)
   if tally.total() == 0 { return none }
@@ -108,6 +117,10 @@ fn Tally.fullest_run(self, length: Length) -> Run {
   claim result.length == length
   claim every other: Run {
     other.length != length or @held_by(other) <= @held_by(result)
+  }
+
+  claim every other: Run {
+    other.length != length or other.first >= result.first or @held_by(other) < @held_by(result)
   }
 
   var best = Run { first: 0, length }

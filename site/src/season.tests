@@ -23,6 +23,11 @@ test "a tie goes to the fuller run, and then to the earlier one" {
   expect season_name([("2023-09-01", 5), ("2023-04-01", 5)], 40) == "Apr 1"
 }
 
+test "a run across New Year begins late in the year, so it loses a tie" {
+  dates = ["2022-12-31", "2023-01-01", "2023-11-01", "2023-11-02"]
+  expect season_name(dates.map(date => (date, 1)), 50) == "Nov 1 – Nov 2"
+}
+
 test "a species that was never seen has no season" {
   expect season_name([], 80) == "none"
   expect season_name([("2023-04-01", 0)], 80) == "none"
