@@ -41,8 +41,10 @@ Where the brief is silent, the page decides as follows.
   whole. It's early or late by how its own season's first day compares with that of all the years
   together. That shared season tends to be wider than one year's, so verdicts lean a little late.
 - A year isn't judged if one break in the watching took over half of the usual season, or over half of
-  the wait for a late bird. It gets no lane if it has no sightings and its season wasn't watched at
-  all. A closed ring shows only a season, and no single days.
+  the wait for a late bird. A common year's empty February 29 counts as watched if the days on both
+  sides of it were.
+- A year gets no lane if it has no sightings and its season wasn't watched at all. A closed ring shows
+  only a season, and no single days.
 - Dates run from 1900 to today, and a file writes them as 2024-03-01. In a file, a blank is no count,
   X is one bird, and rows for the same species and day add up. Its days replace the same days in the
   journal, and one bad line refuses it all. Undo takes back the last 20 changes, until the page is

@@ -1,5 +1,7 @@
 // Splits a species' sightings into years, and says whether each year's season opened early or late.
-import ./calendar { Place, Run, new_year, place_of, slot_at, slots_per_year, year_at }
+import ./calendar {
+  Place, Run, is_empty_leap_day, new_year, place_of, slot_at, slots_per_year, year_at,
+}
 import ./journal { Journal }
 import ./season { Season, Share, Sighting, season_of }
 
@@ -21,8 +23,29 @@ pub fn Visit.end(self) -> Place { @from + slots_per_year }
 // The places of the days that were watched.
 pub data Watched { places: Set<Place> }
 
+// Nobody can watch on February 29 of a common year, so by itself that's no break in the watching.
+pub spec fn was_watched(place: Place, journal: Journal) -> Bool {
+  journal.has_day_at(place)
+    or (is_empty_leap_day(place)
+      and journal.has_day_at(place - 1)
+      and journal.has_day_at(place + 1))
+}
+
 pub fn Watched.of(journal: Journal) -> Watched {
-  Watched { places: Set.of(journal.days.keys().map(place_of)) }
+  claim every place: Place { result.places.has(place) == was_watched(place, journal) }
+
+  logged = Set.of(journal.places())
+  var places = copy logged
+  for place in logged {
+    invariant every other: Place {
+      places.has(other)
+        == (logged.has(other) or (was_watched(other, journal) and not _rest.has(other - 1)))
+    }
+
+    if is_empty_leap_day(place + 1) and logged.has(place + 2) { places.add(place + 1) }
+  }
+
+  Watched { places }
 }
 
 // Whether a single break in the watching took up more than half of these days.

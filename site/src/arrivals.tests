@@ -24,6 +24,20 @@ test "a leap year doesn't make the same date late" {
     == ["2022: on time", "2023: on time", "2024: on time"]
 }
 
+test "a common year that was watched every day is judged, though it has no February 29" {
+  seen = ["2022-03-01", "2024-03-01"]
+  expect report(seen, always, Run { first: 59, length: each(30, 1) })
+    == ["2022: 1 day late", "2023: not seen", "2024: 1 day late"]
+}
+
+test "a missing February 29 is part of any break that touches it" {
+  from_leap_day = Run { first: 59, length: 30 }
+  expect report(["2023-03-01"], [("2023-03-01", "2023-04-01")], from_leap_day)
+    == ["2023: too little watched"]
+  but_march_1 = [("2023-02-01", "2023-02-28"), ("2023-03-02", "2023-04-01")]
+  expect report(["2023-03-02"], but_march_1, from_leap_day) == ["2023: too little watched"]
+}
+
 test "a winter is one visit, even if the bird only comes in January" {
   from_christmas = Run { first: 359, length: 30 }
   seen = ["2021-12-20", "2022-01-15", "2023-01-04", "2023-12-25"]

@@ -54,6 +54,10 @@ pub fn date_at(place: Place) -> Date? {
   Date.of(year_at(place), month, day)
 }
 
+pub fn is_empty_leap_day(place: Place) -> Bool {
+  slot_at(place) == first_slot_of(3) - 1 and date_at(place) is none
+}
+
 pub proof fn dates_line_up(a: Date, b: Date) {
   claim (slot_of(a) == slot_of(b)) == (a.month == b.month and a.day == b.day)
   claim (slot_of(a) < slot_of(b)) == (a.month < b.month or (a.month == b.month and a.day < b.day))

@@ -2,7 +2,7 @@
 import json { Json }
 import time { Date }
 import unicode
-import ./calendar { Place, date_at, place_of }
+import ./calendar { Place, date_at, dates_line_up, place_of }
 import ./season { Sighting, total }
 
 pub type Count = Int where 0 <= it <= 1_000_000, "Enter a whole number from 0 to 1,000,000."
@@ -13,6 +13,17 @@ pub type Counts = Map<Text, Count>
 // Only the days that were watched are here.
 pub data Journal { days: Map<Date, Counts> = Map() }
 pub Journal is Json
+
+pub spec fn Journal.has_day_at(self, place: Place) -> Bool {
+  date_at(place) is some(date) and @days.has(date)
+}
+
+pub fn Journal.places(self) -> List<Place> {
+  claim every place: Place { result.has(place) == @has_day_at(place) }
+
+  prove every date, _ in @days { date_at(place_of(date)) == date } by { dates_line_up(date, date) }
+  @days.keys().map(place_of)
+}
 
 // What the journal says about one species at one place on the spiral.
 pub type Reading = no_such_day | unwatched | zero | seen(Count)
