@@ -48,16 +48,33 @@ pub fn Watched.of(journal: Journal) -> Watched {
   Watched { places }
 }
 
+spec fn Watched.is_break(self, start: Int, end: Int) -> Bool {
+  every place in start..end { not @places.has(place) }
+}
+
 // Whether a single break in the watching took up more than half of these days.
+spec fn Watched.misses_most(self, from: Int, days: Int) -> Bool {
+  any last in from..from + days {
+    any first in from..=last { (last + 1 - first) * 2 > days and @is_break(first, last + 1) }
+  }
+}
+
 fn Watched.has_long_break(self, from: Place, days: Int) -> Bool {
+  claim result == @misses_most(from, days)
   claim result or days <= 0 or any place in from..from + days { @places.has(place) }
 
   var missed = 0
   for place in from..from + days {
     invariant missed == 0 or missed * 2 <= days
     invariant missed == place - from or any earlier in from..place { @places.has(earlier) }
+    invariant 0 <= missed <= place - from and @is_break(place - missed, place)
+    invariant missed == place - from or @places.has(place - missed - 1)
+    invariant every end in from..=place {
+      every start in from..end { (end - start) * 2 <= days or not @is_break(start, end) }
+    }
 
     missed = if @places.has(place) { 0 } else { missed + 1 }
+    prove @is_break(place + 1 - missed, place + 1)
     if missed * 2 > days { return true }
   }
 
@@ -65,7 +82,12 @@ fn Watched.has_long_break(self, from: Place, days: Int) -> Bool {
 }
 
 // How many days before the usual season a species' year begins.
-fn lead(usual: Run) -> Int { (slots_per_year - usual.length) / 2 }
+fn lead(usual: Run) -> Int {
+  // As many days follow the season, or one more.
+  claim result <= slots_per_year - result - usual.length <= result + 1
+
+  (slots_per_year - usual.length) / 2
+}
 
 // The year of the visit that a place belongs to.
 fn visit_year(place: Place, usual: Run) -> Int { year_at(place - usual.first + lead(usual)) }
@@ -96,8 +118,38 @@ fn visit(year: Int, own: Season?, usual: Run, watched: Watched) -> Visit {
   }
 }
 
+// Whether a year's own season opens this many days after the usual one, and lies within that year.
+spec fn is_delay(days: Int, own: Run?, usual: Run) -> Bool {
+  own is some(run)
+    and (usual.first + days).floor_mod(slots_per_year) == run.first
+    and 0 <= lead(usual) + days <= slots_per_year - run.length
+}
+
+// What each verdict means.
+spec fn is_verdict(verdict: Timing, own: Run?, usual: Run, due: Int, watched: Watched) -> Bool {
+  if watched.misses_most(due, usual.length) { return verdict == :unsure }
+  match verdict {
+    :early(days) => days > 0 and is_delay(-days, own, usual)
+    :on_time => is_delay(0, own, usual)
+    :late(days) => days > 0 and is_delay(days, own, usual) and not watched.misses_most(due, days)
+    :unsure => any days in 1..slots_per_year {
+      is_delay(days, own, usual) and watched.misses_most(due, days)
+    }
+    :all_year => own is not none and every days: Int { not is_delay(days, own, usual) }
+    :not_seen => own is none
+  }
+}
+
 // `due` is the place where the usual season opens in this year.
 fn timing(own: Run?, usual: Run, due: Place, watched: Watched) -> Timing {
+  claim is_verdict(result, own, usual, due, watched)
+
+  // A year that was watched every day is judged.
+  spec from = due - lead(usual)
+  claim if every place in from..from + slots_per_year { watched.places.has(place) } {
+    result != :unsure
+  }
+
   // A bird is never called late, or missing, when nobody was there to see it.
   claim if result is :late(days) {
     any place in due..due + days { watched.places.has(place) }
