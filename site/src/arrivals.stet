@@ -3,7 +3,7 @@ import ./calendar {
   Place, Run, is_empty_leap_day, new_year, place_of, slot_at, slots_per_year, year_at,
 }
 import ./journal { Journal }
-import ./season { Season, Share, Sighting, season_of }
+import ./season { Season, Share, Sighting, is_season, season_of, total }
 
 pub type Timing =
   | early(days: Int)
@@ -89,23 +89,95 @@ fn lead(usual: Run) -> Int {
   (slots_per_year - usual.length) / 2
 }
 
-// The year of the visit that a place belongs to.
-fn visit_year(place: Place, usual: Run) -> Int { year_at(place - usual.first + lead(usual)) }
+// The place where one of a species' years begins.
+spec fn start_of(year: Int, usual: Run) -> Int { year * slots_per_year + usual.first - lead(usual) }
 
-// `usual` is the season of all the years together. This leaves out a year that has no sightings,
-// and in which the usual season wasn't watched at all.
+spec fn is_in_year(place: Int, year: Int, usual: Run) -> Bool {
+  start_of(year, usual) <= place < start_of(year, usual) + slots_per_year
+}
+
+spec fn seen_in(year: Int, sightings: [Sighting], usual: Run) -> [Sighting] {
+  sightings.filter(it => is_in_year(it.place, year, usual))
+}
+
+// The year of the visit that a place belongs to.
+fn visit_year(place: Place, usual: Run) -> Int {
+  claim is_in_year(place, result, usual)
+
+  year_at(place - usual.first + lead(usual))
+}
+
+// A visit has the season of its own year's sightings, and the verdict on that season.
+spec fn is_visit(
+  found: Visit,
+  sightings: [Sighting],
+  usual: Run,
+  share: Share,
+  watched: Watched,
+) -> Bool {
+  seen = seen_in(found.year, sightings, usual)
+  has_own_season = if found.season is some(own) {
+    total(seen) > 0 and is_season(own, seen, share)
+  } else {
+    total(seen) == 0
+  }
+
+  due = found.year * slots_per_year + usual.first
+  found.from == start_of(found.year, usual)
+    and has_own_season
+    and is_verdict(found.timing, found.season?.run, usual, due, watched)
+}
+
+// A year is listed if the bird was seen in it, or if any of its usual season was watched.
+spec fn is_listed(year: Int, sightings: [Sighting], usual: Run, watched: Watched) -> Bool {
+  seen_in(year, sightings, usual).size > 0
+    or any place in watched.places { usual.has(slot_at(place)) and is_in_year(place, year, usual) }
+}
+
+// Each year that's to be listed is there once, in order, and no other is.
+pub spec fn are_visits(
+  found: [Visit],
+  sightings: [Sighting],
+  usual: Run,
+  share: Share,
+  watched: Watched,
+) -> Bool {
+  every it in found { is_visit(it, sightings, usual, share, watched) }
+    and every at in 1..found.size { found[at - 1].year < found[at].year }
+    and every year: Int {
+      is_listed(year, sightings, usual, watched) == any it in found { it.year == year }
+    }
+}
+
+// `usual` is the season of all the years together.
 pub fn visits(sightings: [Sighting], usual: Run, share: Share, watched: Watched) -> List<Visit> {
+  claim are_visits(result, sightings, usual, share, watched)
+
+  by_year = split_by_year(sightings, usual, watched)
+  found = by_year.map((year, seen) => visit(year, season_of(seen, share), usual, watched))
+  found.sorted_by(it => it.year)
+}
+
+fn split_by_year(sightings: [Sighting], usual: Run, watched: Watched) -> Map<Int, List<Sighting>> {
+  claim every year, seen in result { seen == seen_in(year, sightings, usual) }
+  claim every year: Int {
+    result.has(year) == is_listed(year, sightings, usual, watched)
+  }
+
   var by_year = Map<Int, List<Sighting>>()
   for place in watched.places {
     if usual.has(slot_at(place)) { by_year[visit_year(place, usual)] = [] }
   }
 
-  for sighting in sightings {
+  for at, sighting in sightings {
+    invariant every year: Int {
+      (by_year.get(year) else []) == seen_in(year, sightings[..at], usual)
+    }
+
     by_year.get_or_insert(visit_year(sighting.place, usual), []).push(sighting)
   }
 
-  found = by_year.map((year, seen) => visit(year, season_of(seen, share), usual, watched))
-  found.sorted_by(it => it.year)
+  by_year
 }
 
 fn visit(year: Int, own: Season?, usual: Run, watched: Watched) -> Visit {
