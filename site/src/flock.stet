@@ -1,8 +1,8 @@
 // Gathers all that the page shows about each species.
-import ./arrivals { Visit, Watched, visits }
+import ./arrivals { Visit, Watched, are_visits, visits }
 import ./calendar { Slot, slot_at }
 import ./journal { Journal }
-import ./season { Season, Share, Sighting, is_season, season_of }
+import ./season { Season, Share, Sighting, is_season, season_of, total }
 
 pub data Bird {
   key name: Text,
@@ -16,11 +16,25 @@ pub data Bird {
   hue: F64 = 0.0,
 }
 
+// Its season, and each year's season and verdict, are those of its own sightings.
+pub spec fn has_own_seasons(it: Bird, share: Share, watched: Watched) -> Bool {
+  is_season(it.season, it.sightings, share)
+    and are_visits(it.visits, it.sightings, it.season.run, share, watched)
+}
+
 const violet = 275.0
 
 // The birds come in the order of their peaks, and their hues make one rainbow round the year. A
 // species that was never seen is left out.
 pub fn birds_of(journal: Journal, names: [Text], share: Share) -> List<Bird> {
+  // Each of the species that was seen is there, and no other is.
+  claim is_permutation(
+    result.map(it => it.name),
+    names.filter(name => total(journal.sightings_of(name)) > 0),
+  )
+  claim every it in result { it.sightings == journal.sightings_of(it.name) }
+  claim every it in result { has_own_seasons(it, share, Watched.of(journal)) }
+
   watched = Watched.of(journal)
   var birds = names.filter_map(name => bird(name, journal.sightings_of(name), share, watched))
   birds.sort_by(it => (it.peak, it.name[..]))
@@ -33,7 +47,12 @@ pub fn birds_of(journal: Journal, names: [Text], share: Share) -> List<Bird> {
 }
 
 fn bird(name: Str, take sightings: List<Sighting>, share: Share, watched: Watched) -> Bird? {
-  claim if result is some(found) { is_season(found.season, old sightings, share) }
+  claim (result is none) == (total(old sightings) == 0)
+  claim if result is some(found) {
+    found.name == name
+      and found.sightings == old sightings
+      and has_own_seasons(found, share, watched)
+  }
 
   usual = try season_of(sightings, share)
   busiest = (try season_of(sightings, 50)).run

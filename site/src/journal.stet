@@ -84,6 +84,11 @@ pub fn Journal.sightings_of(self, species: Str) -> List<Sighting> {
     count == 0 or result.has(Sighting { place: place_of(date), count: u32(count) })
   }
 
+  // No bird is made up.
+  claim every it in result {
+    @reading(it.place, species) is :seen(count) and count == it.count
+  }
+
   var sightings = List<Sighting>()
   for date, counts in @days {
     count = counts.get(species) else 0
