@@ -29,6 +29,8 @@ pub fn Journal.places(self) -> List<Place> {
 pub type Reading = no_such_day | unwatched | zero | seen(Count)
 
 pub fn Journal.reading(self, place: Place, species: Str) -> Reading {
+  claim (result == :no_such_day) == (date_at(place) is none)
+
   date = date_at(place) else return :no_such_day
   counts = @days.get(date) else return :unwatched
   count = counts.get(species) else 0

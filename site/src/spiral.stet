@@ -1,6 +1,7 @@
 // Where each day lies on the wheel, which is 1,000 units across and has its center at the origin.
 import math { tau }
-import ./calendar { Place, Slot, new_year, slot_at, slots_per_year }
+import time { Date }
+import ./calendar { Place, Slot, new_year, place_of, slot_at, slots_per_year }
 
 pub const wheel_radius = 500.0
 pub const inner_radius = 160.0
@@ -31,6 +32,15 @@ pub data Spiral { first_year: Int, last_year: Int } where first_year <= last_yea
 
 // At most this many of the years, ending as near to `last_year` as they can.
 pub fn Spiral.window(self, turns: Int, last_year: Int) -> Spiral {
+  require turns > 0
+  claim @first_year <= result.first_year and result.last_year <= @last_year
+  claim result.last_year - result.first_year + 1 == min(turns, @last_year - @first_year + 1)
+
+  // Any year can be brought into view.
+  claim if @first_year <= last_year <= @last_year {
+    result.first_year <= last_year <= result.last_year
+  }
+
   last = min(max(last_year, @first_year + turns - 1), @last_year)
   Spiral { first_year: max(last - turns + 1, @first_year), last_year: last }
 }
@@ -41,6 +51,14 @@ pub fn Spiral.start(self) -> Place { new_year(@first_year) }
 pub fn Spiral.end(self) -> Place { new_year(@last_year + 1) }
 
 pub fn Spiral.has(self, place: Place) -> Bool { @start() <= place < @end() }
+
+pub proof fn spiral_has_its_years(first: Date, last: Date, date: Date) {
+  require first.year <= last.year
+  spec spiral = Spiral { first_year: first.year, last_year: last.year }
+  spec is_its_year = first.year <= date.year <= last.year
+  claim (spiral.start() <= place_of(date) < spiral.end()) == is_its_year
+  claim spiral.has(place_of(date)) == is_its_year
+}
 
 // The distance between two turns. The last turn needs as much again outside it, for its feathers.
 pub fn Spiral.pitch(self) -> F64 {
