@@ -1,9 +1,11 @@
 // Splits a species' sightings into years, and says whether each year's season opened early or late.
+import time { Date }
 import ./calendar {
-  Place, Run, is_empty_leap_day, new_year, place_of, slot_at, slots_per_year, year_at,
+  Place, Run, is_empty_leap_day, new_year, only_leap_days_are_empty, place_of, slot_at,
+  slots_per_year, year_at,
 }
 import ./journal { Journal }
-import ./season { Season, Share, Sighting, is_season, season_of, total }
+import ./season { Season, Share, Sighting, is_season, season_ends_are_sightings, season_of, total }
 
 pub type Timing =
   | early(days: Int)
@@ -239,6 +241,59 @@ fn timing(own: Run?, usual: Run, due: Place, watched: Watched) -> Timing {
   if delay < 0 { return :early(-delay) }
   if delay == 0 { return :on_time }
   if watched.has_long_break(due, delay) { :unsure } else { :late(delay) }
+}
+
+// These two say what a birder could check in her journal, without knowing how a verdict is reached.
+pub proof fn verdict_fits_the_counts(
+  found: Visit,
+  sightings: [Sighting],
+  usual: Run,
+  share: Share,
+  watched: Watched,
+) {
+  require is_visit(found, sightings, usual, share, watched)
+
+  spec due = found.year * slots_per_year + usual.first
+
+  // If a bird is so many days early or late, then she counted it on just that day of that year.
+  claim if found.timing.days_late() is some(days) {
+    any it in sightings { it.count > 0 and it.place == due + days }
+  }
+
+  // It's never "not seen" in a year when she counted it.
+  claim if found.timing == :not_seen {
+    every it in sightings { it.count == 0 or not is_in_year(it.place, found.year, usual) }
+  }
+
+  if found.season is some(own) and found.timing.days_late() is some(days) {
+    seen = seen_in(found.year, sightings, usual)
+    season_ends_are_sightings(own, seen, share)
+    prove is_delay(days, own.run, usual)
+    prove every it in seen { slot_at(it.place) != own.run.first or it.place == due + days }
+  }
+}
+
+// If she logged every date from `first` to `last`, then each year between them is judged.
+pub proof fn daily_watching_is_enough(
+  found: Visit,
+  sightings: [Sighting],
+  usual: Run,
+  share: Share,
+  journal: Journal,
+  first: Date,
+  last: Date,
+) {
+  require is_visit(found, sightings, usual, share, Watched.of(journal))
+  require every date: Date {
+    journal.days.has(date) or not (place_of(first) <= place_of(date) <= place_of(last))
+  }
+
+  require place_of(first) <= found.from and found.from + slots_per_year - 1 <= place_of(last)
+  claim found.timing != :unsure
+
+  prove every place in place_of(first)..=place_of(last) { was_watched(place, journal) } by {
+    only_leap_days_are_empty(place, first, last)
+  }
 }
 
 pub fn Timing.label(self) -> Text {

@@ -66,6 +66,19 @@ pub proof fn dates_line_up(a: Date, b: Date) {
   claim date_at(place_of(a)) == a
 }
 
+pub proof fn only_leap_days_are_empty(place: Place, first: Date, last: Date) {
+  require place_of(first) <= place <= place_of(last)
+  claim if date_at(place) is none {
+    is_empty_leap_day(place)
+      and place_of(first) < place < place_of(last)
+      and date_at(place - 1) is not none
+      and date_at(place + 1) is not none
+  }
+
+  dates_line_up(first, last)
+  dates_line_up(last, first)
+}
+
 pub fn month_name(month: time.Month) -> Text { time.month_names[month - 1].first_bytes(3) }
 
 // Such as "Mar 1".

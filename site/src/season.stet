@@ -44,6 +44,28 @@ pub proof fn there_is_one_season(a: Season, b: Season, sightings: [Sighting], sh
   claim a == b
 }
 
+// A season never opens or closes on a date when the bird wasn't seen.
+pub proof fn season_ends_are_sightings(season: Season, sightings: [Sighting], share: Share) {
+  require total(sightings) > 0 and is_season(season, sightings, share)
+  claim any it in sightings { it.count > 0 and slot_at(it.place) == season.run.first }
+  claim any it in sightings { it.count > 0 and slot_at(it.place) == season.run.last() }
+
+  run = season.run
+  first_day = Run { first: run.first, length: 1 }
+  last_day = Run { first: run.last(), length: 1 }
+  if run.length > 1 {
+    but_first = Run { first: slot_at(run.first + 1), length: run.length - 1 }
+    but_last = Run { first: run.first, length: run.length - 1 }
+    runs_add_up(run, first_day, but_first, sightings)
+    runs_add_up(run, last_day, but_last, sightings)
+    prove not holds_share(but_first, sightings, share)
+    prove not holds_share(but_last, sightings, share)
+  }
+
+  prove held_by(first_day, sightings) > 0
+  prove held_by(last_day, sightings) > 0
+}
+
 pub fn season_of(sightings: [Sighting], share: Share) -> Season? {
   claim (result is none) == (total(sightings) == 0)
   claim if result is some(season) { is_season(season, sightings, share) }
@@ -170,4 +192,14 @@ proof fn run_is_difference(run: Run, sightings: [Sighting]) {
   claim held_by(run, sightings) == seen_between(run, sightings)
 
   if sightings.size > 0 { run_is_difference(run, sightings[..sightings.size - 1]) }
+}
+
+proof fn runs_add_up(whole: Run, a: Run, b: Run, sightings: [Sighting]) {
+  require every slot: Slot {
+    whole.has(slot) == (a.has(slot) or b.has(slot)) and not (a.has(slot) and b.has(slot))
+  }
+
+  claim held_by(whole, sightings) == held_by(a, sightings) + held_by(b, sightings)
+
+  if sightings.size > 0 { runs_add_up(whole, a, b, sightings[..sightings.size - 1]) }
 }

@@ -54,6 +54,7 @@ pub fn Spiral.has(self, place: Place) -> Bool { @start() <= place < @end() }
 
 pub proof fn spiral_has_its_years(first: Date, last: Date, date: Date) {
   require first.year <= last.year
+
   spec spiral = Spiral { first_year: first.year, last_year: last.year }
   spec is_its_year = first.year <= date.year <= last.year
   claim (spiral.start() <= place_of(date) < spiral.end()) == is_its_year
