@@ -16,7 +16,11 @@ pub fn open_page() -> BrowserTab {
 
 // The pixel in the middle of a slot, at a radius where the wheel's own is 500.
 pub fn on_wheel(tab: BrowserTab, slot: Int, radius: F64) -> Point {
-  scale = tab.bounding_box(wheel()).width / 1000.0
+  pixel_at(tab.bounding_box(wheel()).width, slot, radius)
+}
+
+pub fn pixel_at(wheel_width: F64, slot: Int, radius: F64) -> Point {
+  scale = wheel_width / 1000.0
   angle = (F64(slot) + 0.5) / 366.0 * tau
   Point { x: (500.0 + radius * angle.sin()) * scale, y: (500.0 - radius * angle.cos()) * scale }
 }

@@ -42,17 +42,19 @@ pub fn paint_lanes(pen: Pen, strand: Strand, ring: Band) {
 // A dashed line marks where the usual season opens, and a bar joins each year's opening to it.
 pub fn paint_arrivals(pen: Pen, strand: Strand, ring: Band) {
   usual = strand.bird.season.run
-  for index, visit in strand.lanes {
-    paint_arrival(pen, visit, usual, ring.lane(index, strand.lanes.size))
-  }
-
   angle = start_angle(usual.first)
-  pen.set_line_dash([4, 3])
-  stroke_line(pen, polar(angle, ring.inner), polar(angle, ring.outer()), 1.4, "white")
-  pen.set_line_dash(List<F64>())
+  for index, visit in strand.lanes {
+    lane = ring.lane(index, strand.lanes.size)
+    room = lane.between_beads()
+    paint_arrival(pen, visit, usual, lane)
+    pen.set_line_dash([4, 3])
+    stroke_line(pen, polar(angle, room.inner), polar(angle, room.outer()), 1.4, "white")
+    pen.set_line_dash(List<F64>())
+  }
 }
 
 fn paint_arrival(pen: Pen, visit: Visit, usual: Run, lane: Band) {
+  radius = lane.between_beads().middle()
   delay = visit.timing.days_late()
   color = match visit.timing {
     :early(_) => early_color
@@ -63,16 +65,16 @@ fn paint_arrival(pen: Pen, visit: Visit, usual: Run, lane: Band) {
   // The words go opposite the season, where there are fewest feathers.
   opposite = start_angle(usual.first + usual.length / 2) + tau / 2.0
   words = "{visit.name(usual)} · {visit.timing.label()}"
-  write_round(pen, words, opposite, lane.middle() + 2.0, min(lane.width * 0.6, 17.0), color)
+  write_round(pen, words, opposite, radius, min(lane.width * 0.6, 17.0), color)
 
   days = delay else return
   if days != 0 {
     between = Run { first: slot_at(usual.first + min(days, 0)), length: days.abs() }
-    stroke_run(pen, between, lane.middle(), 6.0, night)
-    stroke_run(pen, between, lane.middle(), 3.0, color)
+    stroke_run(pen, between, radius, 6.0, night)
+    stroke_run(pen, between, radius, 3.0, color)
   }
 
-  opening = polar(start_angle(usual.first + days), lane.middle())
+  opening = polar(start_angle(usual.first + days), radius)
   pen.begin_path()
   pen.arc(opening.x, opening.y, min(lane.width * 0.3, 7.0), 0, tau)
   pen.fill_style = color

@@ -16,6 +16,18 @@ pub fn Band.lane(self, index: Int, count: Int) -> Band {
   Band { inner: @inner + width * F64(index), width }
 }
 
+// A lane's beads lie this far from its inner edge.
+const bead_inset = 2.0
+
+// This is a bead's radius, and about a pixel more.
+const bead_clearance = 2.5
+
+// The room between a lane's row of beads and the next lane's. Anything pale has to stay in it, or
+// it could fill a gap and pass for a zero.
+pub fn Band.between_beads(self) -> Band {
+  Band { inner: @inner + bead_inset + bead_clearance, width: @width - 2.0 * bead_clearance }
+}
+
 // An open ring is as wide as this many closed ones.
 const open_width = 11.0
 
@@ -34,7 +46,7 @@ pub fn perch(place: Place, strand: Strand, spiral: Spiral, ring: Band, fan: F64)
   index = try strand.lanes.find_where(visit => visit.from <= place < visit.end())
   lane = ring.lane(index, strand.lanes.size)
   Band {
-    inner: blend(turn.inner, lane.inner + 2.0, fan),
+    inner: blend(turn.inner, lane.inner + bead_inset, fan),
     width: blend(turn.width, lane.width * 0.85, fan),
   }
 }

@@ -123,13 +123,13 @@ test "the rings and their table agree on which winters were early and late" {
     "2022–23 – too little watched",
   ]
 
-  // These are December 17, 24 and 30. The lane of 2023–24 is at 248, and the next at 306.7.
+  // These are December 17, 24 and 30. The bar of 2023–24 is at 250, and the next at 308.7.
   slots = [351, 358, 364]
-  expect slots.map(slot => paint(tab, slot, 306.7)) == ["none", "early", "dim"]
+  expect slots.map(slot => paint(tab, slot, 308.7)) == ["none", "early", "dim"]
   tab.type("Share of sightings", "100")
   wait(1s)
   expect tab.texts(css(".arrivals tbody tr"))[2] == "2023–24 Dec 28 – Jan 2 8 days late"
-  expect paint(tab, 358, 248.0) == "late" and paint(tab, 351, 248.0) == "none"
+  expect paint(tab, 358, 250.0) == "late" and paint(tab, 351, 250.0) == "none"
 }
 
 test "each lane is shaded for its own year's season, with a dot where that opens" {
@@ -138,7 +138,7 @@ test "each lane is shaded for its own year's season, with a dot where that opens
 
   // December 24 is in the season of 2024–25, which opens on the 20th, but not in the one before.
   expect [paint(tab, 358, 325.0), paint(tab, 358, 266.0)] == ["dim", "none"]
-  expect paint(tab, 354, 310.5) == "early"
+  expect paint(tab, 354, 312.5) == "early"
 }
 
 test "the close-up draws a zero, a count and an unwatched day differently" {
