@@ -28,6 +28,7 @@ fn open_yard() -> BrowserTab {
 fn sharp(tab: BrowserTab) -> BrowserTab {
   tab.resize(1280, 800, pixel_ratio: 3.0)
   wait(3s)
+  expect tab.attribute(css("#wheel"), "width") == "2388"
   tab
 }
 
@@ -139,6 +140,20 @@ test "each lane is shaded for its own year's season, with a dot where that opens
   // December 24 is in the season of 2024–25, which opens on the 20th, but not in the one before.
   expect [paint(tab, 358, 325.0), paint(tab, 358, 266.0)] == ["dim", "none"]
   expect paint(tab, 354, 312.5) == "early"
+}
+
+test "the dashed line marks the usual opening, and stops short of each row of beads" {
+  tab = open_yard()
+  press(tab, "Rings")
+
+  // It runs between December 27 and 28. The beads of 2022–23 would be at 162, had she watched.
+  is_white = [162.0, 166.5].map(radius => {
+    (before, after) = (on_wheel(tab, 361, radius), on_wheel(tab, 362, radius))
+    found = tab.color_at(css("#wheel"), (before.x + after.x) / 2.0, (before.y + after.y) / 2.0)
+    min(found.g, found.a) > 200
+  })
+
+  expect is_white == [false, true]
 }
 
 test "the close-up draws a zero, a count and an unwatched day differently" {

@@ -53,6 +53,14 @@ fn fit(canvas: HTMLCanvasElement) {
   @pixels = (F64(canvas.client_width) * window.device_pixel_ratio).round().to_int_clamped(0, 2400)
 }
 
+// Zooming, or moving to another screen, can change the pixels without changing the canvas's size.
+task follow_pixel_ratio {
+  loop {
+    _ = await window.match_media("(resolution: {window.device_pixel_ratio}dppx)").next_change()
+    fit(document.element("canvas#wheel"))
+  }
+}
+
 fn point_of(event: PointerEvent) -> Point {
   scale = 2.0 * wheel_radius / event.width
   Point { x: event.x * scale - wheel_radius, y: event.y * scale - wheel_radius }

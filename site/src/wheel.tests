@@ -1,4 +1,4 @@
-import test_tabs { css }
+import test_tabs { css, wait }
 import ./driving { lit_name, on_wheel, open_page, point_toward, wheel }
 
 with test_tabs
@@ -58,4 +58,15 @@ test "the rings come with a table of the lit species' years" {
     == "2026 2025 2024 2023 2022 2021 2020"
   tab.click("Spiral")
   expect tab.count(css(".arrivals")) == 0
+}
+
+test "the canvas follows the screen's pixels, even if the window keeps its size" {
+  tab = open_page()
+  widths = [1.0, 2.0, 1.5, 1.0].map(ratio => {
+    tab.resize(1280, 800, pixel_ratio: ratio)
+    wait(1s)
+    tab.attribute(css("#wheel"), "width") else "none"
+  })
+
+  expect widths == ["796", "1592", "1194", "796"]
 }
