@@ -1,5 +1,6 @@
 import test_tabs { BrowserTab, css, wait }
-import ./driving { on_wheel, open_page, point_toward, wheel }
+import ./driving { on_wheel, open_journal, open_page, point_toward, wheel }
+import ./helpers { journal_of }
 
 with test_tabs
 
@@ -37,4 +38,18 @@ test "the arrow keys walk by days and years, and stop at the spiral's ends" {
   }
 
   expect days == ["Feb 29, 2020", "Feb 29, 2020", "Feb 28, 2021", "Mar 1, 2021"]
+}
+
+// Here a day on the innermost turn is one pixel wide, so only the close-up can show a lone gap.
+test "on the smallest screen the close-up tells the lit species' zero from a gap, in both views" {
+  tab = open_journal(journal_of([("2023-02-28", "Junco", 2), ("2023-03-02", "Wren", 4)]))
+  tab.resize(320, 568)
+  tab.click(each("Spiral", "Rings"))
+  for (species, zero, seen) in [("Wren", "28", "2"), ("Junco", "2", "28")] {
+    tab.click(species)
+    expect tab.texts(css(".close-up li:has(circle)")) == [zero]
+    expect tab.texts(css(".close-up li:has(.vane)")) == [seen]
+    expect tab.bounding_box(css(".close-up circle")).width >= 4.0
+    expect tab.is_visible("Mar 1, 2023: didn't watch")
+  }
 }

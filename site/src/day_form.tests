@@ -43,6 +43,19 @@ test "a day can be made a zero or unwatched, and Undo takes back each" {
   expect close_up(tab) == ["May 3, 2026", "1 Wren"] and not tab.is_visible("Undo")
 }
 
+test "Undo takes back the last twenty changes" {
+  set_time_limit(120s)
+  tab = open_wrens()
+  for count in 2..=22 {
+    tab.click("Edit this day")
+    tab.type(role(:field, "Wren"), "{count}")
+    tab.click("Save")
+  }
+
+  for _ in 0..20 { tab.click("Undo") }
+  expect close_up(tab) == ["May 3, 2026", "2 Wren"] and not tab.is_visible("Undo")
+}
+
 test "the counts follow the date until one has been typed" {
   tab = open_wrens()
   tab.click("Log a day")
