@@ -67,13 +67,10 @@ fn Watched.has_long_break(self, from: Place, days: Int) -> Bool {
 
   var missed = 0
   for place in from..from + days {
+    // `missed` is the length of the break that reaches up to this place.
     invariant missed == 0 or missed * 2 <= days
-    invariant missed == place - from or any earlier in from..place { @places.has(earlier) }
     invariant 0 <= missed <= place - from and @is_break(place - missed, place)
     invariant missed == place - from or @places.has(place - missed - 1)
-    invariant every end in from..=place {
-      every start in from..end { (end - start) * 2 <= days or not @is_break(start, end) }
-    }
 
     missed = if @places.has(place) { 0 } else { missed + 1 }
     prove @is_break(place + 1 - missed, place + 1)
@@ -269,6 +266,8 @@ pub proof fn verdict_fits_the_counts(
     seen = seen_in(found.year, sightings, usual)
     season_ends_are_sightings(own, seen, share)
     prove is_delay(days, own.run, usual)
+
+    // A year has each slot once, so a sighting on the opening slot is on the opening day.
     prove every it in seen { slot_at(it.place) != own.run.first or it.place == due + days }
   }
 }

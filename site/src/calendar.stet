@@ -74,9 +74,6 @@ pub proof fn only_leap_days_are_empty(place: Place, first: Date, last: Date) {
       and date_at(place - 1) is not none
       and date_at(place + 1) is not none
   }
-
-  dates_line_up(first, last)
-  dates_line_up(last, first)
 }
 
 pub fn month_name(month: time.Month) -> Text { time.month_names[month - 1].first_bytes(3) }

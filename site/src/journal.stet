@@ -21,7 +21,6 @@ pub spec fn Journal.has_day_at(self, place: Place) -> Bool {
 pub fn Journal.places(self) -> List<Place> {
   claim every place: Place { result.has(place) == @has_day_at(place) }
 
-  prove every date, _ in @days { date_at(place_of(date)) == date } by { dates_line_up(date, date) }
   @days.keys().map(place_of)
 }
 

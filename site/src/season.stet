@@ -58,12 +58,13 @@ pub proof fn season_ends_are_sightings(season: Season, sightings: [Sighting], sh
     but_last = Run { first: run.first, length: run.length - 1 }
     runs_add_up(run, first_day, but_first, sightings)
     runs_add_up(run, last_day, but_last, sightings)
+
+    // Without either end, the run would be too short to hold the share.
     prove not holds_share(but_first, sightings, share)
-    prove not holds_share(but_last, sightings, share)
+      and not holds_share(but_last, sightings, share)
   }
 
-  prove held_by(first_day, sightings) > 0
-  prove held_by(last_day, sightings) > 0
+  prove held_by(first_day, sightings) > 0 and held_by(last_day, sightings) > 0
 }
 
 pub fn season_of(sightings: [Sighting], share: Share) -> Season? {
@@ -100,6 +101,7 @@ fn Tally.of(sightings: [Sighting]) -> Tally {
     before.push(before[slot] + counts[slot])
   }
 
+  // What a run holds is the difference between two of these totals.
   prove every run: Run { held_by(run, sightings) == seen_between(run, sightings) } by {
     run_is_difference(run, sightings)
   }
