@@ -52,29 +52,52 @@ Where the brief is silent, the page decides as follows.
 
 ## What's proved
 
-These hold for every input to the functions that carry the rules.
+The proofs reach the functions that the page calls: `birds_of`, `chart_of` and `days_between`. They
+hold for every journal and share, in any call that returns, and they stop where painting begins.
 
 - **Seasons** (season.stet). A season holds the share, no shorter run anywhere round the calendar
   does, no run of the same length holds more, and none that holds as many begins earlier in the year.
-  Only one run fits all that. Its two totals are right, and there's a season whenever a bird was seen.
+  Only one run fits all that, and the bird was seen on its first and last dates. Its two totals are
+  right, and there's a season whenever a bird was seen.
+- **Each bird** (flock.stet). Of the species that the page asks for, just those that were seen are
+  listed. Each has its own counts from the journal, and the season of those counts.
+- **Each year** (arrivals.stet). A year's own season is the season, as above, of just that year's
+  sightings. A year is listed exactly when the bird was seen in it or any of its usual season was
+  watched. It's listed once, and in order.
+- **Early and late** (arrivals.stet). The number of days is that from the usual opening to the year's
+  own, and the bird really was counted on that day of that year. A year is "too little watched"
+  exactly when one break took over half of the season or of the wait, so a year that lies within a
+  stretch of daily logging is always judged. A bird is never "not seen" in a year when it was counted,
+  and never late or not seen unless one of the days in question counts as watched.
 - **Leap days** (calendar.stet). Two dates share a position on the calendar exactly when they have the
-  same month and day. The positions are in calendar order, and every date is found again from its
-  year and position.
+  same month and day. The positions are in calendar order, every date is found again from its year
+  and position, and only February 29's is ever empty.
 - **Unwatched days** (journal.stet). A date reads as unwatched exactly when the journal lacks it, and
   as zero exactly when it's there with none of that species.
-- **The journal** (journal.stet). A species' sightings have each of its counts, on the right date,
-  and add up to its total. Writing or removing days changes no other day.
-- **Arrivals** (arrivals.stet). Given the days that were watched and the day that a bird was due, it's
-  never called late or not seen unless one of the days in question was watched.
+- **The wheel's days** (chart.stet, spiral.stet). Each species is handed to the painter with a lane
+  for each of its years that touches the wheel's, and with every day of the wheel and of those lanes,
+  once and in order. Each day has its own date's reading for that species, as does each day of the
+  close-up. The window of years is as full as it can be, and can be moved to any year.
+- **The journal** (journal.stet). A species' sightings are its counts, on the right dates, and nothing
+  else. Writing or removing days changes no other day.
 - **Tilting** (tilt.stet). Each direction picks exactly one species, and each species has a direction.
 
 ## What's only tested
 
-- All that's drawn, so that a gap *looks* different from a zero, and that March 1 lies on one spoke.
-  Page tests read pixels from the canvas and figures from the lists, for a journal worked out by hand.
-- That the page hands each rule the right species and share.
-- Splitting sightings into years, finding when a bird was due, and how many days early or late it was.
+- **That a gap looks different from a zero.** paint.tests fills the wheel with 12 years and 8 species,
+  watched on every other day, and reads the pixel at each zero and each gap of the lit bird. The
+  faintest zero has to be twice as pale as the palest gap. It does so in the spiral and in three of
+  the rings, among their words and arrivals, in windows of 1280 × 800 and 1366 × 650 with one pixel to
+  the point, and on a phone of 360 × 740 with two. It reads the canvas at rest, and not as it moves.
+- All else that's drawn, such as that March 1 lies on one spoke. Page tests read pixels from the
+  canvas and figures from the lists, for a journal worked out by hand.
+- That the page hands those three functions the right journal, species, share and years, and puts
+  their answers into the right words. Choosing the 8 most counted species, and their order and colors.
 - Reading and writing CSV, the form, saving, Undo, two tabs at once, and the pointer, touch and keys.
+
+There are two places where the wheel alone can't tell a gap from a zero, and the close-up has to. On
+a canvas under about 600 of the screen's pixels across, single days on the inner turns blur together.
+And the white ring round the chosen day hides the few days that it crosses.
 
 ## The code
 
