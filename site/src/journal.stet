@@ -2,7 +2,7 @@
 import json { Json }
 import time { Date }
 import unicode
-import ./calendar { Place, date_at, dates_line_up, place_of }
+import ./calendar { Place, date_at, place_of }
 import ./season { Sighting, total }
 
 pub type Count = Int where 0 <= it <= 1_000_000, "Enter a whole number from 0 to 1,000,000."
