@@ -67,6 +67,17 @@ test "the counts follow the date until one has been typed" {
   expect tab.is_visible("May 1, 2026: saw 3") and tab.is_visible("May 2, 2026: saw 8")
 }
 
+test "putting the date right neither wipes that day's counts nor brings today's along" {
+  tab = open_journal(journal_of([
+    ("2027-02-01", "Crow", 1), ("2027-02-28", "Junco", 7), ("2027-03-01", "Wren", 3),
+  ]))
+  tab.click("Log a day")
+  tab.type(role(:field, "Crow"), "2")
+  tab.type("Date", "2027-02-28")
+  tab.click("Save")
+  expect close_up(tab) == ["Feb 28, 2027", "7 Junco, 2 Crow"]
+}
+
 test "a mistake is explained, and saves nothing" {
   tab = open_wrens()
   tab.click("Edit this day")
@@ -113,6 +124,32 @@ test "two tabs with forms open keep each other's days" {
   expect first.has_text(css(".whose"), "with 4 days") and not first.is_visible("Undo")
   second.click("Undo")
   expect first.is_visible("May 4, 2026: saw none") and first.is_visible("May 5, 2026: didn't watch")
+}
+
+test "two tabs with the same day open keep each other's counts" {
+  first = open_wrens()
+  second = open_page()
+  for tab in [first, second] { tab.click("Edit this day") }
+  second.click("Add a species")
+  second.type("Species 2", "Junco")
+  second.type("Count 2", "2")
+  second.click("Save")
+  first.type(role(:field, "Wren"), "4")
+  first.click("Save")
+  expect close_up(first) == ["May 3, 2026", "4 Wren, 2 Junco"]
+}
+
+test "a species that two tabs add at once keeps one spelling" {
+  (first, second) = (open_page(), open_page())
+  for (tab, date, name) in [(first, "2026-05-01", "Wren"), (second, "2026-05-02", "wren")] {
+    tab.click("Log a day")
+    tab.type("Date", date)
+    tab.type("Species 1", name)
+    tab.type("Count 1", "1")
+  }
+
+  for tab in [first, second] { tab.click("Save") }
+  expect seasons(second) == ["Wren | May 1 – May 2 | 2 of 2 sightings | 2 days"]
 }
 
 test "erasing asks first, brings the sample back, and can be undone" {
