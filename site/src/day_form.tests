@@ -1,6 +1,9 @@
+import json
+import random
 import test_tabs { BrowserTab, css, role }
 import ./driving { open_journal, open_page, seasons }
-import ./helpers { journal_of }
+import ./helpers { day, journal_of }
+import ./journal { Count }
 
 with test_tabs
 
@@ -150,6 +153,49 @@ test "a species that two tabs add at once keeps one spelling" {
 
   for tab in [first, second] { tab.click("Save") }
   expect seasons(second) == ["Wren | May 1 – May 2 | 2 of 2 sightings | 2 days"]
+}
+
+fn stored_journal(tab: BrowserTab) -> Journal {
+  json.decode<Journal>(tab.stored(:unsent, "journal") else panic("a journal was saved"))
+}
+
+test "saving changes just the counts that were typed, whatever happened while the form was open" {
+  set_time_limit(240s)
+  (names, dates) = (["Crow", "Junco", "Wren"], [day("2027-03-01"), day("2027-02-28")])
+  tab = open_journal(journal_of(names.map(name => ("2027-01-01", name, 1))))
+  var rng = random.new(1)
+  for round in 0..12 {
+    tab.click("Log a day")
+    var journal = stored_journal(tab), date = dates[0], typed = Counts()
+
+    // A tab that's asleep doesn't hear of another's save.
+    var steps = ["count", "count", "date", "heard save", "unheard save"]
+    rng.shuffle(edit steps)
+    for step in steps {
+      (name, count) = (names[rng.below(3)], Count(rng.below(4)))
+      match step {
+        "count" => {
+          typed[name] = count
+          tab.type(role(:field, name), "{count}")
+        }
+        "date" => {
+          date = dates[round % 2]
+          tab.type("Date", "{date}")
+        }
+        else => {
+          species = if rng.chance(0.3) { "Gull {round % 3}" } else { "{name}" }
+          journal.days.get_or_insert(dates[rng.below(2)], Counts())[species] = 10 + round
+          tab.store(:unsent, "journal", json.encode(journal), is_heard: step == "heard save")
+        }
+      }
+    }
+
+    tab.click("Save")
+    edit counts = journal.days.get_or_insert(date, Counts())
+    for name, count in typed { counts[name] = count }
+    counts.retain((_, count) => count > 0)
+    expect stored_journal(tab) == journal
+  }
 }
 
 test "erasing asks first, brings the sample back, and can be undone" {
