@@ -2,27 +2,27 @@
 import time { Date }
 import widgets/dialog
 import ./calendar { date_name }
-import ./entry { Line, counts_of, lines_for }
+import ./entry { Line, counts_of, refreshed }
 import ./journal { Counts, Journal, date_problem }
 import ./notebook
 import ./viewing
 
-fn saved_lines(date: Date) -> List<Line> {
-  lines = lines_for(notebook.own.species(), notebook.own.days.get(date) else Counts())
-  if lines.is_empty() { [Line { is_new: true }] } else { lines }
+fn lines_on(date: Date, so_far: [Line]) -> List<Line> {
+  lines = refreshed(so_far, notebook.own.species(), notebook.own.days.get(date) else Counts())
+  if lines.is_empty() { [Line { source: :new_species }] } else { lines }
 }
 
 pub view DayForm(first_date: Date, on.close) {
   var date: Date? = first_date
-  var lines = saved_lines(first_date)
-  var has_typed = false
+  var lines = lines_on(first_date, [])
   var problem = ""
   live is_logged = @date is some(date) and notebook.own.days.has(date)
 
-  // Counts that were typed stay when the date is put right. Otherwise they follow it.
-  fn follow_date() {
-    @problem = ""
-    if not @has_typed and @date is some(date) { @lines = saved_lines(date) }
+  // A count that she hasn't typed follows the date, and whatever another tab saves.
+  task follow_journal {
+    restart on @date, notebook.own
+
+    if @date is some(date) { @lines = lines_on(date, @lines) }
   }
 
   fn save() {
@@ -32,6 +32,8 @@ pub view DayForm(first_date: Date, on.close) {
       return
     }
 
+    notebook.catch_up()
+    @lines = lines_on(day, @lines)
     counts = counts_of(@lines) catch mistake {
       @problem = mistake.message
       return
@@ -56,14 +58,14 @@ pub view DayForm(first_date: Date, on.close) {
       }
       <label>
         "Date"
-        <input type="date" required value={edit @date} on.input={follow_date()}/>
+        <input type="date" required value={edit @date} on.input={@problem = ""}/>
       </label>
-      <div class="lines" on.input={@has_typed = true}>
+      <div class="lines">
         for index in 0..@lines.size {
           <CountField line={edit @lines[index]} number={index + 1}/>
         }
       </div>
-      <button type="button" class="link" on.click={@lines.push(Line { is_new: true })}>
+      <button type="button" class="link" on.click={@lines.push(Line { source: :new_species })}>
         "Add a species"
       </button>
       <p class="muted">
@@ -83,7 +85,7 @@ pub view DayForm(first_date: Date, on.close) {
 }
 
 view CountField(edit line: Line, number: Int) {
-  if @line.is_new {
+  if @line.source == :new_species {
     <div class="line">
       <input
         aria-label="Species {number}"
@@ -101,7 +103,12 @@ view CountField(edit line: Line, number: Int) {
   } else {
     <label class="line">
       <span>{@line.species}</span>
-      <input placeholder="0" inputmode="numeric" value={edit @line.count}/>
+      <input
+        placeholder="0"
+        inputmode="numeric"
+        value={edit @line.count}
+        on.input={@line.source = :typed_over}
+      />
     </label>
   }
 }

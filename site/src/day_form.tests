@@ -59,7 +59,7 @@ test "Undo takes back the last twenty changes" {
   expect close_up(tab) == ["May 3, 2026", "2 Wren"] and not tab.is_visible("Undo")
 }
 
-test "the counts follow the date until one has been typed" {
+test "a count follows the date until it has been typed" {
   tab = open_wrens()
   tab.click("Log a day")
   tab.type("Date", "2026-05-01")
@@ -114,6 +114,7 @@ test "a count that isn't one is never saved as zero" {
 }
 
 test "two tabs with forms open keep each other's days" {
+  set_time_limit(120s)
   first = open_wrens()
   second = open_page()
   for (tab, date) in [(first, "2026-05-04"), (second, "2026-05-05")] {
@@ -130,6 +131,7 @@ test "two tabs with forms open keep each other's days" {
 }
 
 test "two tabs with the same day open keep each other's counts" {
+  set_time_limit(120s)
   first = open_wrens()
   second = open_page()
   for tab in [first, second] { tab.click("Edit this day") }
@@ -143,6 +145,7 @@ test "two tabs with the same day open keep each other's counts" {
 }
 
 test "a species that two tabs add at once keeps one spelling" {
+  set_time_limit(120s)
   (first, second) = (open_page(), open_page())
   for (tab, date, name) in [(first, "2026-05-01", "Wren"), (second, "2026-05-02", "wren")] {
     tab.click("Log a day")

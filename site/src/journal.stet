@@ -67,9 +67,24 @@ pub fn Journal.merge(edit self, other: Journal) {
 
 // Every species that was seen at least once, in alphabetical order.
 pub fn Journal.species(self) -> List<Text> {
+  claim every name: Text {
+    result.has(name) == any _, counts in @days { (counts.get(name) else 0) > 0 }
+  }
+
   var names = Set<Text>()
   for _, counts in @days {
+    invariant every name: Text {
+      names.has(name)
+        == any date, done in @days { not _rest.has(date) and (done.get(name) else 0) > 0 }
+    }
+
+    spec before = names
     for name, count in counts {
+      invariant every other: Text {
+        names.has(other)
+          == (before.has(other) or (not _rest.has(other) and (counts.get(other) else 0) > 0))
+      }
+
       if count > 0 { names.add(name) }
     }
   }

@@ -22,6 +22,9 @@ pub live is_unsaved = @saved.has_failed
 
 pub fn today() -> Date { locale.local_date(Clock.now()) else time.date(Clock.now()) }
 
+// A tab that was asleep may not have heard of another's save.
+pub fn catch_up() { @saved.read_again() }
+
 // Each of these days replaces what the journal had for its date.
 pub fn write(days: Journal) { change(it => it.merge(days)) }
 
@@ -40,8 +43,7 @@ fn change(make_change: pure fn(edit Journal)) {
 }
 
 pub fn undo_change() {
-  // A tab that was asleep may not have heard of another's save.
-  @saved.read_again()
+  catch_up()
   var earlier = copy @own
   if @history.undo(edit earlier) { @saved.set(earlier) }
 }
