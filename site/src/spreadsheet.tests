@@ -23,6 +23,15 @@ test "a bad file is refused with its reason" {
     ("", "It's empty."),
     ("When,Wren\n2024-01-01,1", "Its first row needs a column called Date."),
     ("Date,Species,Seen\n2024-01-01,Wren,5", "Its first row needs a column called Count."),
+    (
+      "Number,Date,Species,Count\n41,2024-01-01,Wren,2",
+      "Its first row has more than one column called Count or Number.",
+    ),
+    (
+      "Date,Wren,Date,Wren\n2023-01-01,1,2024-01-01,3",
+      "Its first row has more than one column called Date.",
+    ),
+    ("Date,Wren,\n2024-01-01,0,3", "On line 2, a count has no species."),
     ("Date,Wren\n2024-01-01,", "It has no counts."),
     ("Date,Wren\n\n2023-02-29,1", "On line 3, “2023-02-29” isn't a date such as 2024-03-01."),
     ("Date,Wren\n2204-01-01,1", "On line 2, 2204-01-01 hasn't come yet."),
