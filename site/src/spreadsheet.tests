@@ -44,6 +44,37 @@ test "a bad file is refused with its reason" {
   expect (days(text).join("") catch problem { problem.message }) == message
 }
 
+table Column    | heading: Str | cell: Str {
+  date          | "Date"       | "2024-01-01"
+  second_date   | "date"       | "2025-01-01"
+  species       | "Species"    | "Wren"
+  count         | "Count"      | "1"
+  number        | "Number"     | "2"
+  jay           | "Jay"        | "4"
+  unnamed_count | ""           | "8"
+  unnamed_note  | ""           | "windy"
+  total         | "Total"      | "16"
+}
+
+// Some programs begin each row with its number, under no heading.
+fn with_columns(columns: [Column]) -> Journal? {
+  header = columns.map(it => it.heading).join(",")
+  row = columns.map(it => it.cell).join(",")
+  parse(",{header}\n32,{row}") catch _ { return none }
+}
+
+test "the order of a file's columns never decides what it says" (others: List<Column>) {
+  columns = [Column.date] + others
+  expect with_columns(columns) == with_columns(columns.reversed())
+}
+
+test "with a column for each species, every bird is read or none is" (others: List<Column>) {
+  columns = [Column.date, :jay] + others.filter(it => it is not :date | :second_date | :species)
+  birds = with_columns(columns)?.days.values().sum(counts => counts.values().sum())
+  written = columns.filter(it => it != :total).filter_map(it => it.cell.to_int()).sum()
+  expect birds == if columns.has(:unnamed_count) { none } else { some(written) }
+}
+
 const awkward_names = [
   "Wren", "Hawk, Cooper's", "=1+1", "'Apapane", "Grèbe \"huppé\"", "a;b;c;d", "NA",
 ]
