@@ -8,9 +8,9 @@ pub data BadFile { message: Text }
 // Where a row keeps its species and counts.
 type Shape = row_for_each(species: Int, count: Int) | column_for_each(List<(Int, Text)>)
 
-const species_headings = ["species", "common name", "bird"]
-const count_headings = ["count", "number"]
-const ignored_headings = ["", "date", "note", "notes", "comment", "comments", "total", "weather"]
+const species_headings = ["Species", "Common name", "Bird"]
+const count_headings = ["Count", "Number"]
+const ignored_headings = ["Date", "Note", "Notes", "Comment", "Comments", "Total", "Weather"]
 const blanks = ["", "-", "na", "n/a"]
 
 // `known` has the spellings that the journal already uses.
@@ -20,8 +20,7 @@ pub fn read_journal(text: Str, known: [Text], today: Date) -> Journal {
   var rows = csv.reader(repaired, separator)
   var journal = Journal {}, spellings = Spellings(known)
   header = next_row(edit rows) else fail BadFile { message: "It's empty." }
-  date_column = column_of(header, ["date"])
-    else fail BadFile { message: "Its first row needs a column called Date." }
+  date_column = only_column(header, ["Date"])
   shape = shape_of(header)
   while next_row(edit rows) is some(row) {
     {
@@ -61,20 +60,31 @@ fn next_row(edit rows: csv.Reader) -> List<Text>? {
   }
 }
 
-fn column_of(header: [Text], names: [Str]) -> Int? {
-  header.find_where(heading => names.has(heading.lower_ascii()))
+fn is_one_of(names: [Str], heading: Str) -> Bool {
+  names.any(name => name.equals_no_case_ascii(heading))
+}
+
+// Taking the wrong one of two columns would give wrong figures that look right.
+fn only_column(header: [Text], names: [Str]) -> Int {
+  if header.count(heading => is_one_of(names, heading)) > 1 {
+    fail BadFile { message: "Its first row has more than one column called {names.join(" or ")}." }
+  }
+
+  header.find_where(heading => is_one_of(names, heading))
+    else fail BadFile { message: "Its first row needs a column called {names[0]}." }
 }
 
 fn shape_of(header: [Text]) -> Shape {
-  if column_of(header, species_headings) is some(species) {
-    count = column_of(header, count_headings)
-      else fail BadFile { message: "Its first row needs a column called Count." }
-    return :row_for_each(species, count)
+  if header.find_where(heading => is_one_of(species_headings, heading)) is some(species) {
+    return :row_for_each(species, only_column(header, count_headings))
   }
 
   var columns = List<(Int, Text)>()
   for column, heading in header {
-    if not ignored_headings.has(heading.lower_ascii()) { columns.push((column, heading)) }
+    is_row_number = column == 0 and heading.is_empty()
+    if not is_row_number and not is_one_of(ignored_headings, heading) {
+      columns.push((column, heading))
+    }
   }
 
   :column_for_each(columns)
@@ -84,8 +94,17 @@ fn shape_of(header: [Text]) -> Shape {
 fn Shape.entries(self, row: [Text]) -> List<(Text, Text)> {
   match self {
     :row_for_each(species, count) => [(cell(row, species), cell(row, count))]
-    :column_for_each(columns) => columns.map(((column, species)) => (species, cell(row, column)))
+    :column_for_each(columns) => {
+      // A column with no heading may hold notes, but a count there mustn't be passed over.
+      cells = columns.map(((column, species)) => (species, cell(row, column)))
+      cells.filter(((species, written)) => not species.is_empty() or has_birds(written))
+    }
   }
+}
+
+fn has_birds(written: Str) -> Bool {
+  count = read_count(written) catch _ { return false }
+  (count else 0) > 0
 }
 
 // A spreadsheet may leave off the blank cells at the end of a row.
