@@ -18,6 +18,11 @@ test "with a row for each sighting, a day's rows add up under one spelling" {
   expect days(text) == ["2024-01-05: 3 Anna's"]
 }
 
+test "a stray space inside a name doesn't make a second species" {
+  expect days("Date,Species,Count\n2024-01-05,House Wren,1\n2024-01-05,House  Wren,2")
+    == ["2024-01-05: 3 House Wren"]
+}
+
 test "a bad file is refused with its reason" {
   (text, message) = each(
     ("", "It's empty."),
