@@ -45,6 +45,17 @@ test "a species keeps its first spelling" {
   expect spellings.spell("rufous") == "Rufous"
 }
 
+const spaces = [" ", "  ", "\t", "\n", "\u{a0}", " \u{3000}"]
+
+test "two names are one species exactly when they have the same words" (a: u8, b: u8) {
+  names = ["House Wren", "Winter Wren", "House Wren chick", "Housewren"]
+  (first, second) = (names[each(0..4)], names[each(0..4)])
+  known = first.replace(" ", spaces[a % 6])
+  var spellings = Spellings([known])
+  typed = " {second} ".upper_ascii().replace(" ", spaces[b % 6])
+  expect (spellings.spell(typed) == known) == (first == second)
+}
+
 test "a journal takes dates from 1900 until today" {
   today = day("2027-01-08")
   expect date_problem(day(each("1900-01-01", "2027-01-08")), today) is none
