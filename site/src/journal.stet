@@ -137,5 +137,8 @@ pub fn Spellings.spell(edit self, typed: Str) -> Text {
   @by_key.get_or_insert(key_of(typed), unicode.trim(typed))
 }
 
-// A phone types a curly apostrophe where a spreadsheet has a straight one.
-fn key_of(name: Str) -> Text { unicode.name_key(name).replace("’", "'") }
+// A phone types a curly apostrophe where a spreadsheet has a straight one, and the page shows any
+// run of spaces as one.
+fn key_of(name: Str) -> Text {
+  unicode.name_key(unicode.words(name).join(" ")).replace("’", "'")
+}
