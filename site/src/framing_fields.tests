@@ -1,5 +1,5 @@
 import test_tabs { BrowserTab, css, role }
-import ./driving { open_journal, point_toward, seasons }
+import ./driving { open_journal, point_toward, seasons, wheel }
 import ./helpers { journal_of }
 
 with test_tabs
@@ -29,4 +29,11 @@ test "a long journal shows twelve years at a time, and its seasons count them al
   tab.click("Log a day")
   tab.click("Save")
   expect tab.has_text(css(".notes"), "The wheel shows 2016 to 2027")
+}
+
+test "the arrow keys still walk once the wheel has been moved to other years" {
+  tab = open_journal(journal_of([("1990-03-01", "Wren", 1), ("2026-03-05", "Wren", 1)]))
+  tab.type("Last year on the wheel", "2001")
+  tab.press_in(wheel(), "right")
+  expect tab.texts(css(".close-up h2")) == ["Mar 2, 1990"]
 }
