@@ -1,3 +1,4 @@
+import random
 import test_tabs { BrowserTab, css, role }
 import ./driving { open_journal, point_toward, seasons, wheel }
 import ./helpers { journal_of }
@@ -36,4 +37,28 @@ test "the arrow keys still walk once the wheel has been moved to other years" {
   tab.type("Last year on the wheel", "2001")
   tab.press_in(wheel(), "right")
   expect tab.texts(css(".close-up h2")) == ["Mar 2, 1990"]
+}
+
+test "whatever moves the years or the day, the day in the close-up is one on the wheel" {
+  set_time_limit(240s)
+  tab = open_journal(journal_of([("1970-01-01", "Wren", 1), ("2000-12-31", "Wren", 1)]))
+  var rng = random.new(1)
+  for _ in 0..30 {
+    match rng.below(4) {
+      0 => tab.type("Last year on the wheel", "{rng.between(1981, 2000)}")
+      1 => tab.press_in(wheel(), ["left", "right", "up", "down"][rng.below(4)])
+      2 => {
+        tab.click("Log a day")
+        tab.type("Date", "{rng.between(1970, 2026)}-01-01")
+        tab.click("Save")
+      }
+      else => {
+        tab.add_file("more.csv", "text/csv", "Date,Wren\n{rng.between(1970, 2026)}-12-31,1".bytes)
+        tab.drop_files(css("h1"), ["more.csv"])
+      }
+    }
+
+    last = tab.value("Last year on the wheel").to_int() else panic("a slider has a number")
+    expect any year in last - 11..=last { tab.has_text(css(".close-up h2"), "{year}") }
+  }
 }
