@@ -37,6 +37,11 @@ test "the arrow keys still walk once the wheel has been moved to other years" {
   tab.type("Last year on the wheel", "2001")
   tab.press_in(wheel(), "right")
   expect tab.texts(css(".close-up h2")) == ["Mar 2, 1990"]
+
+  // None of these years was watched.
+  tab.type("Last year on the wheel", "2010")
+  tab.press_in(wheel(), "left")
+  expect tab.texts(css(".close-up h2")) == ["Dec 30, 2010"]
 }
 
 test "whatever moves the years or the day, the day in the close-up is one on the wheel" {

@@ -4,6 +4,7 @@ import ./calendar { date_at, place_of }
 import ./chart { chart_of, days_between }
 import ./flock { birds_of }
 import ./framing
+import ./journal { Journal }
 import ./notebook
 import ./season { Share }
 import ./spiral { Point, Spiral }
@@ -49,9 +50,15 @@ pub live day_counts = notebook.shown.days.get(@day)
 pub live nearby_days =
   days_between(place_of(@day) - 7, place_of(@day) + 8, notebook.shown, @lit_bird?.name else "")
 
+// This is always on the wheel, since the keys walk from it.
 live resting_day: Date = match @chosen_day {
-  some(date) if framing.all_years.has(place_of(date)) => date
-  else => notebook.shown.days.keys().max() else panic("the journal that's shown is never empty")
+  some(date) if framing.turns.has(place_of(date)) => date
+  else => latest_day(notebook.shown, framing.turns)
+}
+
+fn latest_day(journal: Journal, spiral: Spiral) -> Date {
+  last = date_at(spiral.end() - 1) else panic("every year has a December 31")
+  journal.days.keys().filter(date => spiral.has(place_of(date))).max() else last
 }
 
 live pointed_day: Date? = if @layout == :spiral { day_under(@pointer, framing.turns) } else { none }
