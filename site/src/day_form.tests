@@ -201,6 +201,18 @@ test "saving changes just the counts that were typed, whatever happened while th
   }
 }
 
+test "the browser asks before typed counts are left, and not once they're saved" {
+  set_time_limit(120s)
+  tab = open_wrens()
+  for (is_typed, is_saved, times_asked) in [(false, false, 0), (true, true, 0), (true, false, 1)] {
+    tab.click("Log a day")
+    if is_typed { tab.type(role(:field, "Wren"), "{2 + times_asked}") }
+    if is_saved { tab.click("Save") }
+    tab.reload()
+    expect tab.browser_messages().size == times_asked
+  }
+}
+
 test "erasing asks first, brings the sample back, and can be undone" {
   tab = open_wrens()
   for (answer, species) in [("Cancel", 1), ("Erase", 6)] {

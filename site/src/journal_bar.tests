@@ -55,6 +55,15 @@ test "a journal that can't be saved says so, and can still be undone and downloa
   expect tab.downloads()[0].text().ends_with("2024-03-01,Wren,2\r\n2024-03-02,Wren,2\r\n")
 }
 
+test "the browser asks before a journal that couldn't be saved is left" {
+  tab = open_page()
+  tab.set_storage_full(true)
+  tab.click("Log a day")
+  tab.click("Save")
+  tab.reload()
+  expect tab.browser_messages() == ["Leave site?"]
+}
+
 test "a damaged journal isn't passed off as an empty one" {
   tab = open_page()
   tab.store(:unsent, "journal", "oops")
