@@ -1,4 +1,5 @@
 // The dialog in which a day is logged, corrected or taken back.
+import router
 import time { Date }
 import widgets/dialog
 import ./calendar { date_name }
@@ -23,6 +24,12 @@ pub view DayForm(first_date: Date, on.close) {
     restart on @date, notebook.own
 
     if @date is some(date) { @lines = lines_on(date, @lines) }
+  }
+
+  task guard_typed_counts {
+    run while @lines.any(line => line.is_typed())
+
+    await router.ask_before_leaving("Leave without saving these counts?")
   }
 
   fn save() {

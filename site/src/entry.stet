@@ -6,6 +6,14 @@ pub type Source = journal | typed_over | new_species
 
 pub data Line { species: Text = "", count: Count? = none, source: Source }
 
+pub fn Line.is_typed(self) -> Bool {
+  match @source {
+    :journal => false
+    :typed_over => true
+    :new_species => not @species.is_blank() or @count is not none
+  }
+}
+
 pub data Mistake { message: Text }
 
 // Brings the lines up to date with the journal's species, and with its counts for the form's day.

@@ -1,5 +1,6 @@
 // The person's own journal, which is kept in the browser. The sample stands in while it's empty.
 import locale
+import router
 import storage
 import time { Date }
 import extra/undo
@@ -19,6 +20,12 @@ pub live shown = if @is_sample { @example } else { @own }
 pub live can_undo = @history.can_undo()
 pub live is_unreadable = @saved.is_unreadable
 pub live is_unsaved = @saved.has_failed
+
+task guard_unsaved_journal {
+  run while @is_unsaved and not @is_sample
+
+  await router.ask_before_leaving("Leave without saving your journal?")
+}
 
 pub fn today() -> Date { locale.local_date(Clock.now()) else time.date(Clock.now()) }
 
