@@ -18,6 +18,23 @@ test "the marked day is the one under the pointer, although the wheel leans" {
   expect (marker.y + marker.height / 2.0).is_near(frame.y + pointer.y, 4.0)
 }
 
+// How near to the wheel's center the marker comes, and how far, where the wheel's radius is 500.
+fn marker_reach(tab: BrowserTab) -> (F64, F64) {
+  (frame, marker) = (tab.bounding_box(wheel()), tab.bounding_box(css(".marker")))
+  x = marker.x + marker.width / 2.0 - frame.x - frame.width / 2.0
+  y = marker.y + marker.height / 2.0 - frame.y - frame.height / 2.0
+  (middle, half) = (x.hypot(y) * 1000.0 / frame.width, marker.width * 500.0 / frame.width)
+  (middle - half, middle + half)
+}
+
+test "the marker doesn't lie over the days beside the chosen one" {
+  tab = open_journal(journal_of([("2026-01-01", "Wren", 0)]))
+  wait(3s)
+
+  // The spiral begins at 160, and a bead's radius is at most 1.5.
+  expect marker_reach(tab).0 > 161.5
+}
+
 test "a day stays in the close-up once it's clicked" {
   tab = open_page()
   point_toward(tab, 60, 175.0)
