@@ -1,6 +1,8 @@
+import json
 import test_tabs { BrowserTab, css, wait }
+import ./calendar { place_of }
 import ./driving { on_wheel, open_journal, open_page, point_toward, wheel }
-import ./helpers { journal_of }
+import ./helpers { day, journal_of }
 
 with test_tabs
 
@@ -33,6 +35,24 @@ test "the marker doesn't lie over the days beside the chosen one" {
 
   // The spiral begins at 160, and a bead's radius is at most 1.5.
   expect marker_reach(tab).0 > 161.5
+}
+
+test "the marker stays between two rows of beads, for any number of turns, on any screen" {
+  set_time_limit(240s)
+  tab = open_page()
+  for turns in 1..=12 {
+    last = day("{2014 + turns}-{turns.zero_pad(2)}-15")
+    journal = journal_of([("2015-01-01", "Wren", 1), ("{last}", "Wren", 0)])
+    tab.store(:unsent, "journal", json.encode(journal))
+    pitch = 256.0 / F64(turns + 1)
+    row = 160.0 + pitch * F64(place_of(last) - 2015 * 366) / 366.0
+    for (width, height) in [(1280, 800), (320, 568)] {
+      tab.resize(width, height)
+      wait(2s)
+      (inner, outer) = marker_reach(tab)
+      expect row + 1.5 < inner < row + 4.0 and inner + 10.0 < outer < row + pitch - 1.5
+    }
+  }
 }
 
 test "a day stays in the close-up once it's clicked" {
