@@ -3,7 +3,7 @@
 import ./calendar { Place }
 import ./chart { Strand }
 import ./pose { Pose, blend }
-import ./spiral { Spiral, inner_radius, outer_radius }
+import ./spiral { Spiral, bead_clearance, inner_radius, outer_radius }
 
 pub data Band { inner: F64, width: F64 }
 
@@ -18,9 +18,6 @@ pub fn Band.lane(self, index: Int, count: Int) -> Band {
 
 // A lane's beads lie this far from its inner edge.
 const bead_inset = 2.0
-
-// This is a bead's radius, and about a pixel more.
-const bead_clearance = 2.5
 
 // The room between a lane's row of beads and the next lane's. Anything pale has to stay in it, or
 // it could fill a gap and pass for a zero.

@@ -7,6 +7,9 @@ pub const wheel_radius = 500.0
 pub const inner_radius = 160.0
 pub const outer_radius = 416.0
 
+// This is a bead's radius, and about a pixel more.
+pub const bead_clearance = 2.5
+
 // As on a screen, y grows downward.
 pub data Point { x: F64 = 0.0, y: F64 = 0.0 }
 

@@ -22,10 +22,9 @@ canvas { position: absolute; inset: 0; width: 100%; height: 100%; }
 
 .marker {
   position: absolute;
-  width: 3.4cqw;
-  height: 3.4cqw;
-  border: 1.5px solid white;
+  aspect-ratio: 1;
+  border: 2px solid white;
   border-radius: 50%;
-  box-shadow: 0 0 0 1.5px #080b14;
+  box-shadow: inset 0 0 0 1px #080b14;
   translate: -50% -50%;
 }

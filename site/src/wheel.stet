@@ -4,7 +4,7 @@ import ./calendar { Place, place_of, slot_at }
 import ./hub { Hub }
 import ./paint { paint_undercoat, paint_wheel }
 import ./pose { Pose }
-import ./spiral { Point, Spiral, middle_angle, polar, wheel_radius }
+import ./spiral { Point, Spiral, bead_clearance, middle_angle, polar, wheel_radius }
 import ./tilt { eye_distance, lean }
 import ./viewing { Layout }
 
@@ -119,14 +119,20 @@ pub view Wheel() {
   </div>
 }
 
-// A ring round the day that's in the close-up.
+const widest_marker = 18.0
+
+// A ring that stands on the day in the close-up. It fits between two rows of beads, so that it
+// hides no zero and fills no gap.
 view Marker(place: Place, spiral: Spiral) {
   if not spiral.has(place) { return }
 
-  center = polar(middle_angle(slot_at(place)), spiral.radius_at(place) + 6.0)
+  width = min(spiral.pitch() - 2.0 * bead_clearance, widest_marker)
+  radius = spiral.radius_at(place) + bead_clearance + width / 2.0
+  center = polar(middle_angle(slot_at(place)), radius)
 
   <div
     class="marker"
+    style.width="{50.0 * width / wheel_radius}%"
     style.left="{50.0 + 50.0 * center.x / wheel_radius}%"
     style.top="{50.0 + 50.0 * center.y / wheel_radius}%"
   ></div>
