@@ -106,6 +106,27 @@ test "only the lit species flashes, and its season is marked to the day" {
   expect [1, 59, 60, 61].map(slot => paint(tab, slot, 421.0)) == ["none", "none", "green", "none"]
 }
 
+// The name is at the top of the rim. Its eights come first, and take more ink than its dots.
+test "a name on the rim runs the way that its script does" {
+  set_time_limit(120s)
+  (name, first_side) = each(
+    ("A 888888 ............ A", "left"),
+    ("\u{5d0} 888888 ............ \u{5d0}", "right"),
+    ("\u{627} 888888 ............ \u{627}", "right"),
+  )
+  tab = sharp(open_journal(journal_of([("2024-01-01", name, 1)])))
+  ink = [359, 1].map(from => {
+    var sum = 0
+    for slot in from..from + 6 {
+      for radius in 478..486 { sum += color(tab, slot, F64(radius)).a }
+    }
+
+    sum
+  })
+
+  expect if first_side == "left" { ink[0] > 2 * ink[1] } else { ink[1] > 2 * ink[0] }
+}
+
 test "a closed ring is exactly its species' season" {
   tab = open_yard()
   press(tab, "Wren")
