@@ -80,18 +80,37 @@ pub fn stroke(pen: Pen, width: F64, color: Str) {
   pen.stroke()
 }
 
+// As a part of the radius. A piece is straight, so a wider one would stray from its circle.
+const widest_piece = 0.4
+
+// Words only bend if each letter stands alone, and they run from left to right, as in Latin, Greek,
+// Cyrillic and East Asian scripts. Any others are left whole for the browser to lay out.
+fn pieces_of(words: Str) -> List<Text> {
+  var letters = List<Text>()
+  for letter in words.chars {
+    if letter is not ' '..='\u{2ff}' | '\u{370}'..='\u{482}' | '\u{2010}'..='\u{2026}'
+        | '\u{3041}'..='\u{d7a3}' {
+      return [words]
+    }
+
+    letters.push("{letter}")
+  }
+
+  letters
+}
+
 // Writes along a circle, centered on the angle, and never upside down.
 pub fn write_round(pen: Pen, words: Str, angle: F64, radius: F64, size: F64, color: Str) {
   set_lettering(pen, size, color)
   way = if angle.cos() < -0.1 { -1.0 } else { 1.0 }
   var along = -pen.measure_text(words).width / 2.0
-  for letter in words.chars {
-    width = pen.measure_text("{letter}").width
+  for piece in pieces_of(words) {
+    width = pen.measure_text(piece).width
     pen.save()
     pen.rotate(angle + way * (along + width / 2.0) / radius)
     pen.translate(0, -radius)
     pen.scale(way, way)
-    pen.fill_text("{letter}", 0, 0)
+    pen.fill_text(piece, 0, 0, radius * widest_piece)
     pen.restore()
     along += width
   }
