@@ -308,6 +308,8 @@ pub fn Timing.label(self) -> Text {
 
 // Negative if the season was early, and none if that can't be told.
 pub fn Timing.days_late(self) -> Int? {
+  claim (result is not none) == (self is :early(_) | :on_time | :late(_))
+
   match self {
     :early(days) => -days
     :on_time => 0

@@ -55,6 +55,10 @@ pub fn date_at(place: Place) -> Date? {
 }
 
 pub fn is_empty_leap_day(place: Place) -> Bool {
+  // A real date never passes for one, or it could count as watched when it wasn't.
+  claim every date: Date { place_of(date) != place or not result }
+  claim if result { month_and_day(slot_at(place)) == (2, 29) }
+
   slot_at(place) == first_slot_of(3) - 1 and date_at(place) is none
 }
 
