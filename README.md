@@ -9,6 +9,29 @@ pages are experimental, and it has only been tried in Chromium.
     stet prove          # proves the claims
     stet release        # writes the site to site/dist
 
+## Questions for the owner
+
+The claims allow each of these, and the brief doesn't settle them. Please answer before a release.
+
+1. **What should a year be early or late against?** It's the opening of all the years' season together,
+   which is wider than one year's, so verdicts lean late. The sample has 14 early and 23 late at 80%,
+   and none early and 30 late at 100%. The median of the years' own openings would balance them, but
+   the dashed line would then leave the season's edge.
+2. **How much watching should a verdict need?** Only the longest break counts. So one day's watching
+   in the middle of a 90-day season gives "not seen", and two days in a year can give "44 days late".
+   A limit on any break, such as two weeks, would stop that, and leave more years unjudged.
+3. **Should a file replace whole days, or just the species that it names?** It replaces whole days. So
+   with a file for each species, the second turns the first's counts into zeros on the days that they
+   share. The page says how many days it replaced, and offers Undo. The other way, a corrected file
+   couldn't take back a bird by leaving it out.
+4. **Should February 29 count as a day in a year that lacks it?** It does. So February 28 to March 1 is
+   three days even in a journal with no leap year, and a bird due on the 29th that comes on March 1 is
+   a day late. Otherwise, the same date would get different verdicts in different years.
+5. **Is the close-up enough on a very small wheel?** A day on the innermost turn is 1/364 of the
+   canvas's width. In a 360-point window with one pixel to the point, 795 of a full spiral's roughly
+   2,200 gaps fail the test below, so only the close-up tells them from zeros. None fails at 1280 × 560,
+   or at 320 × 568 with two pixels to the point. The wheel could keep a least size, and scroll.
+
 ## Using it
 
 - **Tilt the wheel** toward a bird's name, with the pointer or a finger, and that species flashes.
@@ -39,7 +62,7 @@ Where the brief is silent, the page decides as follows.
 - Of equally short seasons, the fullest wins, and then the one that begins first in the year.
 - A species' year runs from the middle of one off-season to the middle of the next, so a winter stays
   whole. It's early or late by how its own season's first day compares with that of all the years
-  together. That shared season tends to be wider than one year's, so verdicts lean a little late.
+  together.
 - A year isn't judged if one break in the watching took over half of the usual season, or over half of
   the wait for a late bird. A common year's empty February 29 counts as watched if the days on both
   sides of it were.
@@ -49,6 +72,13 @@ Where the brief is silent, the page decides as follows.
   X is one bird, and rows for the same species and day add up. Its days replace the same days in the
   journal, and one bad line refuses it all. Undo takes back the last 20 changes, until the page is
   reloaded or another tab saves.
+- A file is refused if two columns could be its date, or its count. With a column for each species,
+  every heading but a few such as Notes and Total is a species, and a count under no heading refuses
+  the file, unless it's in a first column of row numbers.
+- Names that differ only in case, spacing or the kind of apostrophe are one species.
+- In the form, a count that was typed stays, and the others follow the date and other tabs' saves.
+  Cancel and Escape drop what was typed. The browser asks before leaving typed counts, or a journal
+  that it couldn't save.
 
 ## What's proved
 
@@ -79,7 +109,10 @@ hold for every journal and share, in any call that returns, and they stop where 
   once and in order. Each day has its own date's reading for that species, as does each day of the
   close-up. The window of years is as full as it can be, and can be moved to any year.
 - **The journal** (journal.stet). A species' sightings are its counts, on the right dates, and nothing
-  else. Writing or removing days changes no other day.
+  else. Its list of species has just those that were seen. Writing or removing days changes no other
+  day.
+- **The form** (entry.stet). Bringing its lines up to date keeps what was typed, and gives every other
+  species the journal's count. Doing that at the right times, and saving the lines, is only tested.
 - **Tilting** (tilt.stet). Each direction picks exactly one species, and each species has a direction.
 
 ## What's only tested
@@ -89,15 +122,12 @@ hold for every journal and share, in any call that returns, and they stop where 
   faintest zero has to be twice as pale as the palest gap. It does so in the spiral and in three of
   the rings, among their words and arrivals, in windows of 1280 × 800 and 1366 × 650 with one pixel to
   the point, and on a phone of 360 × 740 with two. It reads the canvas at rest, and not as it moves.
+  close_up.tests checks that the chosen day's marker stays between the rows of beads.
 - All else that's drawn, such as that March 1 lies on one spoke. Page tests read pixels from the
   canvas and figures from the lists, for a journal worked out by hand.
 - That the page hands those three functions the right journal, species, share and years, and puts
   their answers into the right words. Choosing the 8 most counted species, and their order and colors.
 - Reading and writing CSV, the form, saving, Undo, two tabs at once, and the pointer, touch and keys.
-
-There are two places where the wheel alone can't tell a gap from a zero, and the close-up has to. On
-a canvas under about 600 of the screen's pixels across, single days on the inner turns blur together.
-And the white ring round the chosen day hides the few days that it crosses.
 
 ## The code
 
