@@ -124,8 +124,6 @@ const widest_marker = 18.0
 // A ring that stands on the day in the close-up. It fits between two rows of beads, so that it
 // hides no zero and fills no gap.
 view Marker(place: Place, spiral: Spiral) {
-  if not spiral.has(place) { return }
-
   width = min(spiral.pitch() - 2.0 * bead_clearance, widest_marker)
   radius = spiral.radius_at(place) + bead_clearance + width / 2.0
   center = polar(middle_angle(slot_at(place)), radius)
