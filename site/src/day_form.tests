@@ -113,6 +113,28 @@ test "a count that isn't one is never saved as zero" {
   expect close_up(tab) == ["May 3, 2026", "1 Wren"]
 }
 
+test "a count that isn't one still isn't saved once the rest of the form has changed" {
+  tab = open_wrens()
+  tab.click("Edit this day")
+  tab.type(role(:field, "Wren"), "lots")
+  tab.type("Date", "2026-05-01")
+  tab.click("Add a species")
+  tab.click("Save")
+  expect seasons(tab) == ["Wren | May 1 – May 3 | 4 of 4 sightings | 3 days"]
+}
+
+test "while the browser can't save, logging a day keeps those logged before it" {
+  tab = open_wrens()
+  tab.set_storage_full(true)
+  for date in ["2026-05-04", "2026-05-05"] {
+    tab.click("Log a day")
+    tab.type("Date", date)
+    tab.click("Save")
+  }
+
+  expect tab.is_visible("May 4, 2026: saw none") and tab.is_visible("May 5, 2026: saw none")
+}
+
 test "two tabs with forms open keep each other's days" {
   set_time_limit(120s)
   first = open_wrens()
