@@ -1,4 +1,5 @@
 // The dialog in which a day is logged, corrected or taken back.
+import browser
 import router
 import time { Date }
 import widgets/dialog
@@ -32,6 +33,11 @@ pub view DayForm(first_date: Date, on.close) {
     await router.ask_before_leaving("Leave without saving these counts?")
   }
 
+  // A click that changes the page empties a field that isn't a count, which would then mean zero.
+  fn add_species() {
+    if document.element("form#day").report_validity() { @lines.push(Line { source: :new_species }) }
+  }
+
   fn save() {
     day = @date else return
     if date_problem(day, notebook.today()) is some(reason) {
@@ -58,7 +64,7 @@ pub view DayForm(first_date: Date, on.close) {
 
   // A stray click outside doesn't close this kind of dialog, so it loses nothing that was typed.
   <dialog.AlertDialog aria-label="A day's counts" on.close={on.close()}>
-    <form on.submit={save()}>
+    <form id="day" on.submit={save()}>
       <h2>"A day's counts"</h2>
       if notebook.is_sample {
         <p class="muted">"This begins your own journal, in place of the sample."</p>
@@ -72,9 +78,7 @@ pub view DayForm(first_date: Date, on.close) {
           <CountField line={edit @lines[index]} number={index + 1}/>
         }
       </div>
-      <button type="button" class="link" on.click={@lines.push(Line { source: :new_species })}>
-        "Add a species"
-      </button>
+      <button type="button" class="link" on.click={add_species()}>"Add a species"</button>
       <p class="muted">
         "A blank count means that you watched and saw none."
         if @is_logged { " Saving replaces what your journal has for this day." }
