@@ -34,6 +34,44 @@ test "opening a file twice counts no bird twice" {
   expect seasons(tab).size == 6
 }
 
+fn latest_message(tab: BrowserTab) -> Text { tab.texts(css(".toast"))[0].replace(" ×", "") }
+
+// Such as "Wren: 2 of 2 sightings".
+fn totals(tab: BrowserTab) -> List<Text> {
+  tab.texts(css(".season :is(.name, .held)")).chunks(2).map(row => row.join(": ")).sorted()
+}
+
+fn open_a_file_for_each_species() -> BrowserTab {
+  tab = open_page()
+  tab.type("Share of sightings", "100")
+  drop(tab, "Date,Rufous\n2024-03-01,2\n2024-03-02,3")
+  drop(tab, "Date,Anna's\n2024-03-01,1\n2024-03-02,4")
+  tab
+}
+
+test "a second species' file keeps the first's counts for the same days" {
+  tab = open_a_file_for_each_species()
+  expect totals(tab) == ["Anna's: 5 of 5 sightings", "Rufous: 5 of 5 sightings"]
+  expect latest_message(tab) == "Read 2 days."
+}
+
+test "a file's zero replaces a count, but a blank or a zero with no species doesn't" {
+  tab = open_a_file_for_each_species()
+  corrected: List<Text> = ["Anna's: 5 of 5 sightings", "Rufous: 3 of 3 sightings"]
+  drop(tab, "Date,Rufous,Anna's\n2024-03-01,0,\n2024-03-02,3,")
+  expect totals(tab) == corrected
+  expect latest_message(tab) == "Read 2 days, changing 1 count that you had."
+  tab.click("Rufous")
+  expect tab.is_visible("Mar 1, 2024: saw none")
+
+  drop(tab, "Date,Species,Count\n2024-03-02,,0\n2024-03-03,,0")
+  expect latest_message(tab) == "Read 2 days."
+  expect totals(tab) == corrected and tab.is_visible("Mar 3, 2024: saw none")
+
+  for _ in 0..2 { tab.click("Undo") }
+  expect totals(tab) == ["Anna's: 5 of 5 sightings", "Rufous: 5 of 5 sightings"]
+}
+
 test "a file with one bad line changes nothing, and says which" {
   tab = open_page()
   drop(tab, "Date,Wren\n2024-03-01,2\n3/2/24,1")
