@@ -1,5 +1,9 @@
+import json
+import random
 import test_tabs { BrowserTab, css }
 import ./driving { open_page, seasons }
+import ./helpers { day }
+import ./journal { Journal }
 
 with test_tabs
 
@@ -70,6 +74,76 @@ test "a file's zero replaces a count, but a blank or a zero with no species does
 
   for _ in 0..2 { tab.click("Undo") }
   expect totals(tab) == ["Anna's: 5 of 5 sightings", "Rufous: 5 of 5 sightings"]
+}
+
+const birds = ["Wren", "Junco", "Jay"]
+
+// A row of a made-up file has a cell for each of the birds, which may be blank.
+data Row { date: Text, cells: List<Int?> }
+
+fn draw_row(edit rng: random.Rng) -> Row {
+  var cells = List<Int?>()
+  for _ in birds {
+    cells.push(if rng.chance(0.5) { rng.below(3) } else { none })
+  }
+
+  Row { date: "2024-03-0{rng.between(1, 5)}", cells }
+}
+
+fn written(cell: Int?) -> Text { cell.map(count => "{count}") else "" }
+
+fn with_a_column_for_each(rows: [Row]) -> Text {
+  "Date,{birds.join(",")}"
+    + rows.map(it => "\n{it.date},{it.cells.map(written).join(",")}").join("")
+}
+
+fn with_a_row_for_each(rows: [Row]) -> Text {
+  var text = "Date,Species,Count"
+  for row in rows {
+    if row.cells.any(it => it is not none) { text.add("\n{row.date},,0") }
+    for column, cell in row.cells {
+      if cell is some(count) { text.add("\n{row.date},{birds[column]},{count}") }
+    }
+  }
+
+  text
+}
+
+test "any file changes just the counts that it gives, and says how many she had" {
+  set_time_limit(120s)
+  tab = open_page()
+  var rng = random.new(1), model = Map<(Text, Text), Int>()
+  for _ in 0..40 {
+    var rows = List<Row>(), given = Map<(Text, Text), Int>()
+    for _ in 0..rng.between(1, 4) { rows.push(draw_row(edit rng)) }
+    for row in rows {
+      for column, cell in row.cells {
+        if cell is some(count) { given.get_or_insert((row.date, birds[column]), 0) += count }
+      }
+    }
+
+    if given.is_empty() { continue }
+    drop(
+      tab,
+      if rng.chance(0.5) { with_a_column_for_each(rows) } else { with_a_row_for_each(rows) },
+    )
+    changed = model.count((key, had) => had > 0 and (given.get(key) else had) != had)
+    for key, count in given { model[key] = count }
+
+    var expected = Journal {}
+    for key, count in model {
+      edit counts = expected.days.get_or_insert(day(key.0), Map())
+      if count > 0 { counts[key.1] = count }
+    }
+
+    expect json.try_decode<Journal>(tab.stored(:unsent, "journal") else "") == expected
+    days = Set.of(given.keys().map(key => key.0)).size.with_noun("day", "days")
+    expect latest_message(tab) == match changed {
+      0 => "Read {days}."
+      1 => "Read {days}, changing 1 count that you had."
+      else => "Read {days}, changing {changed} counts that you had."
+    }
+  }
 }
 
 test "a file with one bad line changes nothing, and says which" {
