@@ -20,14 +20,10 @@ The claims allow each of these, and the brief doesn't settle them. Please answer
 2. **How much watching should a verdict need?** Only the longest break counts. So one day's watching
    in the middle of a 90-day season gives "not seen", and two days in a year can give "44 days late".
    A limit on any break, such as two weeks, would stop that, and leave more years unjudged.
-3. **Should a file replace whole days, or just the species that it names?** It replaces whole days. So
-   with a file for each species, the second turns the first's counts into zeros on the days that they
-   share. The page says how many days it replaced, and offers Undo. The other way, a corrected file
-   couldn't take back a bird by leaving it out.
-4. **Should February 29 count as a day in a year that lacks it?** It does. So February 28 to March 1 is
+3. **Should February 29 count as a day in a year that lacks it?** It does. So February 28 to March 1 is
    three days even in a journal with no leap year, and a bird due on the 29th that comes on March 1 is
    a day late. Otherwise, the same date would get different verdicts in different years.
-5. **Is the close-up enough on a very small wheel?** A day on the innermost turn is 1/364 of the
+4. **Is the close-up enough on a very small wheel?** A day on the innermost turn is 1/364 of the
    canvas's width. In a 360-point window with one pixel to the point, 795 of a full spiral's roughly
    2,200 gaps fail the test below, so only the close-up tells them from zeros. None fails at 1280 × 560,
    or at 320 × 568 with two pixels to the point. The wheel could keep a least size, and scroll.
@@ -51,6 +47,7 @@ and its seasons still count every year.
 1. A day without watching always looks different from a count of zero.
 2. Each season is the shortest circular run of whole days that holds the chosen share of sightings.
 3. Leap days never push later dates out of line.
+4. Opening a file never changes a count of birds that the file doesn't give.
 
 Where the brief is silent, the page decides as follows.
 
@@ -69,9 +66,11 @@ Where the brief is silent, the page decides as follows.
 - A year gets no lane if it has no sightings and its season wasn't watched at all. A closed ring shows
   only a season, and no single days.
 - Dates run from 1900 to today, and a file writes them as 2024-03-01. In a file, a blank is no count,
-  X is one bird, and rows for the same species and day add up. Its days replace the same days in the
-  journal, and one bad line refuses it all. Undo takes back the last 20 changes, until the page is
-  reloaded or another tab saves.
+  X is one bird, and rows for the same species and day add up. One bad line refuses it all. Undo
+  takes back the last 20 changes, until the page is reloaded or another tab saves.
+- Each count in a file, a zero too, replaces the journal's for that species and day. A row with no
+  species and a zero only makes its day watched. The page says how many counts above zero changed.
+  A download has no zeros for species, so opening an old one doesn't remove a species logged since.
 - A file is refused if two columns could be its date, or its count. With a column for each species,
   every heading but a few such as Notes and Total is a species, and a count under no heading refuses
   the file, unless it's in a first column of row numbers.
@@ -111,6 +110,9 @@ hold for every journal and share, in any call that returns, and they stop where 
 - **The journal** (journal.stet). A species' sightings are its counts, on the right dates, and nothing
   else. Its list of species has just those that were seen. Writing or removing days changes no other
   day.
+- **Files** (journal.stet). Once a file has been read, each of its counts becomes the journal's, every
+  other count stays, and just its days become watched. Reading it, telling which names are one
+  species, and the number in the message are only tested.
 - **The form** (entry.stet). Bringing its lines up to date keeps what was typed, and gives every other
   species the journal's count. Doing that at the right times, and saving the lines, is only tested.
 - **Tilting** (tilt.stet). Each direction picks exactly one species, and each species has a direction.

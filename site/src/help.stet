@@ -21,8 +21,9 @@ pub view Help(on.close) {
       <pre>"Date,Species,Count\n2024-03-01,Rufous,2\n2024-03-01,Anna's,1\n2024-03-02,,0"</pre>
     </div>
     <p>
-      "Both say that you saw nothing on March 2, and didn't watch on March 3. A day with a count in "
-      "the file replaces the same day in your journal."
+      "Both say that you saw nothing on March 2, and didn't watch on March 3. A file changes only "
+      "the counts that it gives. Each one, even a zero, replaces yours for that species and day. A "
+      "blank, or a zero with no species, takes nothing away."
     </p>
     <footer><button on.click={on.close()}>"Close"</button></footer>
   </dialog.Dialog>

@@ -65,6 +65,67 @@ pub fn Journal.merge(edit self, other: Journal) {
   for date, counts in other.days { @days[date] = counts }
 }
 
+// Each given count is there, a zero too, and a species that isn't given under any spelling keeps
+// the count that it had.
+spec fn is_update(counts: Counts, had: Counts?, given: Counts) -> Bool {
+  every species, count in given { (counts.get(species) else 0) == count } and every species: Text {
+    counts.get(species) == had?.get(species)
+      or any name, _ in given { key_of(name) == key_of(species) }
+  }
+}
+
+// Takes in a file's counts. Its days become watched, and no count that it doesn't give changes.
+pub fn Journal.update(edit self, file: Journal) {
+  claim every date, given in file.days {
+    @days.get(date) is some(counts) and is_update(counts, (old @days).get(date), given)
+  }
+
+  claim every date: Date {
+    file.days.has(date) or @days.get(date) == (old @days).get(date)
+  }
+
+  for date, given in file.days {
+    invariant every other: Date {
+      if file.days.get(other) is some(done) and not _rest.has(other) {
+        @days.get(other) is some(counts) and is_update(counts, (old @days).get(other), done)
+      } else {
+        identical(@days.get(other), (old @days).get(other))
+      }
+    }
+
+    @days[date] = updated(@days.get(date), given)
+  }
+}
+
+fn updated(had: Counts?, given: Counts) -> Counts {
+  claim is_update(result, had, given)
+
+  // An older journal may have two spellings of a species, and its new count replaces both.
+  keys = Set.of(given.keys().map(name => key_of(name)))
+  var counts = (had else Counts()).filter((name, _) => not keys.has(key_of(name)))
+  spec kept = counts
+  for name, count in given {
+    invariant every other: Text {
+      is_written = not _rest.has(other) and (given.get(other) else 0) > 0
+      counts.get(other) == if is_written { given.get(other) } else { kept.get(other) }
+    }
+
+    if count > 0 { counts[name] = count }
+  }
+
+  counts
+}
+
+// How many counts were above zero in the earlier journal, and are different in this one.
+pub fn Journal.counts_changed_since(self, earlier: Journal) -> Int {
+  var changed = 0
+  for date, had in earlier.days {
+    changed += had.count((species, count) => count > 0 and @days.get(date)?.get(species) != count)
+  }
+
+  changed
+}
+
 // Every species that was seen at least once, in alphabetical order.
 pub fn Journal.species(self) -> List<Text> {
   claim every name: Text {

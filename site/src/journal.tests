@@ -27,6 +27,16 @@ test "a merge replaces whole days, and leaves the others" {
   }
 }
 
+test "a file's count replaces both spellings in an older journal, so no bird is counted twice" {
+  var journal = journal_of([
+    ("2023-05-01", "House Wren", 1),
+    ("2023-05-01", "House  Wren", 2),
+    ("2023-05-01", "Rufous", 4),
+  ])
+  journal.update(journal_of([("2023-05-01", "House Wren", 3)]))
+  expect journal == journal_of([("2023-05-01", "House Wren", 3), ("2023-05-01", "Rufous", 4)])
+}
+
 test "only birds that were seen are species and sightings" {
   journal = journal_of([
     ("2023-05-01", "Rufous", 3),

@@ -32,7 +32,7 @@ test "both shapes in the help mean what it says, and download the same" {
 test "opening a file twice counts no bird twice" {
   tab = open_page()
   for _ in 0..2 { drop(tab, "Date,Wren\n2024-03-01,2") }
-  expect tab.is_visible("Read 1 day, replacing 1 that you had.")
+  expect latest_message(tab) == "Read 1 day."
   expect seasons(tab) == ["Wren | Mar 1 | 2 of 2 sightings | 1 day"]
   tab.click("Undo")
   expect seasons(tab).size == 6

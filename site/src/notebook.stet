@@ -35,6 +35,9 @@ pub fn catch_up() { @saved.read_again() }
 // Each of these days replaces what the journal had for its date.
 pub fn write(days: Journal) { change(it => it.merge(days)) }
 
+// Each of the file's counts replaces the journal's, and the rest of its day stays.
+pub fn update(file: Journal) { change(it => it.update(file)) }
+
 pub fn forget(date: Date) { change(it => it.forget(date)) }
 
 pub fn erase() { change(it => it.days.clear()) }

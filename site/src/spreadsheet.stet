@@ -13,7 +13,8 @@ const count_headings = ["Count", "Number"]
 const ignored_headings = ["Date", "Note", "Notes", "Comment", "Comments", "Total", "Weather"]
 const blanks = ["", "-", "na", "n/a"]
 
-// `known` has the spellings that the journal already uses.
+// `known` has the spellings that the journal already uses. The result lists a species' zeros
+// too, since a zero replaces her count and a blank doesn't.
 pub fn read_journal(text: Str, known: [Text], today: Date) -> Journal {
   separator = csv.guess_separator(text)
   repaired = csv.repair(text, separator, csv.Leniency { quotes: :allow_bare })
@@ -126,7 +127,7 @@ fn read_count(written: Str) -> Count? {
 
 // Several rows for one species on one day add up.
 fn add(edit counts: Counts, species: Str, count: Count) {
-  if count == 0 { return }
+  if species.is_empty() and count == 0 { return }
   if species.is_empty() { fail BadFile { message: "a count has no species." } }
   counts[species] = Count.of((counts.get(species) else 0) + count)
     else fail BadFile { message: "the day's count comes to over 1,000,000." }

@@ -10,7 +10,7 @@ fn days(text: Str) -> List<Text> {
 test "with a column for each species, a blank row is unwatched and a zero is watched" {
   expect days(
     "Date,Wren,Junco,Notes\n2024-02-28,2,,windy\n2024-02-29,,NA,away\n2024-03-01,0\n,,,\n2027-12-31,,"
-  ) == ["2024-02-28: 2 Wren", "2024-03-01:"]
+  ) == ["2024-02-28: 2 Wren", "2024-03-01: 0 Wren"]
 }
 
 test "with a row for each sighting, a day's rows add up under one spelling" {

@@ -20,11 +20,18 @@ pub action open_files(files: List<File>) {
 
 fn open_file(file: File) {
   text = await Files.read_text(file) else fail BadFile { message: "Save it as CSV in UTF-8 first." }
-  found = read_journal(text, notebook.own.species(), notebook.today())
-  replaced = found.days.count((date, _) => notebook.own.days.has(date))
-  notebook.write(found)
+  notebook.catch_up()
+  before = notebook.own
+  found = read_journal(text, before.species(), notebook.today())
+  notebook.update(found)
+  changed = notebook.own.counts_changed_since(before)
   days = found.days.size.with_noun("day", "days")
-  overlap = if replaced == 0 { "" } else { ", replacing {replaced.with_commas()} that you had" }
+  overlap = if changed == 0 {
+    ""
+  } else {
+    ", changing {changed.with_noun("count", "counts")} that you had"
+  }
+
   toasts.show("Read {days}{overlap}.", kind: :success)
 }
 
