@@ -1,3 +1,4 @@
+import ./flock { Bird, birds_of }
 import ./helpers { day, journal_of }
 
 // A wren is seen on each of `seen`, and the yard is watched through each of `watches` too.
@@ -78,4 +79,64 @@ test "every sighting is in exactly one visit" (places: List<u16>, usual: Run, sh
   for it in found {
     expect it.season?.total == places.count(place => it.from <= place < it.from + 366)
   }
+}
+
+// The first and last of a stretch of days.
+type Stretch = (Str, Str)
+
+// One wren is seen on each day of `stays`, and its season holds them all.
+fn wren(stays: [Stretch], watches: [Stretch]) -> Bird {
+  var log = Journal {}
+  for (from, to) in watches {
+    for date in day(from).through(day(to)) { log.days[date] = Map() }
+  }
+
+  for (from, to) in stays {
+    for date in day(from).through(day(to)) { log.days.get_or_insert(date, Map())["Wren"] = 1 }
+  }
+
+  birds_of(log, ["Wren"], 100)[0]
+}
+
+fn verdicts(bird: Bird) -> List<Text> {
+  bird.visits.map(it => "{it.name(bird.season.run)}: {it.timing.label()}")
+}
+
+const ninety_days: Stretch = ("2021-04-01", "2021-06-29")
+const all_of_2021: Stretch = ("2021-01-01", "2021-12-31")
+
+test "a bird is only missing if one in ten of its season's days were watched" {
+  (from, to, verdict) = each(
+    ("2022-05-15", "2022-05-15", "too little watched"),
+    ("2022-05-11", "2022-05-18", "too little watched"),
+    ("2022-05-11", "2022-05-19", "not seen"),
+  )
+  bird = wren([ninety_days], [all_of_2021, (from, to)])
+  expect verdicts(bird) == ["2021: on time", "2022: {verdict}"]
+}
+
+test "two days' watching in a year doesn't make a bird late" {
+  bird =
+    wren([ninety_days, ("2022-05-15", "2022-05-15")], [all_of_2021, ("2022-04-23", "2022-04-23")])
+  expect verdicts(bird) == ["2021: on time", "2022: too little watched"]
+}
+
+test "a late bird is judged after a break of seven days of the wait, but not of eight" {
+  (opening, last_before_break, first_after_break, verdict) = each(
+    ("2023-05-01", "2023-04-23", "2023-05-01", "30 days late"),
+    ("2023-05-01", "2023-04-22", "2023-05-01", "too little watched"),
+    ("2023-04-11", "2023-03-19", "2023-04-08", "10 days late"),
+    ("2023-04-11", "2023-03-31", "2023-04-09", "too little watched"),
+    ("2023-04-17", "2023-03-31", "2023-04-09", "16 days late"),
+  )
+  bird = wren(
+    [ninety_days, ("2022-04-01", "2022-06-29"), (opening, "2023-06-29")],
+    [("2021-01-01", last_before_break), (first_after_break, "2023-12-31")],
+  )
+  expect verdicts(bird) == ["2021: on time", "2022: on time", "2023: {verdict}"]
+}
+
+test "a bird that was there when the journal began isn't judged" {
+  bird = wren([ninety_days], [])
+  expect verdicts(bird) == ["2021: too little watched"]
 }
