@@ -54,15 +54,27 @@ spec fn Watched.is_break(self, start: Int, end: Int) -> Bool {
   every place in start..end { not @places.has(place) }
 }
 
-// Whether a single break in the watching took up more than half of these days.
-spec fn Watched.misses_most(self, from: Int, days: Int) -> Bool {
+// Whether a single break in the watching took up more than `most` of these days.
+spec fn Watched.breaks_for_over(self, most: Int, from: Int, days: Int) -> Bool {
   any last in from..from + days {
-    any first in from..=last { (last + 1 - first) * 2 > days and @is_break(first, last + 1) }
+    any first in from..=last { last + 1 - first > most and @is_break(first, last + 1) }
   }
 }
 
+// One break took over half of the season, or fewer than one in ten of its days were watched.
+spec fn Watched.misses_season(self, due: Int, days: Int) -> Bool {
+  @breaks_for_over(days / 2, due, days)
+    or range_list(due, due + days).count(place => @places.has(place)) * 10 < days
+}
+
+// One break took over half of the wait and over seven days of it, or else none of the eight days
+// before the opening was watched. The wait is negative if the bird came before it was due.
+spec fn Watched.misses_opening(self, due: Int, wait: Int) -> Bool {
+  @breaks_for_over(max(wait / 2, 7), due, wait) or @is_break(due + wait - 8, due + wait)
+}
+
 fn Watched.has_long_break(self, from: Place, days: Int) -> Bool {
-  claim result == @misses_most(from, days)
+  claim result == @breaks_for_over(days / 2, from, days)
   claim result or days <= 0 or any place in from..from + days { @places.has(place) }
 
   var missed = 0
@@ -198,13 +210,14 @@ spec fn is_delay(days: Int, own: Run?, usual: Run) -> Bool {
 
 // What each verdict means.
 spec fn is_verdict(verdict: Timing, own: Run?, usual: Run, due: Int, watched: Watched) -> Bool {
-  if watched.misses_most(due, usual.length) { return verdict == :unsure }
+  if watched.misses_season(due, usual.length) { return verdict == :unsure }
   match verdict {
-    :early(days) => days > 0 and is_delay(-days, own, usual)
-    :on_time => is_delay(0, own, usual)
-    :late(days) => days > 0 and is_delay(days, own, usual) and not watched.misses_most(due, days)
-    :unsure => any days in 1..slots_per_year {
-      is_delay(days, own, usual) and watched.misses_most(due, days)
+    :early(days) =>
+      days > 0 and is_delay(-days, own, usual) and not watched.misses_opening(due, -days)
+    :on_time => is_delay(0, own, usual) and not watched.misses_opening(due, 0)
+    :late(days) => days > 0 and is_delay(days, own, usual) and not watched.misses_opening(due, days)
+    :unsure => any days in -slots_per_year..slots_per_year {
+      is_delay(days, own, usual) and watched.misses_opening(due, days)
     }
     :all_year => own is not none and every days: Int { not is_delay(days, own, usual) }
     :not_seen => own is none
