@@ -17,13 +17,7 @@ The claims allow each of these, and the brief doesn't settle them. Please answer
    which is wider than one year's, so verdicts lean late. The sample has 14 early and 23 late at 80%,
    and none early and 30 late at 100%. The median of the years' own openings would balance them, but
    the dashed line would then leave the season's edge.
-2. **How much watching should a verdict need?** Only the longest break counts. So one day's watching
-   in the middle of a 90-day season gives "not seen", and two days in a year can give "44 days late".
-   A limit on any break, such as two weeks, would stop that, and leave more years unjudged.
-3. **Should February 29 count as a day in a year that lacks it?** It does. So February 28 to March 1 is
-   three days even in a journal with no leap year, and a bird due on the 29th that comes on March 1 is
-   a day late. Otherwise, the same date would get different verdicts in different years.
-4. **Is the close-up enough on a very small wheel?** A day on the innermost turn is 1/364 of the
+2. **Is the close-up enough on a very small wheel?** A day on the innermost turn is 1/364 of the
    canvas's width. In a 360-point window with one pixel to the point, 795 of a full spiral's roughly
    2,200 gaps fail the test below, so only the close-up tells them from zeros. None fails at 1280 × 560,
    or at 320 × 568 with two pixels to the point. The wheel could keep a least size, and scroll.
@@ -60,9 +54,15 @@ Where the brief is silent, the page decides as follows.
 - A species' year runs from the middle of one off-season to the middle of the next, so a winter stays
   whole. It's early or late by how its own season's first day compares with that of all the years
   together.
-- A year isn't judged if one break in the watching took over half of the usual season, or over half of
-  the wait for a late bird. A common year's empty February 29 counts as watched if the days on both
-  sides of it were.
+- A year is "too little watched" exactly when one of these holds. The last two apply only to a year
+  that would otherwise be early, on time or late.
+  - One break in the watching took over half of the usual season, which is that of all the years.
+  - Fewer than one in ten of the usual season's days were watched.
+  - One break took over half of the wait, and more than seven days of it. The wait runs from the usual
+    season's first day to the day before the year's own opening.
+  - None of the eight days before the year's own opening was watched.
+- Days before the journal began weren't watched. A common year's empty February 29 counts as watched
+  if the days on both sides of it were.
 - A year gets no lane if it has no sightings and its season wasn't watched at all. A closed ring shows
   only a season, and no single days.
 - Dates run from 1900 to today, and a file writes them as 2024-03-01. In a file, a blank is no count,
@@ -95,9 +95,9 @@ hold for every journal and share, in any call that returns, and they stop where 
   watched. It's listed once, and in order.
 - **Early and late** (arrivals.stet). The number of days is that from the usual opening to the year's
   own, and the bird really was counted on that day of that year. A year is "too little watched"
-  exactly when one break took over half of the season or of the wait, so a year that lies within a
-  stretch of daily logging is always judged. A bird is never "not seen" in a year when it was counted,
-  and never late or not seen unless one of the days in question counts as watched.
+  exactly when the rule above says so. So a year is always judged if it and the eight days before it
+  were logged daily. A bird is never "not seen" in a year when it was counted, and never over seven
+  days late or not seen unless one of the days in question counts as watched.
 - **Leap days** (calendar.stet). Two dates share a position on the calendar exactly when they have the
   same month and day. The positions are in calendar order, every date is found again from its year
   and position, and only February 29's is ever empty.

@@ -1,7 +1,7 @@
 // Splits a species' sightings into years, and says whether each year's season opened early or late.
 import time { Date }
 import ./calendar {
-  Place, Run, is_empty_leap_day, new_year, only_leap_days_are_empty, place_of, slot_at,
+  Length, Place, Run, is_empty_leap_day, new_year, only_leap_days_are_empty, place_of, slot_at,
   slots_per_year, year_at,
 }
 import ./journal { Journal }
@@ -73,23 +73,44 @@ spec fn Watched.misses_opening(self, due: Int, wait: Int) -> Bool {
   @breaks_for_over(max(wait / 2, 7), due, wait) or @is_break(due + wait - 8, due + wait)
 }
 
-fn Watched.has_long_break(self, from: Place, days: Int) -> Bool {
-  claim result == @breaks_for_over(days / 2, from, days)
-  claim result or days <= 0 or any place in from..from + days { @places.has(place) }
+fn Watched.has_break_over(self, most: Size, from: Place, days: Int) -> Bool {
+  claim result == @breaks_for_over(most, from, days)
+  claim result or days <= most or any place in from..from + days { @places.has(place) }
 
   var missed = 0
   for place in from..from + days {
     // `missed` is the length of the break that reaches up to this place.
-    invariant missed == 0 or missed * 2 <= days
+    invariant missed <= most
     invariant 0 <= missed <= place - from and @is_break(place - missed, place)
     invariant missed == place - from or @places.has(place - missed - 1)
 
     missed = if @places.has(place) { 0 } else { missed + 1 }
     prove @is_break(place + 1 - missed, place + 1)
-    if missed * 2 > days { return true }
+    if missed > most { return true }
   }
 
   false
+}
+
+fn Watched.covers_season(self, due: Place, days: Length) -> Bool {
+  claim result == not @misses_season(due, days)
+
+  var count = 0
+  for place in due..due + days {
+    if @places.has(place) { count += 1 }
+  }
+
+  count * 10 >= days and not @has_break_over(days / 2, due, days)
+}
+
+// A break of this many days before an opening is let pass, so that a weekend watcher gets verdicts.
+const week = 7
+
+fn Watched.covers_opening(self, due: Place, wait: Int) -> Bool {
+  claim result == not @misses_opening(due, wait)
+
+  not @has_break_over(max(wait / 2, week), due, wait)
+    and not @has_break_over(week, due + wait - week - 1, week + 1)
 }
 
 // How many days before the usual season a species' year begins.
@@ -228,14 +249,14 @@ spec fn is_verdict(verdict: Timing, own: Run?, usual: Run, due: Int, watched: Wa
 fn timing(own: Run?, usual: Run, due: Place, watched: Watched) -> Timing {
   claim is_verdict(result, own, usual, due, watched)
 
-  // A year that was watched every day is judged.
+  // A year that was watched every day, and for eight days before, is judged.
   spec from = due - lead(usual)
-  claim if every place in from..from + slots_per_year { watched.places.has(place) } {
+  claim if every place in from - 8..from + slots_per_year { watched.places.has(place) } {
     result != :unsure
   }
 
-  // A bird is never called late, or missing, when nobody was there to see it.
-  claim if result is :late(days) {
+  // A bird is never called over a week late, or missing, when nobody was there to see it.
+  claim if result is :late(days) and days > 7 {
     any place in due..due + days { watched.places.has(place) }
   }
 
@@ -243,14 +264,13 @@ fn timing(own: Run?, usual: Run, due: Place, watched: Watched) -> Timing {
     any place in due..due + usual.length { watched.places.has(place) }
   }
 
-  if watched.has_long_break(due, usual.length) { return :unsure }
+  if not watched.covers_season(due, usual.length) { return :unsure }
   run = own else return :not_seen
   opens_after = slot_at(run.first - usual.first + lead(usual))
   if opens_after + run.length > slots_per_year { return :all_year }
   delay = opens_after - lead(usual)
-  if delay < 0 { return :early(-delay) }
-  if delay == 0 { return :on_time }
-  if watched.has_long_break(due, delay) { :unsure } else { :late(delay) }
+  if not watched.covers_opening(due, delay) { return :unsure }
+  if delay < 0 { :early(-delay) } else if delay == 0 { :on_time } else { :late(delay) }
 }
 
 // These two say what a birder could check in her journal, without knowing how a verdict is reached.
@@ -285,7 +305,8 @@ pub proof fn verdict_fits_the_counts(
   }
 }
 
-// If she logged every date from `first` to `last`, then each year between them is judged.
+// If she logged every date from `first` to `last`, then each year between them is judged, unless
+// it begins in the first eight days.
 pub proof fn daily_watching_is_enough(
   found: Visit,
   sightings: [Sighting],
@@ -300,12 +321,16 @@ pub proof fn daily_watching_is_enough(
     journal.days.has(date) or not (place_of(first) <= place_of(date) <= place_of(last))
   }
 
-  require place_of(first) <= found.from and found.from + slots_per_year - 1 <= place_of(last)
+  require place_of(first) <= found.from - 8 and found.from + slots_per_year - 1 <= place_of(last)
   claim found.timing != :unsure
 
   prove every place in place_of(first)..=place_of(last) { was_watched(place, journal) } by {
     only_leap_days_are_empty(place, first, last)
   }
+
+  spec due = found.year * slots_per_year + usual.first
+  prove every place in range_list(due, due + usual.length) { Watched.of(journal).places.has(place) }
+  prove not Watched.of(journal).misses_season(due, usual.length)
 }
 
 pub fn Timing.label(self) -> Text {

@@ -33,10 +33,20 @@ test "a common year that was watched every day is judged, though it has no Febru
 
 test "a missing February 29 is part of any break that touches it" {
   from_leap_day = Run { first: 59, length: 30 }
-  expect report(["2023-03-01"], [("2023-03-01", "2023-04-01")], from_leap_day)
-    == ["2023: too little watched"]
-  but_march_1 = [("2023-02-01", "2023-02-28"), ("2023-03-02", "2023-04-01")]
-  expect report(["2023-03-02"], but_march_1, from_leap_day) == ["2023: too little watched"]
+  (last_before_break, opening, verdict) = each(
+    ("2023-02-21", "2023-03-01", "too little watched"),
+    ("2023-02-22", "2023-03-01", "1 day late"),
+    ("2023-02-28", "2023-03-08", "too little watched"),
+    ("2023-02-28", "2023-03-07", "7 days late"),
+  )
+  watches = [("2023-02-01", last_before_break), (opening, "2023-04-01")]
+  expect report([opening], watches, from_leap_day) == ["2023: {verdict}"]
+}
+
+test "a missing February 29 between two watched days counts toward one day in ten" {
+  watches = [("2023-02-28", "2023-03-01")]
+  expect report([], watches, Run { first: 45, length: 30 }) == ["2023: not seen"]
+  expect report([], watches, Run { first: 45, length: 31 }) == ["2023: too little watched"]
 }
 
 test "a winter is one visit, even if the bird only comes in January" {
@@ -48,13 +58,13 @@ test "a winter is one visit, even if the bird only comes in January" {
 
 test "a January bird that comes in December is early" {
   january = Run { first: 0, length: 31 }
-  expect report(["2022-12-30"], [("2023-01-01", "2023-02-01")], january) == ["2023: 2 days early"]
+  expect report(["2022-12-30"], [("2022-12-29", "2023-02-01")], january) == ["2023: 2 days early"]
 }
 
 test "a bird isn't late because the birder was away" {
-  expect report(["2023-04-11"], [("2023-04-07", "2023-05-01")], april)
+  expect report(["2023-04-11"], [("2023-04-09", "2023-05-01")], april)
     == ["2023: too little watched"]
-  expect report(["2023-04-11"], [("2023-04-06", "2023-05-01")], april) == ["2023: 10 days late"]
+  expect report(["2023-04-11"], [("2023-04-08", "2023-05-01")], april) == ["2023: 10 days late"]
 }
 
 test "a season that has only begun isn't judged" {
@@ -65,6 +75,15 @@ test "a season that has only begun isn't judged" {
 test "watching once a week is enough" {
   sundays = ["2023-04-02", "2023-04-09", "2023-04-23", "2023-04-30"].map(date => (date, date))
   expect report(["2023-04-16"], sundays, april) == ["2023: 15 days late"]
+}
+
+test "a weekend watcher gets a verdict, whichever weekend after her first the bird comes" {
+  weekends =
+    day("2023-01-07").through(day("2023-06-30")).chunks(7).map(it => ("{it[0]}", "{it[1]}"))
+  for (saturday, _) in weekends[1..] {
+    found = report([saturday], weekends.map(it => (it.0[..], it.1[..])), april)
+    expect found.size == 1 and found != ["2023: too little watched"]
+  }
 }
 
 test "a season that joins the two ends of its year has no arrival" {

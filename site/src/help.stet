@@ -11,8 +11,12 @@ pub view Help(on.close) {
     </p>
     <p>
       "In the rings, each year gets a season of its own. It's early or late by how its first day "
-      "compares with the season of all the years together. A year isn't judged if one break in "
-      "your watching took up most of the season, or most of the wait for a late bird."
+      "compares with the season of all the years together."
+    </p>
+    <p>
+      "A year is too little watched if one break took over half of the season, or you watched under a "
+      "tenth of it. So is one where you missed all eight days before it opened, or where one break "
+      "took over half of the wait since the season's first day, and more than seven days of it."
     </p>
     <h2>"Bringing your own counts"</h2>
     <p>"Open a CSV file, or drop it on the page, in either of these shapes."</p>
