@@ -159,3 +159,21 @@ test "a bird that was there when the journal began isn't judged" {
   bird = wren([ninety_days], [])
   expect verdicts(bird) == ["2021: too little watched"]
 }
+
+test "years are measured against the middle one's opening" {
+  bird = wren(
+    [("2021-04-10", "2021-04-19"), ("2022-04-15", "2022-04-24"), ("2023-04-20", "2023-04-29")],
+    [("2021-01-01", "2023-12-31")],
+  )
+  expect bird.season.run.name() == "Apr 10 – Apr 29"
+  expect verdicts(bird) == ["2021: 5 days early", "2022: on time", "2023: 5 days late"]
+}
+
+test "two winters are measured against the earlier of the days midway between their openings" {
+  bird = wren(
+    [("2020-12-28", "2021-01-20"), ("2022-01-04", "2022-01-20")],
+    [("2020-07-01", "2022-06-30")],
+  )
+  expect bird.season.run.name() == "Dec 28 – Jan 20"
+  expect verdicts(bird) == ["2020–21: 3 days early", "2021–22: 4 days late"]
+}
