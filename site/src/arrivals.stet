@@ -181,6 +181,13 @@ pub spec fn are_visits(
     }
 }
 
+// Of the years that are early, on time or late, at most half are early and at most half are late.
+pub spec fn are_balanced(found: [Visit]) -> Bool {
+  judged = found.count(it => it.timing is :early(_) | :on_time | :late(_))
+  found.count(it => it.timing is :early(_)) * 2 <= judged
+    and found.count(it => it.timing is :late(_)) * 2 <= judged
+}
+
 // `usual` is the season of all the years together.
 pub fn visits(sightings: [Sighting], usual: Run, share: Share, watched: Watched) -> List<Visit> {
   claim are_visits(result, sightings, usual, share, watched)

@@ -1,5 +1,5 @@
 // Gathers all that the page shows about each species.
-import ./arrivals { Visit, Watched, are_visits, visits }
+import ./arrivals { Visit, Watched, are_balanced, are_visits, visits }
 import ./calendar { Slot, slot_at }
 import ./journal { Journal }
 import ./season { Season, Share, Sighting, is_season, season_of, total }
@@ -34,6 +34,7 @@ pub fn birds_of(journal: Journal, names: [Text], share: Share) -> List<Bird> {
   )
   claim every it in result { it.sightings == journal.sightings_of(it.name) }
   claim every it in result { has_own_seasons(it, share, Watched.of(journal)) }
+  claim every it in result { are_balanced(it.visits) }
 
   watched = Watched.of(journal)
   var birds = names.filter_map(name => bird(name, journal.sightings_of(name), share, watched))
