@@ -13,11 +13,7 @@ pages are experimental, and it has only been tried in Chromium.
 
 The claims allow each of these, and the brief doesn't settle them. Please answer before a release.
 
-1. **What should a year be early or late against?** It's the opening of all the years' season together,
-   which is wider than one year's, so verdicts lean late. The sample has 14 early and 23 late at 80%,
-   and none early and 30 late at 100%. The median of the years' own openings would balance them, but
-   the dashed line would then leave the season's edge.
-2. **Is the close-up enough on a very small wheel?** A day on the innermost turn is 1/364 of the
+1. **Is the close-up enough on a very small wheel?** A day on the innermost turn is 1/364 of the
    canvas's width. In a 360-point window with one pixel to the point, 795 of a full spiral's roughly
    2,200 gaps fail the test below, so only the close-up tells them from zeros. None fails at 1280 × 560,
    or at 320 × 568 with two pixels to the point. The wheel could keep a least size, and scroll.
@@ -42,6 +38,8 @@ and its seasons still count every year.
 2. Each season is the shortest circular run of whole days that holds the chosen share of sightings.
 3. Leap days never push later dates out of line.
 4. Opening a file never changes a count of birds that the file doesn't give.
+5. Of a species' years that are early, on time or late, at most half are early and at most half are
+   late.
 
 Where the brief is silent, the page decides as follows.
 
@@ -52,8 +50,11 @@ Where the brief is silent, the page decides as follows.
   number of days early or late, counts February 29 whenever it spans it.
 - Of equally short seasons, the fullest wins, and then the one that begins first in the year.
 - A species' year runs from the middle of one off-season to the middle of the next, so a winter stays
-  whole. It's early or late by how its own season's first day compares with that of all the years
-  together.
+  whole. It's early or late by how its own season's first day compares with the usual opening.
+- The usual opening is the median of the own openings of all the years that are early, on time or
+  late, on the wheel or off it, in the order of the species' year. With an even number it's midway
+  between the middle two, or the earlier day if that falls between two. With no such year, Rings has
+  no dashed line, no key for one, and no "Usually opens".
 - A year is "too little watched" exactly when one of these holds. The last two apply only to a year
   that would otherwise be early, on time or late.
   - One break in the watching took over half of the usual season, which is that of all the years.
@@ -98,6 +99,9 @@ hold for every journal and share, in any call that returns, and they stop where 
   exactly when the rule above says so. So a year is always judged if it and the eight days before it
   were logged daily. A bird is never "not seen" in a year when it was counted, and never over seven
   days late or not seen unless one of the days in question counts as watched.
+- **The usual opening** (arrivals.stet, median.stet). It lies as many days after the season's first
+  day as the median above does, and there's one exactly when some year is early, on time or late. At
+  most half of those years are early, and at most half are late. Turning it into a date is only tested.
 - **Leap days** (calendar.stet). Two dates share a position on the calendar exactly when they have the
   same month and day. The positions are in calendar order, every date is found again from its year
   and position, and only February 29's is ever empty.

@@ -1,4 +1,5 @@
 .arrivals :global(th), .arrivals :global(td) { height: auto; padding-block: 0.2rem; font-size: 0.8rem; }
 .arrivals :global(th button) { min-height: 0; height: auto; padding-block: 0.1rem; }
+p { margin: 0 0 0.4rem; }
 .early { color: var(--early); }
 .late { color: var(--late); }

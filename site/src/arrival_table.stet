@@ -1,6 +1,7 @@
 // The lit species' years as a table, which says in words what its rings show.
 import fields
 import extra/data_table
+import ./calendar { slot_name }
 import ./flock { Bird }
 
 pub data Arrival { year: Text, season: Text, days_late: Int?, verdict: Text }
@@ -30,6 +31,7 @@ pub view ArrivalTable(bird: Bird) {
   )
 
   <section class="arrivals">
+    if bird.usual_opening() is some(slot) { <p>"Usually opens {slot_name(slot)}"</p> }
     <data_table.Table
       table={@table}
       label="{bird.name}, year by year"

@@ -5,8 +5,10 @@ import ./calendar {
   slots_per_year, year_at,
 }
 import ./journal { Journal }
+import ./median { is_median, median }
 import ./season { Season, Share, Sighting, is_season, season_ends_are_sightings, season_of, total }
 
+// How a year's own opening compares with the usual opening.
 pub type Timing =
   | early(days: Int)
   | on_time
@@ -21,6 +23,10 @@ pub data Visit { year: Int, from: Place, season: Season?, timing: Timing }
 
 // The place just after its last one.
 pub fn Visit.end(self) -> Place { @from + slots_per_year }
+
+// All of a species' years. Its usual opening is `usual_wait` days after its usual season's first
+// day, or before it if that's negative. It has none unless some year is early, on time or late.
+pub data Arrivals { visits: List<Visit>, usual_wait: Int? }
 
 // The places of the days that were watched.
 pub data Watched { places: Set<Place> }
@@ -144,6 +150,7 @@ spec fn is_visit(
   found: Visit,
   sightings: [Sighting],
   usual: Run,
+  usual_wait: Int,
   share: Share,
   watched: Watched,
 ) -> Bool {
@@ -157,7 +164,7 @@ spec fn is_visit(
   due = found.year * slots_per_year + usual.first
   found.from == start_of(found.year, usual)
     and has_own_season
-    and is_verdict(found.timing, found.season?.run, usual, due, watched)
+    and is_verdict(found.timing, found.season?.run, usual, usual_wait, due, watched)
 }
 
 // A year is listed if the bird was seen in it, or if any of its usual season was watched.
@@ -167,14 +174,15 @@ spec fn is_listed(year: Int, sightings: [Sighting], usual: Run, watched: Watched
 }
 
 // Each year that's to be listed is there once, in order, and no other is.
-pub spec fn are_visits(
+spec fn are_visits(
   found: [Visit],
   sightings: [Sighting],
   usual: Run,
+  usual_wait: Int,
   share: Share,
   watched: Watched,
 ) -> Bool {
-  every it in found { is_visit(it, sightings, usual, share, watched) }
+  every it in found { is_visit(it, sightings, usual, usual_wait, share, watched) }
     and every at in 1..found.size { found[at - 1].year < found[at].year }
     and every year: Int {
       is_listed(year, sightings, usual, watched) == any it in found { it.year == year }
@@ -188,9 +196,71 @@ pub spec fn are_balanced(found: [Visit]) -> Bool {
     and found.count(it => it.timing is :late(_)) * 2 <= judged
 }
 
+// For each year that's early, on time or late, the days from the usual season's first to its own.
+spec fn waits_of(found: [Visit], usual_wait: Int) -> [Int] {
+  found.filter_map(it => it.timing.days_late()).map(days => usual_wait + days)
+}
+
+// The years are measured against the usual opening, which is the median of their own.
+pub spec fn are_arrivals(
+  found: [Visit],
+  usual_wait: Int?,
+  sightings: [Sighting],
+  usual: Run,
+  share: Share,
+  watched: Watched,
+) -> Bool {
+  waits = waits_of(found, usual_wait else 0)
+  are_visits(found, sightings, usual, usual_wait else 0, share, watched)
+    and if usual_wait is some(middle) { is_median(middle, waits) } else { waits.is_empty() }
+}
+
 // `usual` is the season of all the years together.
-pub fn visits(sightings: [Sighting], usual: Run, share: Share, watched: Watched) -> List<Visit> {
-  claim are_visits(result, sightings, usual, share, watched)
+pub fn Arrivals.of(sightings: [Sighting], usual: Run, share: Share, watched: Watched) -> Arrivals {
+  claim are_arrivals(result.visits, result.usual_wait, sightings, usual, share, watched)
+  claim are_balanced(result.visits)
+
+  found = visits(sightings, usual, share, watched)
+  usual_wait = median(found.filter_map(it => it.timing.days_late()))
+    else return Arrivals { visits: found, usual_wait: none }
+  measured = found.map(it => Visit { ..it, timing: it.timing.against(usual_wait) })
+  proof measuring_keeps_waits(found, measured, usual_wait)
+  prove every at, it in measured {
+    it.year == found[at].year and is_visit(it, sightings, usual, usual_wait, share, watched)
+  }
+
+  Arrivals { visits: measured, usual_wait }
+}
+
+proof fn measuring_keeps_waits(found: [Visit], measured: [Visit], usual_wait: Int) {
+  require measured.size == found.size
+  require every at, it in measured { is_measured(it.timing, found[at].timing, usual_wait) }
+
+  spec waits = found.filter_map(it => it.timing.days_late())
+  claim waits_of(measured, usual_wait) == waits
+  claim measured.count(it => it.timing is :early(_) | :on_time | :late(_)) == waits.size
+  claim measured.count(it => it.timing is :early(_)) == waits.count(it => it < usual_wait)
+  claim measured.count(it => it.timing is :late(_)) == waits.count(it => it > usual_wait)
+
+  last = found.size - 1
+  if last >= 0 {
+    measuring_keeps_waits(found[..last], measured[..last], usual_wait)
+  }
+}
+
+spec fn is_measured(verdict: Timing, first: Timing, usual_wait: Int) -> Bool {
+  match verdict {
+    :early(days) => days > 0 and first.days_late() == usual_wait - days
+    :on_time => first.days_late() == usual_wait
+    :late(days) => days > 0 and first.days_late() == usual_wait + days
+    else => verdict == first
+  }
+}
+
+// Which years are judged doesn't depend on the usual opening, so these are measured against the
+// usual season's first day until that's known.
+fn visits(sightings: [Sighting], usual: Run, share: Share, watched: Watched) -> List<Visit> {
+  claim are_visits(result, sightings, usual, 0, share, watched)
 
   by_year = split_by_year(sightings, usual, watched)
   found = by_year.map((year, seen) => visit(year, season_of(seen, share), usual, watched))
@@ -230,31 +300,41 @@ fn visit(year: Int, own: Season?, usual: Run, watched: Watched) -> Visit {
 }
 
 // Whether a year's own season opens this many days after the usual one, and lies within that year.
-spec fn is_delay(days: Int, own: Run?, usual: Run) -> Bool {
+spec fn is_wait(days: Int, own: Run?, usual: Run) -> Bool {
   own is some(run)
     and (usual.first + days).floor_mod(slots_per_year) == run.first
     and 0 <= lead(usual) + days <= slots_per_year - run.length
 }
 
+spec fn is_watched_wait(days: Int, own: Run?, usual: Run, due: Int, watched: Watched) -> Bool {
+  is_wait(days, own, usual) and not watched.misses_opening(due, days)
+}
+
 // What each verdict means.
-spec fn is_verdict(verdict: Timing, own: Run?, usual: Run, due: Int, watched: Watched) -> Bool {
+spec fn is_verdict(
+  verdict: Timing,
+  own: Run?,
+  usual: Run,
+  usual_wait: Int,
+  due: Int,
+  watched: Watched,
+) -> Bool {
   if watched.misses_season(due, usual.length) { return verdict == :unsure }
   match verdict {
-    :early(days) =>
-      days > 0 and is_delay(-days, own, usual) and not watched.misses_opening(due, -days)
-    :on_time => is_delay(0, own, usual) and not watched.misses_opening(due, 0)
-    :late(days) => days > 0 and is_delay(days, own, usual) and not watched.misses_opening(due, days)
+    :early(days) => days > 0 and is_watched_wait(usual_wait - days, own, usual, due, watched)
+    :on_time => is_watched_wait(usual_wait, own, usual, due, watched)
+    :late(days) => days > 0 and is_watched_wait(usual_wait + days, own, usual, due, watched)
     :unsure => any days in -slots_per_year..slots_per_year {
-      is_delay(days, own, usual) and watched.misses_opening(due, days)
+      is_wait(days, own, usual) and watched.misses_opening(due, days)
     }
-    :all_year => own is not none and every days: Int { not is_delay(days, own, usual) }
+    :all_year => own is not none and every days: Int { not is_wait(days, own, usual) }
     :not_seen => own is none
   }
 }
 
-// `due` is the place where the usual season opens in this year.
+// `due` is the place of the usual season's first day in this year, and the verdict is against that.
 fn timing(own: Run?, usual: Run, due: Place, watched: Watched) -> Timing {
-  claim is_verdict(result, own, usual, due, watched)
+  claim is_verdict(result, own, usual, 0, due, watched)
 
   // A year that was watched every day, and for eight days before, is judged.
   spec from = due - lead(usual)
@@ -262,22 +342,12 @@ fn timing(own: Run?, usual: Run, due: Place, watched: Watched) -> Timing {
     result != :unsure
   }
 
-  // A bird is never called over a week late, or missing, when nobody was there to see it.
-  claim if result is :late(days) and days > 7 {
-    any place in due..due + days { watched.places.has(place) }
-  }
-
-  claim if result is :not_seen {
-    any place in due..due + usual.length { watched.places.has(place) }
-  }
-
   if not watched.covers_season(due, usual.length) { return :unsure }
   run = own else return :not_seen
   opens_after = slot_at(run.first - usual.first + lead(usual))
   if opens_after + run.length > slots_per_year { return :all_year }
-  delay = opens_after - lead(usual)
-  if not watched.covers_opening(due, delay) { return :unsure }
-  if delay < 0 { :early(-delay) } else if delay == 0 { :on_time } else { :late(delay) }
+  wait = opens_after - lead(usual)
+  if watched.covers_opening(due, wait) { Timing.of(wait) } else { :unsure }
 }
 
 // These two say what a birder could check in her journal, without knowing how a verdict is reached.
@@ -285,16 +355,27 @@ pub proof fn verdict_fits_the_counts(
   found: Visit,
   sightings: [Sighting],
   usual: Run,
+  usual_wait: Int,
   share: Share,
   watched: Watched,
 ) {
-  require is_visit(found, sightings, usual, share, watched)
+  require is_visit(found, sightings, usual, usual_wait, share, watched)
 
   spec due = found.year * slots_per_year + usual.first
+  spec usual_opening = due + usual_wait
 
   // If a bird is so many days early or late, then she counted it on just that day of that year.
   claim if found.timing.days_late() is some(days) {
-    any it in sightings { it.count > 0 and it.place == due + days }
+    any it in sightings { it.count > 0 and it.place == usual_opening + days }
+  }
+
+  // It's never called over a week late, or missing, when nobody was there to see it.
+  claim if found.timing is :late(days) and days > 7 {
+    any place in usual_opening..usual_opening + days { watched.places.has(place) }
+  }
+
+  claim if found.timing == :not_seen {
+    any place in due..due + usual.length { watched.places.has(place) }
   }
 
   // It's never "not seen" in a year when she counted it.
@@ -305,10 +386,12 @@ pub proof fn verdict_fits_the_counts(
   if found.season is some(own) and found.timing.days_late() is some(days) {
     seen = seen_in(found.year, sightings, usual)
     season_ends_are_sightings(own, seen, share)
-    prove is_delay(days, own.run, usual)
+    prove is_wait(usual_wait + days, own.run, usual)
 
     // A year has each slot once, so a sighting on the opening slot is on the opening day.
-    prove every it in seen { slot_at(it.place) != own.run.first or it.place == due + days }
+    prove every it in seen {
+      slot_at(it.place) != own.run.first or it.place == usual_opening + days
+    }
   }
 }
 
@@ -318,12 +401,13 @@ pub proof fn daily_watching_is_enough(
   found: Visit,
   sightings: [Sighting],
   usual: Run,
+  usual_wait: Int,
   share: Share,
   journal: Journal,
   first: Date,
   last: Date,
 ) {
-  require is_visit(found, sightings, usual, share, Watched.of(journal))
+  require is_visit(found, sightings, usual, usual_wait, share, Watched.of(journal))
   require every date: Date {
     journal.days.has(date) or not (place_of(first) <= place_of(date) <= place_of(last))
   }
@@ -361,6 +445,13 @@ pub fn Timing.days_late(self) -> Int? {
     :late(days) => days
     :unsure | :all_year | :not_seen => none
   }
+}
+
+// The same opening, measured against a day that's `days` later.
+fn Timing.against(self, days: Int) -> Timing { Timing.of((@days_late() else return self) - days) }
+
+fn Timing.of(delay: Int) -> Timing {
+  if delay < 0 { :early(-delay) } else if delay == 0 { :on_time } else { :late(delay) }
 }
 
 // Such as "2023", or "2023–24" for a winter bird.

@@ -1,7 +1,9 @@
+import ./calendar { slot_name }
 import ./flock { Bird, birds_of }
 import ./helpers { day, journal_of }
 
-// A wren is seen on each of `seen`, and the yard is watched through each of `watches` too.
+// A wren is seen on each of `seen`, and the yard is watched through each of `watches` too. These
+// verdicts are against the first day of `usual`, so that one year alone can be early or late.
 fn report(seen: [Str], watches: [(Str, Str)], usual: Run) -> List<Text> {
   var log = journal_of(seen.map(date => (date, "Wren", 1)))
   for (from, to) in watches {
@@ -121,6 +123,8 @@ fn verdicts(bird: Bird) -> List<Text> {
   bird.visits.map(it => "{it.name(bird.season.run)}: {it.timing.label()}")
 }
 
+fn usual_opening(bird: Bird) -> Text? { bird.usual_opening().map(slot_name) }
+
 const ninety_days: Stretch = ("2021-04-01", "2021-06-29")
 const all_of_2021: Stretch = ("2021-01-01", "2021-12-31")
 
@@ -132,12 +136,14 @@ test "a bird is only missing if one in ten of its season's days were watched" {
   )
   bird = wren([ninety_days], [all_of_2021, (from, to)])
   expect verdicts(bird) == ["2021: on time", "2022: {verdict}"]
+  expect usual_opening(bird) == "Apr 1"
 }
 
 test "two days' watching in a year doesn't make a bird late" {
   bird =
     wren([ninety_days, ("2022-05-15", "2022-05-15")], [all_of_2021, ("2022-04-23", "2022-04-23")])
   expect verdicts(bird) == ["2021: on time", "2022: too little watched"]
+  expect usual_opening(bird) == "Apr 1"
 }
 
 test "a late bird is judged after a break of seven days of the wait, but not of eight" {
@@ -157,7 +163,7 @@ test "a late bird is judged after a break of seven days of the wait, but not of 
 
 test "a bird that was there when the journal began isn't judged" {
   bird = wren([ninety_days], [])
-  expect verdicts(bird) == ["2021: too little watched"]
+  expect verdicts(bird) == ["2021: too little watched"] and usual_opening(bird) is none
 }
 
 test "years are measured against the middle one's opening" {
@@ -165,7 +171,7 @@ test "years are measured against the middle one's opening" {
     [("2021-04-10", "2021-04-19"), ("2022-04-15", "2022-04-24"), ("2023-04-20", "2023-04-29")],
     [("2021-01-01", "2023-12-31")],
   )
-  expect bird.season.run.name() == "Apr 10 – Apr 29"
+  expect bird.season.run.name() == "Apr 10 – Apr 29" and usual_opening(bird) == "Apr 15"
   expect verdicts(bird) == ["2021: 5 days early", "2022: on time", "2023: 5 days late"]
 }
 
@@ -174,6 +180,15 @@ test "two winters are measured against the earlier of the days midway between th
     [("2020-12-28", "2021-01-20"), ("2022-01-04", "2022-01-20")],
     [("2020-07-01", "2022-06-30")],
   )
-  expect bird.season.run.name() == "Dec 28 – Jan 20"
+  expect bird.season.run.name() == "Dec 28 – Jan 20" and usual_opening(bird) == "Dec 31"
   expect verdicts(bird) == ["2020–21: 3 days early", "2021–22: 4 days late"]
+}
+
+test "the wait still runs from the season's first day, and an unjudged year doesn't move the opening" {
+  bird = wren(
+    [("2021-04-01", "2021-06-29"), ("2022-04-21", "2022-06-29"), ("2023-04-15", "2023-06-29")],
+    [("2021-01-01", "2023-03-31"), ("2023-04-09", "2023-12-31")],
+  )
+  expect usual_opening(bird) == "Apr 11"
+  expect verdicts(bird) == ["2021: 10 days early", "2022: 10 days late", "2023: too little watched"]
 }

@@ -1,5 +1,5 @@
 // Gathers all that the page shows about each species.
-import ./arrivals { Visit, Watched, are_balanced, are_visits, visits }
+import ./arrivals { Arrivals, Visit, Watched, are_arrivals, are_balanced }
 import ./calendar { Slot, slot_at }
 import ./journal { Journal }
 import ./season { Season, Share, Sighting, is_season, season_of, total }
@@ -13,13 +13,18 @@ pub data Bird {
   peak: Slot,
   season: Season,
   visits: List<Visit>,
+  // The days from its season's first to its usual opening.
+  usual_wait: Int?,
   hue: F64 = 0.0,
 }
+
+// It has none unless some year is early, on time or late.
+pub fn Bird.usual_opening(self) -> Slot? { slot_at(@season.run.first + (try @usual_wait)) }
 
 // Its season, and each year's season and verdict, are those of its own sightings.
 pub spec fn has_own_seasons(it: Bird, share: Share, watched: Watched) -> Bool {
   is_season(it.season, it.sightings, share)
-    and are_visits(it.visits, it.sightings, it.season.run, share, watched)
+    and are_arrivals(it.visits, it.usual_wait, it.sightings, it.season.run, share, watched)
 }
 
 const violet = 275.0
@@ -57,12 +62,14 @@ fn bird(name: Str, take sightings: List<Sighting>, share: Share, watched: Watche
 
   usual = try season_of(sightings, share)
   busiest = (try season_of(sightings, 50)).run
+  Arrivals { visits, usual_wait } = Arrivals.of(sightings, usual.run, share, watched)
   Bird {
     name,
     record: try sightings.map(it => Int(it.count)).max(),
     peak: slot_at(busiest.first + busiest.length / 2),
     season: usual,
-    visits: visits(sightings, usual.run, share, watched),
+    visits,
+    usual_wait,
     sightings,
   }
 }

@@ -11,7 +11,8 @@ pub view Help(on.close) {
     </p>
     <p>
       "In the rings, each year gets a season of its own. It's early or late by how its first day "
-      "compares with the season of all the years together."
+      "compares with the usual opening, at the dashed line. That's the median of the first days of "
+      "all the years that can be judged."
     </p>
     <p>
       "A year is too little watched if one break took over half of the season, or you watched under a "

@@ -3,7 +3,7 @@ import ./journal { Reading }
 import ./marks { feather_outline, shaft_outline }
 import ./plumage { feather_size }
 
-pub view Legend(has_arrivals: Bool) {
+pub view Legend(has_arrivals: Bool, has_usual_opening: Bool) {
   <div class="legend">
     <ul aria-label="Key to the days">
       <li><Swatch readings={[:seen(1), :seen(4), :seen(9)]}/>"Seen: longer is more"</li>
@@ -12,7 +12,7 @@ pub view Legend(has_arrivals: Bool) {
     </ul>
     if has_arrivals {
       <ul aria-label="Key to the arrivals">
-        <li><i class="usual"></i>"Usually opens"</li>
+        if has_usual_opening { <li><i class="usual"></i>"Usually opens"</li> }
         <li><i class="early"></i>"Opened early"</li>
         <li><i class="late"></i>"Opened late"</li>
       </ul>

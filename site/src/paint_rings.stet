@@ -39,21 +39,21 @@ pub fn paint_lanes(pen: Pen, strand: Strand, ring: Band) {
   }
 }
 
-// A dashed line marks where the usual season opens, and a bar joins each year's opening to it.
+// A dashed line marks the usual opening, and a bar joins each year's opening to it.
 pub fn paint_arrivals(pen: Pen, strand: Strand, ring: Band) {
-  usual = strand.bird.season.run
-  angle = start_angle(usual.first)
   for index, visit in strand.lanes {
     lane = ring.lane(index, strand.lanes.size)
     room = lane.between_beads()
-    paint_arrival(pen, visit, usual, lane)
+    paint_arrival(pen, visit, strand.bird, lane)
+    angle = start_angle(strand.bird.usual_opening() else continue)
     pen.set_line_dash([4, 3])
     stroke_line(pen, polar(angle, room.inner), polar(angle, room.outer()), 1.4, "white")
     pen.set_line_dash(List<F64>())
   }
 }
 
-fn paint_arrival(pen: Pen, visit: Visit, usual: Run, lane: Band) {
+fn paint_arrival(pen: Pen, visit: Visit, bird: Bird, lane: Band) {
+  usual = bird.season.run
   radius = lane.between_beads().middle()
   delay = visit.timing.days_late()
   color = match visit.timing {
@@ -67,14 +67,14 @@ fn paint_arrival(pen: Pen, visit: Visit, usual: Run, lane: Band) {
   words = "{visit.name(usual)} · {visit.timing.label()}"
   write_round(pen, words, opposite, radius, min(lane.width * 0.6, 17.0), color)
 
-  days = delay else return
+  (some(days), some(usual_opening)) = (delay, bird.usual_opening()) else return
   if days != 0 {
-    between = Run { first: slot_at(usual.first + min(days, 0)), length: days.abs() }
+    between = Run { first: slot_at(usual_opening + min(days, 0)), length: days.abs() }
     stroke_run(pen, between, radius, 6.0, night)
     stroke_run(pen, between, radius, 3.0, color)
   }
 
-  opening = polar(start_angle(usual.first + days), radius)
+  opening = polar(start_angle(usual_opening + days), radius)
   pen.begin_path()
   pen.arc(opening.x, opening.y, min(lane.width * 0.3, 7.0), 0, tau)
   pen.fill_style = color

@@ -27,6 +27,9 @@ pub view Stage() {
       </label>
     </div>
     <tabs.Panel id="layout" class="panel"><Wheel/></tabs.Panel>
-    <Legend has_arrivals={viewing.layout == :rings}/>
+    <Legend
+      has_arrivals={viewing.layout == :rings}
+      has_usual_opening={viewing.lit_bird?.usual_opening() is not none}
+    />
   </div>
 }

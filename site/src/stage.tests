@@ -140,18 +140,24 @@ test "the rings and their table agree on which winters were early and late" {
   press(tab, "Rings")
   expect tab.texts(css(".arrivals tbody tr")) == [
     "2025–26 – not seen",
-    "2024–25 Dec 20 – Jan 3 8 days early",
-    "2023–24 Dec 28 – Jan 2 on time",
+    "2024–25 Dec 20 – Jan 3 4 days early",
+    "2023–24 Dec 28 – Jan 2 4 days late",
     "2022–23 – too little watched",
   ]
 
-  // These are December 17, 24 and 30. The bar of 2023–24 is at 250, and the next at 308.7.
-  slots = [351, 358, 364]
-  expect slots.map(slot => paint(tab, slot, 308.7)) == ["none", "early", "dim"]
-  tab.type("Share of sightings", "100")
+  expect tab.is_visible("Usually opens Dec 24")
+
+  // These are December 17, 23, 24 and 30. The bar of 2023–24 is at 250, and the next at 308.7.
+  slots = [351, 357, 358, 364]
+  expect slots.map(slot => paint(tab, slot, 308.7)) == ["none", "early", "dim", "dim"]
+  expect slots.map(slot => paint(tab, slot, 250.0)) == ["none", "none", "late", "dim"]
+
+  // The winters now open on January 2 and December 31.
+  tab.type("Share of sightings", "55")
   wait(1s)
-  expect tab.texts(css(".arrivals tbody tr"))[2] == "2023–24 Dec 28 – Jan 2 8 days late"
-  expect paint(tab, 358, 250.0) == "late" and paint(tab, 351, 250.0) == "none"
+  expect tab.texts(css(".arrivals tbody tr"))[2] == "2023–24 Jan 2 1 day late"
+  expect tab.is_visible("Usually opens Jan 1")
+  expect paint(tab, 0, 250.0) == "late" and paint(tab, 358, 250.0) == "none"
 }
 
 test "each lane is shaded for its own year's season, with a dot where that opens" {
@@ -163,18 +169,56 @@ test "each lane is shaded for its own year's season, with a dot where that opens
   expect paint(tab, 354, 312.5) == "early"
 }
 
+// Whether the dashed line runs between this slot and the one before it.
+fn has_dash(tab: BrowserTab, slot: Int, radius: F64) -> Bool {
+  (before, after) = (on_wheel(tab, slot - 1, radius), on_wheel(tab, slot, radius))
+  found = tab.color_at(css("#wheel"), (before.x + after.x) / 2.0, (before.y + after.y) / 2.0)
+  min(found.g, found.a) > 200
+}
+
 test "the dashed line marks the usual opening, and stops short of each row of beads" {
   tab = open_yard()
   press(tab, "Rings")
 
-  // It runs between December 27 and 28. The beads of 2022–23 would be at 162, had she watched.
-  is_white = [162.0, 166.5].map(radius => {
-    (before, after) = (on_wheel(tab, 361, radius), on_wheel(tab, 362, radius))
-    found = tab.color_at(css("#wheel"), (before.x + after.x) / 2.0, (before.y + after.y) / 2.0)
-    min(found.g, found.a) > 200
-  })
+  // It runs between December 23 and 24. The beads of 2022–23 would be at 162, had she watched.
+  expect [162.0, 166.5].map(radius => has_dash(tab, 358, radius)) == [false, true]
+}
 
-  expect is_white == [false, true]
+// Every day from `first` to `last` is watched, and a wren is seen on each day of its stays.
+fn open_rings(first: Str, last: Str, stays: [(Str, Str)]) -> BrowserTab {
+  var journal = journal_of([])
+  for date in day(first).through(day(last)) {
+    edit counts = journal.days.get_or_insert(date, Map())
+    if stays.any(((from, to)) => day(from) <= date <= day(to)) { counts["Wren"] = 1 }
+  }
+
+  tab = sharp(open_journal(journal))
+  tab.type("Share of sightings", "100")
+  press(tab, "Rings")
+  tab
+}
+
+test "the usual opening is the middle year's, and not the season's first day" {
+  tab = open_rings("2021-01-01", "2023-12-31", [
+    ("2021-04-10", "2021-04-19"), ("2022-04-15", "2022-04-24"), ("2023-04-20", "2023-04-29"),
+  ])
+  expect tab.texts(css(".hub span")) == ["Apr 10 – Apr 29"]
+  expect tab.is_visible("Usually opens Apr 15") and tab.has_text(css(".legend"), "Usually opens")
+  expect [100, 105].map(slot => has_dash(tab, slot, 166.5)) == [false, true]
+}
+
+test "years that are off the wheel count toward the usual opening" {
+  tab = open_rings("2009-01-01", "2023-12-31", [
+    ("2009-04-10", "2009-04-19"), ("2010-04-15", "2010-04-24"), ("2023-04-20", "2023-04-29"),
+  ])
+  expect tab.has_text(css(".notes"), "The wheel shows 2012 to 2023")
+  expect tab.is_visible("Usually opens Apr 15")
+}
+
+test "with no year to judge, there's no usual opening and no dashed line" {
+  tab = open_rings("2021-04-01", "2021-06-29", [("2021-04-01", "2021-06-29")])
+  expect tab.texts(css(".arrivals tbody tr")) == ["2021 Apr 1 – Jun 29 too little watched"]
+  expect not tab.has_text(css("main"), "Usually opens") and not has_dash(tab, 91, 166.5)
 }
 
 test "the close-up draws a zero, a count and an unwatched day differently" {
