@@ -13,6 +13,7 @@ table Screen | width: Int | height: Int | pixel_ratio: F64 {
   desktop    | 1280       | 800         | 1.0
   laptop     | 1366       | 650         | 1.0
   phone      | 360        | 740         | 2.0
+  narrow     | 360        | 740         | 1.0
 }
 
 // She watches every other day, so each gap has a mark on both sides. The days that one yard skips
