@@ -14,6 +14,8 @@ table Screen | width: Int | height: Int | pixel_ratio: F64 {
   laptop     | 1366       | 650         | 1.0
   phone      | 360        | 740         | 2.0
   narrow     | 360        | 740         | 1.0
+  short      | 1280       | 560         | 1.0
+  tiny       | 320        | 568         | 2.0
 }
 
 // She watches every other day, so each gap has a mark on both sides. The days that one yard skips

@@ -70,3 +70,21 @@ test "the canvas follows the screen's pixels, even if the window keeps its size"
 
   expect widths == ["796", "1592", "1194", "796"]
 }
+
+// paint.tests reads the gaps of a wheel that's this small.
+test "in any window the wheel has at least 550 of the screen's pixels, and one on its canvas for each" {
+  set_time_limit(240s)
+  tab = open_page()
+  for ratio in [0.5, 0.8, 1.0, 1.25, 1.5, 2.0] {
+    for (width, height) in [
+      (260, 300), (360, 740), (700, 320), (1000, 800), (1280, 400), (1920, 200),
+    ] {
+      tab.resize(width, height, pixel_ratio: ratio)
+      wait(1s)
+      on_screen = tab.bounding_box(wheel()).width * ratio
+      expect on_screen.round() >= 550.0
+      expect tab.attribute(css("#wheel"), "width") == on_screen.to_fixed(0)
+      expect not tab.overflows_horizontally(css("html"))
+    }
+  }
+}
