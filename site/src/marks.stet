@@ -2,7 +2,7 @@
 import browser
 import math { tau }
 import ./calendar { Place, Run, slot_at }
-import ./spiral { Point, Spiral, day_angle, polar, start_angle }
+import ./spiral { Point, Spiral, day_angle, polar, start_angle, wheel_radius }
 
 pub type Pen = CanvasRenderingContext2D
 
@@ -40,9 +40,21 @@ pub fn Quill.draw(self, feather: Feather, color: Str, has_shaft: Bool) {
   @pen.restore()
 }
 
-// Adds a bead to the current path. It's always narrower than its day.
-pub fn add_bead(pen: Pen, angle: F64, radius: F64) {
-  center = polar(angle, radius)
+// A bead that straddles pixels is faint in its own, and spills into the gap beside it. So each is
+// pulled this part of the way to its pixel's middle. All the way would make a row of them uneven.
+const bead_pull = 0.3
+
+fn pulled(along: F64, pixel: F64) -> F64 {
+  to_middle = pixel / 2.0 - (along + wheel_radius).floor_mod(pixel)
+
+  // April 1 and October 1 can lie right between two pixels, and then belong to both.
+  if to_middle.abs().is_near(pixel / 2.0, 1e-6) { along } else { along + to_middle * bead_pull }
+}
+
+// Adds a bead to the current path. It's always narrower than its day. `pixel` is the width of one.
+pub fn add_bead(pen: Pen, angle: F64, radius: F64, pixel: F64) {
+  exact = polar(angle, radius)
+  center = Point { x: pulled(exact.x, pixel), y: pulled(exact.y, pixel) }
   size = min(radius * day_angle * 0.38, 1.5)
   pen.move_to(center.x + size, center.y)
   pen.arc(center.x, center.y, size, 0, tau)

@@ -119,10 +119,11 @@ fn paint_feathers(pen: Pen, chart: Chart, index: Int, pose: Pose) {
 // A bead is a count of zero. A day without watching gets neither a bead nor a feather. The beads
 // are painted last, so that nothing can cover one.
 fn paint_beads(pen: Pen, days: [Day], radius_at: fn(Place) -> F64?) {
+  pixel = 2.0 * wheel_radius / F64(pen.canvas.width)
   pen.begin_path()
   for day in days {
     if day.reading is not :zero { continue }
-    add_bead(pen, middle_angle(slot_at(day.place)), radius_at(day.place) else continue)
+    add_bead(pen, middle_angle(slot_at(day.place)), radius_at(day.place) else continue, pixel)
   }
 
   pen.fill_style = pearl
