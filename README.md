@@ -9,15 +9,6 @@ pages are experimental, and it has only been tried in Chromium.
     stet prove          # proves the claims
     stet release        # writes the site to site/dist
 
-## Questions for the owner
-
-The claims allow each of these, and the brief doesn't settle them. Please answer before a release.
-
-1. **Is the close-up enough on a very small wheel?** A day on the innermost turn is 1/364 of the
-   canvas's width. In a 360-point window with one pixel to the point, 795 of a full spiral's roughly
-   2,200 gaps fail the test below, so only the close-up tells them from zeros. None fails at 1280 × 560,
-   or at 320 × 568 with two pixels to the point. The wheel could keep a least size, and scroll.
-
 ## Using it
 
 - **Tilt the wheel** toward a bird's name, with the pointer or a finger, and that species flashes.
@@ -32,9 +23,14 @@ The claims allow each of these, and the brief doesn't settle them. Please answer
 The wheel shows up to 8 species and 12 years at once. A larger journal gets fields to choose which,
 and its seasons still count every year.
 
+The wheel is never under 550 of the screen's pixels across, since a smaller one loses its gaps. In a
+window that's too short it scrolls with the page, and in one that's too narrow it scrolls sideways.
+There a finger's drag scrolls it in place of tilting it, and a tap chooses. The spiral scrolls to
+follow the arrow keys.
+
 ## The rules that it keeps
 
-1. A day without watching always looks different from a count of zero.
+1. A day without watching always looks different from a count of zero, in a window of any size.
 2. Each season is the shortest circular run of whole days that holds the chosen share of sightings.
 3. Leap days never push later dates out of line.
 4. Opening a file never changes a count of birds that the file doesn't give.
@@ -126,8 +122,9 @@ hold for every journal and share, in any call that returns, and they stop where 
 - **That a gap looks different from a zero.** paint.tests fills the wheel with 12 years and 8 species,
   watched on every other day, and reads the pixel at each zero and each gap of the lit bird. The
   faintest zero has to be twice as pale as the palest gap. It does so in the spiral and in three of
-  the rings, among their words and arrivals, in windows of 1280 × 800 and 1366 × 650 with one pixel to
-  the point, and on a phone of 360 × 740 with two. It reads the canvas at rest, and not as it moves.
+  the rings, among their words and arrivals, in six windows from 1280 × 800 down to 320 × 568. One of
+  them has the least wheel. It reads the canvas at rest, and not as it moves or leans. wheel.tests
+  checks the least size in 36 windows, and that each side of the wheel can be reached and pointed at.
   close_up.tests checks that the chosen day's marker stays between the rows of beads.
 - All else that's drawn, such as that March 1 lies on one spoke. Page tests read pixels from the
   canvas and figures from the lists, for a journal worked out by hand.
@@ -150,7 +147,8 @@ It's all in site/src.
 Of Stet's parts it uses the look, data_table, undo, uploads, icons, dialog, toasts, tabs, menus and
 MultiSelect. It leaves these that might have fit:
 
-- zoomable and gestures, since a drag has to tilt the wheel. The close-up magnifies the days instead.
+- zoomable and gestures, since a drag has to tilt the wheel, and it mustn't shrink to fit. The
+  close-up magnifies the days instead.
 - tooltips, since a day on the canvas isn't an element, and a tip would cover the feathers.
 - shortcuts, since the only keys are the arrows, and those belong to the wheel while it has the focus.
 - range_slider, since the window of years has a fixed width, and needs just one thumb.

@@ -30,10 +30,12 @@
 .drop-zone.dropping { outline: 2px dashed var(--primary); outline-offset: -8px; }
 
 main {
+  --stage-height: max(100dvh, var(--least-wheel));
   display: grid;
-  grid-template: "stage header" auto "stage notes" 1fr / minmax(0, 1fr) 25rem;
+  grid-template: "stage header" auto "stage notes" 1fr
+    / minmax(min(var(--least-wheel), 35rem), 1fr) minmax(0, 25rem);
   gap: 0 2rem;
-  max-width: calc(100dvh + 42rem);
+  max-width: calc(var(--stage-height) + 42rem);
   min-height: 100dvh;
   margin: auto;
   padding: 0 2rem 0 1.25rem;
@@ -44,14 +46,15 @@ h1 { margin: 0; font-size: 2.2rem; font-weight: 400; font-style: italic; line-he
 main > header p { margin: 0; }
 h2 { font: 400 1.4rem / 1.25 var(--font-heading); }
 
+/* If it's taller than the window, it scrolls with the page until its foot shows. */
 .stage {
   grid-area: stage;
   position: sticky;
-  top: 0;
+  top: calc(100dvh - var(--stage-height));
   display: grid;
-  grid-template-columns: min(100%, 100dvh);
+  grid-template-columns: min(100%, var(--stage-height));
   place-content: center;
-  height: 100dvh;
+  height: var(--stage-height);
 }
 
 .notes {

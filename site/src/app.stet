@@ -13,12 +13,16 @@ import ./season_list { SeasonList }
 import ./stage { Stage }
 import ./transfer
 import ./viewing
+import ./wheel
 
 view Page() {
   var logging: Date? = none
 
   <uploads.DropZone class="dark" on.files={transfer.open_files(value)}>
-    <main style.--hue={viewing.lit_bird?.hue else 160.0}>
+    <main
+      style.--hue={viewing.lit_bird?.hue else 160.0}
+      style.--least-wheel="{wheel.least_width}px"
+    >
       <header>
         <h1>"The Hummingbird Year"</h1>
         <p class="muted">"One turn a year. Tilt the wheel to make each bird flash."</p>

@@ -77,7 +77,6 @@ test "the arrow keys walk by days and years, and stop at the spiral's ends" {
   expect days == ["Feb 29, 2020", "Feb 29, 2020", "Feb 28, 2021", "Mar 1, 2021"]
 }
 
-// Here a day on the innermost turn is one pixel wide, so only the close-up can show a lone gap.
 test "on the smallest screen the close-up tells the lit species' zero from a gap, in both views" {
   tab = open_journal(journal_of([("2023-02-28", "Junco", 2), ("2023-03-02", "Wren", 4)]))
   tab.resize(320, 568)

@@ -7,7 +7,8 @@ pub view Help(on.close) {
     <p>
       "Each turn is a year, with the oldest in the middle. Point toward a bird's name to light it, "
       "and click to keep that bird and that day. Its season is the shortest run of days that holds "
-      "your chosen share of all the birds counted."
+      "your chosen share of all the birds counted. In a small window the wheel scrolls, so that a "
+      "gap still looks different from a zero."
     </p>
     <p>
       "In the rings, each year gets a season of its own. It's early or late by how its first day "

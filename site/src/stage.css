@@ -11,6 +11,10 @@
 .controls > :global(*) { pointer-events: auto; }
 .hold { color: var(--muted-foreground); }
 .panel { margin: 0; padding: 0; }
+.scrolls { overflow: auto hidden; }
+
+/* A finger has to scroll this wheel, and its lean mustn't change how far that goes. */
+.scrolls :global(.wheel) { touch-action: manipulation; contain: layout; }
 
 @media (max-width: 62rem) {
   .controls { position: static; margin-bottom: 0.75rem; }

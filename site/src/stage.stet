@@ -1,10 +1,22 @@
 // The wheel, with its controls and its key in the corners.
+import browser
 import widgets/tabs
 import ./legend { Legend }
 import ./viewing { Layout }
 import ./wheel { Wheel }
 
 pub view Stage() {
+  var room: F64? = none
+  live overflow = wheel.least_width - (@room else wheel.least_width)
+  live scrolls = @overflow > 0.5
+
+  task center_wheel {
+    run while @scrolls
+
+    await next_draw()
+    document.element("div.panel").scroll_left = @overflow / 2.0
+  }
+
   <div class="stage">
     <div class="controls">
       <tabs.Tabs
@@ -26,7 +38,14 @@ pub view Stage() {
         "Hold this bird"
       </label>
     </div>
-    <tabs.Panel id="layout" class="panel"><Wheel/></tabs.Panel>
+    <tabs.Panel
+      id="layout"
+      class="panel"
+      class.scrolls={@scrolls}
+      on.mount={ResizeObserver(_ => { @room = F64(element.client_width) }).observe(element)}
+    >
+      <Wheel/>
+    </tabs.Panel>
     <Legend
       has_arrivals={viewing.layout == :rings}
       has_usual_opening={viewing.lit_bird?.usual_opening() is not none}

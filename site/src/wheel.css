@@ -2,6 +2,7 @@
   container-type: inline-size;
   position: relative;
   width: 100%;
+  min-width: var(--least-wheel);
   aspect-ratio: 1;
   border-radius: 50%;
   cursor: crosshair;
@@ -27,4 +28,5 @@ canvas { position: absolute; inset: 0; width: 100%; height: 100%; }
   border-radius: 50%;
   box-shadow: inset 0 0 0 1px #080b14;
   translate: -50% -50%;
+  scroll-margin: 2rem;
 }

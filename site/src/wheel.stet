@@ -8,6 +8,12 @@ import ./spiral { Point, Spiral, bead_clearance, middle_angle, polar, wheel_radi
 import ./tilt { eye_distance, lean }
 import ./viewing { Layout }
 
+// With fewer of the screen's pixels across the wheel, some gaps can't be told from zeros.
+const least_pixels = 550
+
+var pixel_ratio = window.device_pixel_ratio
+pub live least_width = F64(least_pixels) / @pixel_ratio
+
 var pixels = 0
 var pose = Pose {}
 
@@ -49,21 +55,34 @@ table description(layout: Layout) -> Str {
   :rings  => "A ring for each species' season, with the lit one fanned out by year"
 }
 
-fn fit(canvas: HTMLCanvasElement) {
-  @pixels = (F64(canvas.client_width) * window.device_pixel_ratio).round().to_int_clamped(0, 2400)
+fn fit() {
+  width = document.element("div.wheel").get_bounding_client_rect().width
+  @pixels = (width * window.device_pixel_ratio).round().to_int_clamped(0, 2400)
 }
 
 // Zooming, or moving to another screen, can change the pixels without changing the canvas's size.
 task follow_pixel_ratio {
   loop {
     _ = await window.match_media("(resolution: {window.device_pixel_ratio}dppx)").next_change()
-    fit(document.element("canvas#wheel"))
+    @pixel_ratio = window.device_pixel_ratio
+    fit()
   }
 }
 
 fn point_of(event: PointerEvent) -> Point {
   scale = 2.0 * wheel_radius / event.width
   Point { x: event.x * scale - wheel_radius, y: event.y * scale - wheel_radius }
+}
+
+// The arrow keys don't scroll, so a wheel that's too large for its window follows the marker.
+action walk(days: Int, years: Int) {
+  restart if running
+
+  viewing.walk(days, years)
+  await next_draw()
+  if @pixels <= least_pixels and document.query_selector(".marker") is some(marker) {
+    marker.scroll_into_view(block: :nearest, inline: :nearest)
+  }
 }
 
 pub view Wheel() {
@@ -79,10 +98,10 @@ pub view Wheel() {
     role="group"
     aria-label="The wheel. The arrow keys move by a day or a year."
     tabindex="0"
-    on.keydown.left.prevent={viewing.walk(-1, 0)}
-    on.keydown.right.prevent={viewing.walk(1, 0)}
-    on.keydown.up.prevent={viewing.walk(0, 1)}
-    on.keydown.down.prevent={viewing.walk(0, -1)}
+    on.keydown.left.prevent={walk(-1, 0)}
+    on.keydown.right.prevent={walk(1, 0)}
+    on.keydown.up.prevent={walk(0, 1)}
+    on.keydown.down.prevent={walk(0, -1)}
     on.pointerdown={
       @is_pressed = event.button == 0
       viewing.point_at(point_of(event))
@@ -108,7 +127,7 @@ pub view Wheel() {
         height={@pixels}
         role="img"
         aria-label={description(viewing.layout)}
-        on.mount={ResizeObserver(_ => fit(element)).observe(element)}
+        on.mount={ResizeObserver(_ => fit()).observe(element)}
       ></canvas>
       <canvas id="undercoat" width={@pixels} height={@pixels} hidden></canvas>
       if viewing.lit_bird is some(bird) { <Hub bird={bird}/> }
