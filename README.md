@@ -78,8 +78,9 @@ Where the brief is silent, the page decides as follows.
 
 ## What's proved
 
-The proofs reach the functions that the page calls: `birds_of`, `chart_of` and `days_between`. They
-hold for every journal and share, in any call that returns, and they stop where painting begins.
+The proofs reach the functions that the page calls: `birds_of`, `chart_of`, `days_between` and
+`Journal.update`. They hold for every journal and share, in any call that returns, and they stop where
+painting begins.
 
 - **Seasons** (season.stet). A season holds the share, no shorter run anywhere round the calendar
   does, no run of the same length holds more, and none that holds as many begins earlier in the year.
@@ -92,7 +93,7 @@ hold for every journal and share, in any call that returns, and they stop where 
   watched. It's listed once, and in order.
 - **Early and late** (arrivals.stet). The number of days is that from the usual opening to the year's
   own, and the bird really was counted on that day of that year. A year is "too little watched"
-  exactly when the rule above says so. So a year is always judged if it and the eight days before it
+  exactly when the rule above says so. So it never is if it and the eight days before it
   were logged daily. A bird is never "not seen" in a year when it was counted, and never over seven
   days late or not seen unless one of the days in question counts as watched.
 - **The usual opening** (arrivals.stet, median.stet). It lies as many days after the season's first
@@ -128,7 +129,7 @@ hold for every journal and share, in any call that returns, and they stop where 
   close_up.tests checks that the chosen day's marker stays between the rows of beads.
 - All else that's drawn, such as that March 1 lies on one spoke. Page tests read pixels from the
   canvas and figures from the lists, for a journal worked out by hand.
-- That the page hands those three functions the right journal, species, share and years, and puts
+- That the page hands those four functions the right journal, species, share and years, and puts
   their answers into the right words. Choosing the 8 most counted species, and their order and colors.
 - Reading and writing CSV, the form, saving, Undo, two tabs at once, and the pointer, touch and keys.
 
@@ -138,7 +139,7 @@ It's all in site/src.
 
 | Part | Files |
 |-|-|
-| Rules | calendar, season, journal, arrivals, flock, entry, spreadsheet, sample |
+| Rules | calendar, season, journal, arrivals, median, flock, entry, spreadsheet, sample |
 | Shapes and colors | spiral, rings, tilt, chart, pose, plumage |
 | Painting | paint, paint_rings, dial, marks |
 | State | notebook, transfer, framing, viewing |

@@ -248,6 +248,7 @@ proof fn measuring_keeps_waits(found: [Visit], measured: [Visit], usual_wait: In
   }
 }
 
+// Whether `verdict` says of the usual opening what `first` says of the season's first day.
 spec fn is_measured(verdict: Timing, first: Timing, usual_wait: Int) -> Bool {
   match verdict {
     :early(days) => days > 0 and first.days_late() == usual_wait - days
@@ -299,7 +300,8 @@ fn visit(year: Int, own: Season?, usual: Run, watched: Watched) -> Visit {
   }
 }
 
-// Whether a year's own season opens this many days after the usual one, and lies within that year.
+// Whether a year's own season opens this many days after the usual season's first day, and lies
+// within that year.
 spec fn is_wait(days: Int, own: Run?, usual: Run) -> Bool {
   own is some(run)
     and (usual.first + days).floor_mod(slots_per_year) == run.first
@@ -420,7 +422,6 @@ pub proof fn daily_watching_is_enough(
   }
 
   spec due = found.year * slots_per_year + usual.first
-  prove every place in range_list(due, due + usual.length) { Watched.of(journal).places.has(place) }
   prove not Watched.of(journal).misses_season(due, usual.length)
 }
 
