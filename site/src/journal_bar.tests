@@ -2,7 +2,7 @@ import json
 import random
 import test_tabs { BrowserTab, css }
 import ./driving { open_page, seasons }
-import ./helpers { day }
+import ./helpers { day, journal_of }
 import ./journal { Journal }
 
 with test_tabs
@@ -74,6 +74,15 @@ test "a file's zero replaces a count, but a blank or a zero with no species does
 
   for _ in 0..2 { tab.click("Undo") }
   expect totals(tab) == ["Anna's: 5 of 5 sightings", "Rufous: 5 of 5 sightings"]
+}
+
+test "a file is laid over what another tab has saved, even if this one hasn't heard" {
+  tab = open_page()
+  theirs = journal_of([("2024-03-01", "Wren", 2), ("2024-03-01", "Jay", 7)])
+  tab.store(:unsent, "journal", json.encode(theirs), is_heard: each(true, false))
+  drop(tab, "Date,WREN\n2024-03-01,3")
+  expect totals(tab) == ["Jay: 7 of 7 sightings", "Wren: 3 of 3 sightings"]
+  expect latest_message(tab) == "Read 1 day, changing 1 count that you had."
 }
 
 const birds = ["Wren", "Junco", "Jay"]
