@@ -35,7 +35,11 @@ follow the arrow keys.
 3. Leap days never push later dates out of line.
 4. Opening a file never changes a count of birds that the file doesn't give.
 5. Of a species' years that are early, on time or late, at most half are early and at most half are
-   late.
+   late. In Arrivals that's of the past years, since the current one has no part in the usual first.
+6. Each first and last is a day when that bird was counted, and none of that year's sightings lies
+   outside them.
+7. In Arrivals, a bird is never over seven days late or overdue unless she watched, and didn't see
+   it, on or after its due day and before any came.
 
 Where the brief is silent, the page decides as follows.
 
@@ -75,6 +79,31 @@ Where the brief is silent, the page decides as follows.
 - In the form, a count that was typed stays, and the others follow the date and other tabs' saves.
   Cancel and Escape drop what was typed. The browser asks before leaving typed counts, or a journal
   that it couldn't save.
+
+### Arrivals
+
+- A species' years are those of Rings at 90%, so Arrivals has no slider. The current year holds
+  today, which moves on at the device's midnight, and earlier ones are past. A species whose 90%
+  season is over 270 days is year-round, and has no firsts, lasts or table.
+- A year's first and last are its earliest and latest sightings. A first is sure unless the 21 days
+  before it hold a sighting of that bird, or eight unwatched days in a row. So is a last, by the 21
+  days after it, where days that haven't come are unwatched. The usual first and last are the medians
+  of the sure ones in past years, taken as for the usual opening.
+- The table has each past year that Rings lists at 90%, and the current one once the bird has come.
+- A bird is expected if it has a usual first, and was seen in at least half of the past years that
+  have any watched day. Until she picks her own, expected birds take the wheel's eight places first,
+  in every view, and then the others, each by most counted.
+- "This year" gives every species the first of these that fits: here all year; came; last seen, if
+  it isn't expected; due, up to the day of its usual first; overdue, for 30 days after that, if a
+  first today would be sure; and was due.
+- Overdue and due birds come first, earliest due at the top, and then those that came, latest first.
+  One that "was due" goes with the rest. Ties go by name, whatever its case and accents.
+- Choosing a bird that's off the wheel makes it a guest there, in every view. It takes the place of
+  the previous guest, or else of the last of the eight, or of her oldest pick. If she has picked fewer
+  than eight, it joins them. It isn't a pick, and leaves when she changes her picks or reloads.
+- The lit bird has the lanes that Rings gives it at 90%, and a closed ring is a 90% season. The
+  current year's lane says "none yet" until the bird comes. A year-round bird's lanes are named by
+  their years, and have nothing else but their days.
 
 ## What's proved
 
