@@ -3,3 +3,7 @@
 p { margin: 0 0 0.4rem; }
 .early { color: var(--early); }
 .late { color: var(--late); }
+
+/* On a phone, each column shrinks to its words. */
+.arrivals :global(table) { table-layout: auto; min-width: 0; }
+.arrivals :global(tr > :not(:last-child)) { padding-inline-end: 0; }

@@ -42,3 +42,11 @@ pub fn open_journal(journal: Journal) -> BrowserTab {
 pub fn seasons(tab: BrowserTab) -> List<Text> {
   tab.texts(css(".season > *")).chunks(4).map(row => row.join(" | "))
 }
+
+// Whether this part of the page is within the window's width, with nothing in it cut off or to be
+// scrolled to. A sort button's padding sticks out of its heading, so the button itself is asked.
+pub fn is_all_readable(tab: BrowserTab, part: Str, window_width: Int) -> Bool {
+  box = tab.bounding_box(css(part))
+  0.0 <= box.x <= F64(window_width) - box.width
+    and not tab.overflows_horizontally(css("html, {part} :is(div, ul, td, th:not(:has(button)), button, span)"))
+}
