@@ -56,12 +56,12 @@ pub fn Watched.of(journal: Journal) -> Watched {
   Watched { places }
 }
 
-spec fn Watched.is_break(self, start: Int, end: Int) -> Bool {
+pub spec fn Watched.is_break(self, start: Int, end: Int) -> Bool {
   every place in start..end { not @places.has(place) }
 }
 
 // Whether a single break in the watching took up more than `most` of these days.
-spec fn Watched.breaks_for_over(self, most: Int, from: Int, days: Int) -> Bool {
+pub spec fn Watched.breaks_for_over(self, most: Int, from: Int, days: Int) -> Bool {
   any last in from..from + days {
     any first in from..=last { last + 1 - first > most and @is_break(first, last + 1) }
   }
@@ -79,7 +79,7 @@ spec fn Watched.misses_opening(self, due: Int, wait: Int) -> Bool {
   @breaks_for_over(max(wait / 2, 7), due, wait) or @is_break(due + wait - 8, due + wait)
 }
 
-fn Watched.has_break_over(self, most: Size, from: Place, days: Int) -> Bool {
+pub fn Watched.has_break_over(self, most: Size, from: Place, days: Int) -> Bool {
   claim result == @breaks_for_over(most, from, days)
   claim result or days <= most or any place in from..from + days { @places.has(place) }
 
@@ -110,7 +110,7 @@ fn Watched.covers_season(self, due: Place, days: Length) -> Bool {
 }
 
 // A break of this many days before an opening is let pass, so that a weekend watcher gets verdicts.
-const week = 7
+pub const week = 7
 
 fn Watched.covers_opening(self, due: Place, wait: Int) -> Bool {
   claim result == not @misses_opening(due, wait)
@@ -130,7 +130,7 @@ fn lead(usual: Run) -> Int {
 // The place where one of a species' years begins.
 spec fn start_of(year: Int, usual: Run) -> Int { year * slots_per_year + usual.first - lead(usual) }
 
-spec fn is_in_year(place: Int, year: Int, usual: Run) -> Bool {
+pub spec fn is_in_year(place: Int, year: Int, usual: Run) -> Bool {
   start_of(year, usual) <= place < start_of(year, usual) + slots_per_year
 }
 
@@ -139,7 +139,7 @@ spec fn seen_in(year: Int, sightings: [Sighting], usual: Run) -> [Sighting] {
 }
 
 // The year of the visit that a place belongs to.
-fn visit_year(place: Place, usual: Run) -> Int {
+pub fn visit_year(place: Place, usual: Run) -> Int {
   claim is_in_year(place, result, usual)
 
   year_at(place - usual.first + lead(usual))
@@ -451,7 +451,7 @@ pub fn Timing.days_late(self) -> Int? {
 // The same opening, measured against a day that's `days` later.
 fn Timing.against(self, days: Int) -> Timing { Timing.of((@days_late() else return self) - days) }
 
-fn Timing.of(delay: Int) -> Timing {
+pub fn Timing.of(delay: Int) -> Timing {
   if delay < 0 { :early(-delay) } else if delay == 0 { :on_time } else { :late(delay) }
 }
 
