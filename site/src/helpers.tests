@@ -30,3 +30,22 @@ pub fn see(edit journal: Journal, species: Str, stretches: [(Str, Str)], count: 
 pub fn miss(edit journal: Journal, first: Str, last: Str) {
   for date in day(first).through(day(last)) { journal.forget(date) }
 }
+
+// Rufous usually comes on April 15 and leaves on September 25. Every day is watched until `last`.
+pub fn rufous_yard(last: Str) -> Journal {
+  var journal = watched_daily("2021-01-01", last)
+  see(edit journal, "Rufous", [
+    ("2021-04-10", "2021-09-20"), ("2022-04-15", "2022-09-30"), ("2023-04-20", "2023-09-25"),
+  ])
+  journal
+}
+
+// The journal begins too late for the junco's first winter, and misses the end of its third.
+pub fn junco_yard() -> Journal {
+  var journal = watched_daily("2021-01-01", "2024-01-03")
+  see(edit journal, "Junco", [
+    ("2021-01-02", "2021-03-10"), ("2021-12-10", "2022-03-20"), ("2022-12-21", "2023-03-01"),
+  ])
+  miss(edit journal, "2023-03-02", "2023-03-09")
+  journal
+}

@@ -1,0 +1,106 @@
+// When one species usually comes and goes, judged by its past years, and whether to expect it.
+import ./arrivals { Timing, Watched, is_in_year, visit_year }
+import ./calendar { Place, Run, new_year, slot_at, slot_name, slots_per_year }
+import ./median { is_median, median }
+import ./stays { End, Seen, Stay, are_stays, stays_of }
+
+pub data Migration {
+  // This divides and names its years.
+  season: Run,
+  // The one that holds today. Those before it are past.
+  this_year: Int,
+  stays: Map<Int, Stay>,
+  // These are in days from the New Year's Day that a year is named for, and can be negative.
+  usual_first: Int?,
+  usual_last: Int?,
+  // The past years that have any watched day.
+  watched_years: Set<Int>,
+}
+
+spec fn is_usual(usual: Int?, days: [Int]) -> Bool {
+  if usual is some(middle) {
+    is_median(middle, days)
+      and days.count(it => it < middle) * 2 <= days.size
+      and days.count(it => it > middle) * 2 <= days.size
+  } else {
+    days.is_empty()
+  }
+}
+
+pub spec fn is_migration(it: Migration, seen: Seen, watched: Watched, today: Int) -> Bool {
+  firsts = it.stays.filter_map((year, stay) => past_sure_day(stay.first, year, it.this_year))
+  lasts = it.stays.filter_map((year, stay) => past_sure_day(stay.last, year, it.this_year))
+  is_in_year(today, it.this_year, it.season)
+    and are_stays(it.stays, seen, it.season, watched)
+    and is_usual(it.usual_first, firsts)
+    and is_usual(it.usual_last, lasts)
+    and are_watched_years(it.watched_years, it.this_year, it.season, watched)
+}
+
+pub fn Migration.of(seen: Seen, season: Run, watched: Watched, today: Place) -> Migration {
+  claim result.season == season and is_migration(result, seen, watched, today)
+
+  this_year = visit_year(today, season)
+  stays = stays_of(seen, season, watched)
+  Migration {
+    season,
+    this_year,
+    usual_first: median(stays.filter_map((year, it) => past_sure_day(it.first, year, this_year))),
+    usual_last: median(stays.filter_map((year, it) => past_sure_day(it.last, year, this_year))),
+    stays,
+    watched_years: watched_years(this_year, season, watched),
+  }
+}
+
+fn past_sure_day(end: End, year: Int, this_year: Int) -> Int? {
+  claim (result is not none) == (end.is_sure and year < this_year)
+  claim if result is some(day) { year * slots_per_year + day == end.place }
+
+  if end.is_sure and year < this_year { end.place - new_year(year) } else { none }
+}
+
+spec fn are_watched_years(years: Set<Int>, this_year: Int, season: Run, watched: Watched) -> Bool {
+  every year: Int {
+    years.has(year)
+      == (year < this_year and any place in watched.places { is_in_year(place, year, season) })
+  }
+}
+
+fn watched_years(this_year: Int, season: Run, watched: Watched) -> Set<Int> {
+  claim are_watched_years(result, this_year, season, watched)
+
+  var years = Set<Int>()
+  for place in watched.places {
+    year = visit_year(place, season)
+    if year < this_year { years.add(year) }
+  }
+
+  years
+}
+
+pub fn Migration.is_expected(self) -> Bool {
+  @usual_first is not none
+    and @stays.count((year, _) => year < @this_year) * 2 >= @watched_years.size
+}
+
+// The place of the usual first in this year.
+pub fn Migration.due_in(self, year: Int) -> Place? { new_year(year) + (try @usual_first) }
+
+// Negative if the year's first was early. It's none unless that's sure, and there's a usual first.
+pub fn Migration.days_late(self, year: Int) -> Int? {
+  first = (try @stays.get(year)).first
+  if first.is_sure { first.place - (try @due_in(year)) } else { none }
+}
+
+// Such as "Apr 20, 5 days late", "Apr 20" or "by Apr 20".
+pub fn first_name(first: End, days_late: Int?) -> Text {
+  date = slot_name(slot_at(first.place))
+  if days_late is some(days) { return "{date}, {Timing.of(days).label()}" }
+  if first.is_sure { date } else { "by {date}" }
+}
+
+// Such as "Sep 25", "Sep 25 or later" or "Sep 25 so far".
+pub fn last_name(last: End, is_past: Bool) -> Text {
+  date = slot_name(slot_at(last.place))
+  if not is_past { "{date} so far" } else if last.is_sure { date } else { "{date} or later" }
+}
