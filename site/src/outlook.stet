@@ -1,0 +1,125 @@
+// What to say of each species this year: who's due, who came, and who's always here.
+import text_search
+import ./arrivals { Watched }
+import ./calendar { Place, slot_at, slot_name, year_at }
+import ./journal { Journal }
+import ./migration { Migration, first_name, is_migration }
+import ./season { Season, Share, Sighting, is_season, season_of, total }
+import ./stays { End, Seen, shows_absence }
+
+// Arrivals divides the years by the season that holds this share, whatever the slider says.
+pub const arrivals_share: Share = 90
+
+const longest_migrant_season = 270
+const most_days_overdue = 30
+
+pub type Status =
+  | year_round
+  | came(first: End, days_late: Int?)
+  | last_seen(Place)
+  | due(Place)
+  | overdue(due: Place, days: Int)
+  | was_due(Place)
+
+// A year-round bird has no migration.
+pub data Outlook { key name: Text, season: Season, migration: Migration?, status: Status }
+
+spec fn is_outlook(it: Outlook, sightings: [Sighting], watched: Watched, today: Int) -> Bool {
+  is_season(it.season, sightings, 90)
+    and (it.migration is none) == (it.season.run.length > 270)
+    and if it.migration is some(found) {
+      found.season == it.season.run
+        and is_migration(found, Seen.of(sightings), watched, today)
+        and is_status(it.status, found, Seen.of(sightings), watched, today)
+    } else {
+      it.status == :year_round
+    }
+}
+
+// Every species in the journal, in the order of "This year".
+pub fn outlooks_of(journal: Journal, today: Place) -> List<Outlook> {
+  claim is_permutation(
+    result.map(it => it.name),
+    journal.species().filter(name => total(journal.sightings_of(name)) > 0),
+  )
+  claim every it in result {
+    is_outlook(it, journal.sightings_of(it.name), Watched.of(journal), today)
+  }
+
+  watched = Watched.of(journal)
+  var found =
+    journal.species().filter_map(name => outlook(name, journal.sightings_of(name), watched, today))
+  found.sort_by(it => (it.status.rank(), text_search.fold(it.name)))
+  found
+}
+
+fn Status.rank(self) -> (Int, Int) {
+  match self {
+    :overdue(due, _) | :due(due) => (0, due)
+    :came(first, _) => (1, -first.place)
+    else => (2, 0)
+  }
+}
+
+fn outlook(name: Str, sightings: [Sighting], watched: Watched, today: Place) -> Outlook? {
+  claim (result is none) == (total(sightings) == 0)
+  claim if result is some(it) {
+    it.name == name and is_outlook(it, sightings, watched, today)
+  }
+
+  usual = try season_of(sightings, arrivals_share)
+  if usual.run.length > longest_migrant_season {
+    return Outlook { name, season: usual, migration: none, status: :year_round }
+  }
+
+  seen = Seen.of(sightings)
+  found = Migration.of(seen, usual.run, watched, today)
+  Outlook { name, season: usual, status: status_of(found, seen, watched, today), migration: found }
+}
+
+// What each status means. No two of them fit the same bird.
+spec fn is_status(status: Status, it: Migration, seen: Seen, watched: Watched, today: Int) -> Bool {
+  stay = it.stays.get(it.this_year)
+  awaited = if stay is none and it.is_expected() { it.due_in(it.this_year) } else { none }
+  would_be_sure = shows_absence(today - 21, seen, watched)
+  match status {
+    :year_round => false
+    :came(first, days) => stay?.first == first and days == it.days_late(it.this_year)
+    :last_seen(last) => stay is none
+      and not it.is_expected()
+      and seen.places.has(last)
+      and every place in seen.places { place <= last }
+    :due(due) => awaited == due and today <= due
+    :overdue(due, days) =>
+      awaited == due and days == today - due and 1 <= days <= 30 and would_be_sure
+    :was_due(due) => awaited == due and due < today and (today - due > 30 or not would_be_sure)
+  }
+}
+
+fn status_of(it: Migration, seen: Seen, watched: Watched, today: Place) -> Status {
+  claim is_status(result, it, seen, watched, today)
+
+  if it.stays.get(it.this_year) is some(stay) {
+    return :came(stay.first, it.days_late(it.this_year))
+  }
+
+  if not it.is_expected() {
+    return :last_seen(seen.places.keys().max() else panic("a bird with a season was seen"))
+  }
+
+  due = it.due_in(it.this_year) else panic("an expected bird has a usual first")
+  if today <= due { return :due(due) }
+  is_overdue = today - due <= most_days_overdue and seen.first_at(today, watched).is_sure
+  if is_overdue { :overdue(due, today - due) } else { :was_due(due) }
+}
+
+pub fn Status.label(self) -> Text {
+  match self {
+    :year_round => "Here all year"
+    :came(first, days_late) => "Came {first_name(first, days_late)}"
+    :last_seen(place) => "Last seen {slot_name(slot_at(place))}, {year_at(place)}"
+    :due(place) => "Due {slot_name(slot_at(place))}"
+    :overdue(_, days) => "{days.with_noun("day", "days")} overdue"
+    :was_due(place) => "Was due {slot_name(slot_at(place))}"
+  }
+}
