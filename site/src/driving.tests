@@ -1,7 +1,9 @@
 // Steps that the page tests share. They work out positions without the page's own geometry.
+import clock { FakeClock }
 import json
 import math { tau }
 import test_tabs { BrowserTab, css, open_tab }
+import ./helpers { day }
 import ./journal { Journal }
 import ./spiral { Point }
 
@@ -37,6 +39,8 @@ pub fn open_journal(journal: Journal) -> BrowserTab {
   tab.store(:unsent, "journal", json.encode(journal))
   tab
 }
+
+pub fn noon_on(date: Str) -> FakeClock { FakeClock { ms: (day(date).start_of_day() + 12h).ms() } }
 
 // Each row of the list of seasons.
 pub fn seasons(tab: BrowserTab) -> List<Text> {

@@ -73,14 +73,3 @@ fn bird(name: Str, take sightings: List<Sighting>, share: Share, watched: Watche
     sightings,
   }
 }
-
-pub fn most_counted(journal: Journal, how_many: Size) -> List<Text> {
-  var totals = Map<Text, Int>()
-  for _, counts in journal.days {
-    for name, count in counts { totals.get_or_insert(name, 0) += count }
-  }
-
-  var names = journal.species().sorted_by(name => -(totals.get(name) else 0))
-  names.truncate(how_many)
-  names
-}

@@ -1,8 +1,9 @@
 // Which species and years are on the wheel, when a journal has more than it can show clearly.
 import json { Json }
 import storage
-import ./flock { most_counted }
+import ./calendar { place_of }
 import ./notebook
+import ./outlook { outlooks_of, wheel_order }
 import ./spiral { Spiral }
 
 pub const most_species = 8
@@ -18,11 +19,15 @@ pub live all_species = notebook.shown.species()
 pub live has_many_species = @all_species.size > most_species
 pub live picks = @saved_picks.value.species.filter(name => @all_species.has(name))
 
+pub live outlooks = outlooks_of(notebook.shown, place_of(notebook.current_day))
+
 // Picks only count while the field that changes them is on the page.
-pub live species = if @has_many_species and not @picks.is_empty() {
+pub live species = if not @has_many_species {
+  @all_species
+} else if not @picks.is_empty() {
   @picks
 } else {
-  most_counted(notebook.shown, most_species)
+  wheel_order(@outlooks)[..most_species].map(it => it.name)
 }
 
 live years = notebook.shown.days.keys().map(date => date.year)

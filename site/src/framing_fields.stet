@@ -20,7 +20,12 @@ pub view SpeciesPicker() {
     />
     if framing.picks.is_empty() {
       <small class="muted">
-        "Showing the {most_species} most counted of your {framing.all_species.size} species."
+        of_all = "of your {framing.all_species.size} species"
+        if framing.outlooks.any(it => it.is_expected()) {
+          "Showing {most_species} {of_all}: expected birds, then the most counted."
+        } else {
+          "Showing the {most_species} most counted {of_all}."
+        }
       </small>
     }
   </div>

@@ -1,7 +1,7 @@
 import random
 import test_tabs { BrowserTab, css, role }
-import ./driving { open_journal, point_toward, seasons, wheel }
-import ./helpers { journal_of }
+import ./driving { noon_on, open_journal, point_toward, seasons, wheel }
+import ./helpers { busy_yard, journal_of }
 
 with test_tabs
 
@@ -18,6 +18,15 @@ test "of many species, the most counted are shown until others are picked" {
   tab.click(role(:option, "Auk"))
   tab.reload()
   expect names(tab) == "Auk"
+}
+
+test "expected birds take the wheel's places before the most counted"
+    with Clock = noon_on("2024-04-20") {
+  tab = open_journal(busy_yard())
+  tab.click(each("Spiral", "Rings"))
+  expect tab.texts(css(".season .name")).sorted().join(" ")
+    == "Cardinal Chickadee Costa's Dove Finch Jay Oriole Rufous"
+  expect tab.is_visible("Showing 8 of your 12 species: expected birds, then the most counted.")
 }
 
 test "a long journal shows twelve years at a time, and its seasons count them all" {

@@ -177,6 +177,22 @@ pub fn Journal.sightings_of(self, species: Str) -> List<Sighting> {
   sightings
 }
 
+// Every species' sightings, in one pass, since a journal can have hundreds of species.
+pub fn Journal.sightings(self) -> Map<Text, List<Sighting>> {
+  claim every name: Text { (result.get(name) else []) == @sightings_of(name) }
+
+  var by_species = Map<Text, List<Sighting>>()
+  for date, counts in @days {
+    for name, count in counts {
+      if count > 0 {
+        by_species.get_or_insert(name, []).push(Sighting { place: place_of(date), count: u32(count) })
+      }
+    }
+  }
+
+  by_species
+}
+
 // A date before this is taken for a slip of the fingers.
 pub const earliest_year = 1900
 

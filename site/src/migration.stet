@@ -69,10 +69,12 @@ spec fn are_watched_years(years: Set<Int>, this_year: Int, season: Run, watched:
 fn watched_years(this_year: Int, season: Run, watched: Watched) -> Set<Int> {
   claim are_watched_years(result, this_year, season, watched)
 
-  var years = Set<Int>()
+  // Most days are in the same year as the one before, which saves looking in the set.
+  var years = Set<Int>(), previous = this_year
   for place in watched.places {
     year = visit_year(place, season)
-    if year < this_year { years.add(year) }
+    if year < this_year and year != previous { years.add(year) }
+    previous = year
   }
 
   years

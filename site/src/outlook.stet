@@ -24,6 +24,8 @@ pub type Status =
 // A year-round bird has no migration.
 pub data Outlook { key name: Text, season: Season, migration: Migration?, status: Status }
 
+pub fn Outlook.is_expected(self) -> Bool { @migration is some(it) and it.is_expected() }
+
 spec fn is_outlook(it: Outlook, sightings: [Sighting], watched: Watched, today: Int) -> Bool {
   is_season(it.season, sightings, 90)
     and (it.migration is none) == (it.season.run.length > 270)
@@ -47,9 +49,8 @@ pub fn outlooks_of(journal: Journal, today: Place) -> List<Outlook> {
   }
 
   watched = Watched.of(journal)
-  var found =
-    journal.species().filter_map(name => outlook(name, journal.sightings_of(name), watched, today))
-  found.sort_by(it => (it.status.rank(), text_search.fold(it.name)))
+  var found = journal.sightings().filter_map((name, seen) => outlook(name, seen, watched, today))
+  found.sort_by(it => (it.status.rank(), text_search.fold(it.name), it.name[..]))
   found
 }
 
@@ -59,6 +60,23 @@ fn Status.rank(self) -> (Int, Int) {
     :came(first, _) => (1, -first.place)
     else => (2, 0)
   }
+}
+
+// The order in which birds get the wheel's places: the expected first, each kind by most counted.
+pub fn wheel_order(outlooks: [Outlook]) -> List<Outlook> {
+  claim is_permutation(result, outlooks)
+  claim every later in 0..result.size {
+    every earlier in 0..later {
+      (a, b) = (result[earlier], result[later])
+      if a.is_expected() == b.is_expected() {
+        a.season.total >= b.season.total
+      } else {
+        a.is_expected()
+      }
+    }
+  }
+
+  outlooks.sorted_by(it => (not it.is_expected(), -it.season.total, it.name[..]))
 }
 
 fn outlook(name: Str, sightings: [Sighting], watched: Watched, today: Place) -> Outlook? {
