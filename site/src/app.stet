@@ -11,6 +11,7 @@ import ./journal_bar { JournalBar }
 import ./notebook
 import ./season_list { SeasonList }
 import ./stage { Stage }
+import ./this_year { ThisYear }
 import ./transfer
 import ./viewing
 import ./wheel
@@ -32,7 +33,7 @@ view Page() {
         <JournalBar on.log={@logging = notebook.today()}/>
         if framing.has_many_species { <SpeciesPicker/> }
         if framing.turns != framing.all_years { <YearSlider/> }
-        <SeasonList/>
+        if viewing.layout == :arrivals { <ThisYear/> } else { <SeasonList/> }
         if viewing.layout == :rings and viewing.lit_bird is some(bird) {
           <ArrivalTable bird={bird}/>
         }

@@ -40,11 +40,21 @@ pub fn open_journal(journal: Journal) -> BrowserTab {
   tab
 }
 
+pub fn open_arrivals(journal: Journal) -> BrowserTab {
+  tab = open_journal(journal)
+  tab.click("Arrivals")
+  tab
+}
+
 pub fn noon_on(date: Str) -> FakeClock { FakeClock { ms: (day(date).start_of_day() + 12h).ms() } }
 
 // Each row of the list of seasons.
 pub fn seasons(tab: BrowserTab) -> List<Text> {
   tab.texts(css(".season > *")).chunks(4).map(row => row.join(" | "))
+}
+
+pub fn this_year(tab: BrowserTab) -> List<Text> {
+  tab.texts(css(".outlook > *")).chunks(2).map(row => row.join(": "))
 }
 
 // Whether this part of the page is within the window's width, with nothing in it cut off or to be

@@ -1,7 +1,7 @@
-// The middle of the wheel: a hummingbird in the lit species' color, with its name and season.
+// The middle of the wheel: a hummingbird in the lit species' color, with its name and a caption.
 import ./flock { Bird }
 
-pub view Hub(bird: Bird) {
+pub view Hub(bird: Bird, caption: Str) {
   <div class="hub" style.--hue={bird.hue}>
     <svg viewBox="0 0 200 190" aria-hidden="true">
       <linearGradient id="coat" x1="0" y1="0" x2="1" y2="1">
@@ -31,6 +31,6 @@ pub view Hub(bird: Bird) {
       <circle cx="76" cy="66" r="3" fill="#080b14"/>
     </svg>
     <strong>{bird.name}</strong>
-    <span>{bird.season.run.name()}</span>
+    <span>{caption}</span>
   </div>
 }

@@ -6,6 +6,7 @@ import ./flock { birds_of }
 import ./framing
 import ./journal { Journal }
 import ./notebook
+import ./outlook { Outlook, arrivals_share }
 import ./season { Share }
 import ./spiral { Point, Spiral }
 import ./tilt { point_under }
@@ -13,6 +14,7 @@ import ./tilt { point_under }
 pub table Layout | label: Str {
   spiral         | "Spiral"
   rings          | "Rings"
+  arrivals       | "Arrivals"
 }
 
 pub var layout = Layout.spiral
@@ -27,12 +29,20 @@ pub var is_held = false
 
 var chosen_day: Date? = none
 
-pub live birds = birds_of(notebook.shown, framing.species, @share)
+live wheel_share: Share = if @layout == :arrivals { arrivals_share } else { @share }
+pub live birds = birds_of(notebook.shown, framing.species, @wheel_share)
 pub live drawn = chart_of(notebook.shown, @birds, framing.turns)
 
 // The index of the one species that flashes.
 pub live lit: Int = @pointed_index else @birds.find_where(bird => bird.name == @chosen_name) else 0
 pub live lit_bird = @birds.get(@lit)
+
+// Only Arrivals has one.
+pub live lit_outlook: Outlook? = if @layout == :arrivals {
+  framing.outlooks.first_where(it => it.name == @lit_bird?.name)
+} else {
+  none
+}
 
 live pointed_index: Int? = match (@pointer, @drawn.sectors) {
   (some(point), some(sectors)) if not @is_held and point.radius() > level_radius =>

@@ -21,7 +21,7 @@ live goal = Pose {
   toward: viewing.pointer else Point {},
   glows: List.filled_by(viewing.birds.size, index => if index == viewing.lit { 1.0 } else { 0.0 }),
   wound: 1.0,
-  fan: if viewing.layout == :rings { 1.0 } else { 0.0 },
+  fan: if viewing.layout == :spiral { 0.0 } else { 1.0 },
 }
 
 task repaint_undercoat {
@@ -53,6 +53,7 @@ task repaint {
 table description(layout: Layout) -> Str {
   :spiral => "A spiral of sightings, with one turn for each year"
   :rings  => "A ring for each species' season, with the lit one fanned out by year"
+  :arrivals => "The lit species fanned out by year, each from its first bird to its last"
 }
 
 fn fit() {
@@ -130,7 +131,7 @@ pub view Wheel() {
         on.mount={ResizeObserver(_ => fit()).observe(element)}
       ></canvas>
       <canvas id="undercoat" width={@pixels} height={@pixels} hidden></canvas>
-      if viewing.lit_bird is some(bird) { <Hub bird={bird}/> }
+      if viewing.lit_bird is some(bird) { <Hub bird={bird} caption={viewing.lit_outlook?.status.label() else bird.season.run.name()}/> }
       if viewing.layout == :spiral and @pose.wound == 1.0 {
         <Marker place={place_of(viewing.day)} spiral={viewing.drawn.spiral}/>
       }

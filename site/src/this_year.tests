@@ -1,0 +1,51 @@
+import json
+import test_tabs { css, open_blank_tab, wait }
+import ./driving { is_all_readable, lit_name, noon_on, open_arrivals, seasons, this_year }
+import ./helpers { busy_yard, rufous_yard, see, watched_daily }
+
+with test_tabs, Clock = noon_on("2024-04-20")
+
+test "every species is listed in place of the seasons, and choosing one lights it" {
+  tab = open_arrivals(busy_yard())
+  expect this_year(tab) == [
+    "Rufous: 5 days overdue", "Oriole: Due May 1", "Costa's: Came Mar 1, on time",
+    "Bunting: Last seen May 3, 2022", "Cardinal: Here all year", "Chickadee: Here all year",
+    "Dove: Here all year", "Finch: Here all year", "Jay: Here all year", "Sparrow: Here all year",
+    "Titmouse: Here all year", "Wren: Here all year",
+  ]
+  expect seasons(tab) == []
+  tab.click("Oriole")
+  expect tab.texts(css(".hub :is(strong, span)")) == ["Oriole", "Due May 1"]
+  expect tab.texts(css(".outlook[aria-pressed=true] .name")) == ["Oriole"]
+}
+
+test "a journal without birds says so" {
+  tab = open_arrivals(watched_daily("2024-04-01", "2024-04-20"))
+  expect this_year(tab) == [] and tab.has_text(css(".this-year"), "No birds yet.")
+}
+
+test "a page that's left open moves on at her own midnight" with Clock = noon_on("2024-04-15") {
+  // It's 10 in the evening there.
+  tab = open_blank_tab()
+  tab.set_time_zone("Australia/Brisbane")
+  tab.visit("/")
+  tab.set_frame_rate(4)
+  tab.store(:unsent, "journal", json.encode(rufous_yard("2024-04-15")))
+  tab.click("Arrivals")
+  wait(2h - 2s)
+  expect this_year(tab) == ["Rufous: Due Apr 15"]
+  wait(3s)
+  expect this_year(tab) == ["Rufous: 1 day overdue"]
+}
+
+test "every word of the list fits a phone, even beside a long name" {
+  name = "Northern Rough-winged Swallow (Stelgidopteryxserripennis)"
+  var journal = rufous_yard("2024-04-20")
+  see(edit journal, name, [("2023-07-20", "2023-07-30"), ("2024-03-20", "2024-03-20")])
+  tab = open_arrivals(journal)
+  width = each(360, 320)
+  tab.resize(width, 740, pixel_ratio: 2.0)
+  wait(1s)
+  expect this_year(tab) == ["Rufous: 5 days overdue", "{name}: Came Mar 20, 122 days early"]
+  expect is_all_readable(tab, ".this-year", width)
+}
