@@ -15,6 +15,9 @@ Picks is Json
 live saved_picks = storage.slot("picks", Picks {})
 var last_year: Int? = none
 
+// A species that's on the wheel only because she chose its row. It isn't saved with her picks.
+var guest: Text? = none
+
 pub live all_species = notebook.shown.species()
 pub live has_many_species = @all_species.size > most_species
 pub live picks = @saved_picks.value.species.filter(name => @all_species.has(name))
@@ -22,7 +25,7 @@ pub live picks = @saved_picks.value.species.filter(name => @all_species.has(name
 pub live outlooks = outlooks_of(notebook.shown, place_of(notebook.current_day))
 
 // Picks only count while the field that changes them is on the page.
-pub live species = if not @has_many_species {
+live regulars: List<Text> = if not @has_many_species {
   @all_species
 } else if not @picks.is_empty() {
   @picks
@@ -30,13 +33,32 @@ pub live species = if not @has_many_species {
   wheel_order(@outlooks)[..most_species].map(it => it.name)
 }
 
+pub live shown_guest: Text? = match @guest {
+  some(name) if @all_species.has(name) and not @regulars.has(name) => name
+  else => none
+}
+
+// On a full wheel, a guest displaces the oldest pick, or else the last to get a place.
+pub live species: List<Text> = match @shown_guest {
+  none => @regulars
+  some(name) if @picks.is_empty() => @regulars[..most_species - 1] + [name]
+  some(name) => latest(@picks + [name])
+}
+
+fn latest(names: [Text]) -> List<Text> { names[max(names.size - most_species, 0)..] }
+
 live years = notebook.shown.days.keys().map(date => date.year)
 pub live all_years = Spiral { first_year: @years.min() else 0, last_year: @years.max() else 0 }
 pub live turns = @all_years.window(most_turns, @last_year else @all_years.last_year)
 
 // One too many pushes out the oldest pick.
 pub fn pick(names: [Text]) {
-  @saved_picks.set(Picks { species: names[max(names.size - most_species, 0)..] })
+  @saved_picks.set(Picks { species: latest(names) })
+  @guest = none
+}
+
+pub fn bring_onto_wheel(name: Str) {
+  if not @species.has(name) { @guest = name }
 }
 
 pub fn end_at(year: Int) { @last_year = year }

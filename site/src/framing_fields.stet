@@ -21,8 +21,10 @@ pub view SpeciesPicker() {
     if framing.picks.is_empty() {
       <small class="muted">
         of_all = "of your {framing.all_species.size} species"
-        if framing.outlooks.any(it => it.is_expected()) {
-          "Showing {most_species} {of_all}: expected birds, then the most counted."
+        if framing.shown_guest is some(name) {
+          "{name} is on the wheel for now."
+        } else if framing.outlooks.any(it => it.is_expected()) {
+          "Showing {most_species} {of_all}, expected birds first."
         } else {
           "Showing the {most_species} most counted {of_all}."
         }

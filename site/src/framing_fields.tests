@@ -26,7 +26,7 @@ test "expected birds take the wheel's places before the most counted"
   tab.click(each("Spiral", "Rings"))
   expect tab.texts(css(".season .name")).sorted().join(" ")
     == "Cardinal Chickadee Costa's Dove Finch Jay Oriole Rufous"
-  expect tab.is_visible("Showing 8 of your 12 species: expected birds, then the most counted.")
+  expect tab.is_visible("Showing 8 of your 12 species, expected birds first.")
 }
 
 test "a long journal shows twelve years at a time, and its seasons count them all" {

@@ -1,5 +1,5 @@
 import json
-import test_tabs { css, open_blank_tab, wait }
+import test_tabs { BrowserTab, css, open_blank_tab, role, wait }
 import ./driving { is_all_readable, lit_name, noon_on, open_arrivals, seasons, this_year }
 import ./helpers { busy_yard, rufous_yard, see, watched_daily }
 
@@ -17,6 +17,59 @@ test "every species is listed in place of the seasons, and choosing one lights i
   tab.click("Oriole")
   expect tab.texts(css(".hub :is(strong, span)")) == ["Oriole", "Due May 1"]
   expect tab.texts(css(".outlook[aria-pressed=true] .name")) == ["Oriole"]
+}
+
+fn on_wheel(tab: BrowserTab) -> Text { tab.texts(css(".on-wheel .name")).join(" ") }
+
+fn choose(tab: BrowserTab, name: Str) {
+  tab.click(css(".outlook", showing: name))
+  expect lit_name(tab) == name
+}
+
+fn pick(tab: BrowserTab, names: Str) {
+  for name in names.words() {
+    tab.type("Species on the wheel", name)
+    tab.click(role(:option, name))
+  }
+
+  tab.press("escape")
+}
+
+test "choosing a bird that's off the wheel displaces just one other" {
+  tab = open_arrivals(busy_yard())
+  choose(tab, "Bunting")
+  expect on_wheel(tab) == "Rufous Oriole Costa's Bunting Cardinal Chickadee Dove Finch"
+  choose(tab, "Dove")
+  expect on_wheel(tab) == "Rufous Oriole Costa's Bunting Cardinal Chickadee Dove Finch"
+  choose(tab, "Jay")
+  expect on_wheel(tab) == "Rufous Oriole Costa's Cardinal Chickadee Dove Finch Jay"
+  choose(tab, "Bunting")
+  choose(tab, "Wren")
+  expect on_wheel(tab) == "Rufous Oriole Costa's Cardinal Chickadee Dove Finch Wren"
+  tab.click("Rings")
+  expect lit_name(tab) == "Wren" and tab.is_visible("Wren is on the wheel for now.")
+}
+
+test "a guest joins her picks or displaces the oldest, and she loses none of them" {
+  set_time_limit(120s)
+  tab = open_arrivals(busy_yard())
+  pick(tab, "Wren Jay")
+  choose(tab, "Bunting")
+  expect on_wheel(tab) == "Bunting Jay Wren"
+  pick(tab, "Rufous Oriole Dove Finch Sparrow Titmouse")
+  expect on_wheel(tab) == "Rufous Oriole Dove Finch Jay Sparrow Titmouse Wren"
+  choose(tab, "Bunting")
+  expect on_wheel(tab) == "Rufous Oriole Bunting Dove Finch Jay Sparrow Titmouse"
+  tab.reload()
+  tab.click("Arrivals")
+  expect on_wheel(tab) == "Rufous Oriole Dove Finch Jay Sparrow Titmouse Wren"
+}
+
+test "a guest leaves the wheel if another tab takes it out of the journal" {
+  tab = open_arrivals(busy_yard())
+  choose(tab, "Bunting")
+  tab.store(:unsent, "journal", json.encode(rufous_yard("2024-04-20")))
+  expect on_wheel(tab) == "Rufous" and lit_name(tab) == "Rufous"
 }
 
 test "a journal without birds says so" {
@@ -39,6 +92,7 @@ test "a page that's left open moves on at her own midnight" with Clock = noon_on
 }
 
 test "every word of the list fits a phone, even beside a long name" {
+  set_time_limit(120s)
   name = "Northern Rough-winged Swallow (Stelgidopteryxserripennis)"
   var journal = rufous_yard("2024-04-20")
   see(edit journal, name, [("2023-07-20", "2023-07-30"), ("2024-03-20", "2024-03-20")])

@@ -85,7 +85,10 @@ pub fn point_at(point: Point) { @pointer = point }
 
 pub fn point_away() { @pointer = none }
 
-pub fn choose(name: Str) { @chosen_name = name }
+pub fn choose(name: Str) {
+  @chosen_name = name
+  framing.bring_onto_wheel(name)
+}
 
 pub fn choose_day(date: Date) {
   @chosen_day = date
