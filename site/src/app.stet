@@ -2,7 +2,7 @@ import time { Date }
 import uploads
 import widgets/dialog
 import widgets/toasts
-import ./arrival_table { ArrivalTable }
+import ./arrival_table { ArrivalTable, StayTable }
 import ./close_up { CloseUp }
 import ./day_form { DayForm }
 import ./framing
@@ -34,8 +34,9 @@ view Page() {
         if framing.has_many_species { <SpeciesPicker/> }
         if framing.turns != framing.all_years { <YearSlider/> }
         if viewing.layout == :arrivals { <ThisYear/> } else { <SeasonList/> }
-        if viewing.layout == :rings and viewing.lit_bird is some(bird) {
-          <ArrivalTable bird={bird}/>
+        if viewing.lit_bird is some(bird) {
+          if viewing.layout == :rings { <ArrivalTable bird={bird}/> }
+          if viewing.lit_outlook?.migration is some(migration) { <StayTable bird={bird} migration={migration}/> }
         }
         <CloseUp on.log={@logging = viewing.day}/>
       </div>
