@@ -1,8 +1,7 @@
 // Paints the seasons as rings. A closed ring is only a season, and says nothing of single days.
 import browser
 import math { tau }
-import ./arrivals { Visit }
-import ./calendar { Run, slot_at, whole_year }
+import ./calendar { Run, Slot, slot_at, whole_year }
 import ./chart { Strand }
 import ./flock { Bird }
 import ./marks {
@@ -34,50 +33,64 @@ pub fn paint_closed_ring(pen: Pen, bird: Bird, ring: Band, toward: Point) {
 pub fn paint_lanes(pen: Pen, strand: Strand, ring: Band) {
   for index, visit in strand.lanes {
     season = visit.season else continue
-    lane = ring.lane(index, strand.lanes.size)
-    stroke_run(pen, season.run, lane.middle(), lane.width * 0.86, tint(strand.bird.hue, 20.0))
+    paint_shade(pen, season.run, ring.lane(index, strand.lanes.size), strand.bird.hue)
   }
 }
 
 // A dashed line marks the usual opening, and a bar joins each year's opening to it.
 pub fn paint_arrivals(pen: Pen, strand: Strand, ring: Band) {
+  season = strand.bird.season.run
   for index, visit in strand.lanes {
-    lane = ring.lane(index, strand.lanes.size)
-    room = lane.between_beads()
-    paint_arrival(pen, visit, strand.bird, lane)
-    angle = start_angle(strand.bird.usual_opening() else continue)
-    pen.set_line_dash([4, 3])
-    stroke_line(pen, polar(angle, room.inner), polar(angle, room.outer()), 1.4, "white")
-    pen.set_line_dash(List<F64>())
+    (lane, delay) = (ring.lane(index, strand.lanes.size), visit.timing.days_late())
+    paint_words(pen, "{visit.name(season)} · {visit.timing.label()}", season, lane, delay)
+    usual = strand.bird.usual_opening() else continue
+    if delay is some(days) {
+      paint_bar(pen, usual, days, lane)
+      paint_dot(pen, start_angle(usual + days), lane, delay)
+    }
+
+    paint_dashes(pen, usual, lane)
   }
 }
 
-fn paint_arrival(pen: Pen, visit: Visit, bird: Bird, lane: Band) {
-  usual = bird.season.run
+// The rest are the marks of one lane, which Arrivals has too.
+
+fn color_of(days_late: Int?) -> Str {
+  days = days_late else return pearl
+  if days < 0 { early_color } else if days > 0 { late_color } else { pearl }
+}
+
+pub fn paint_shade(pen: Pen, run: Run, lane: Band, hue: F64) {
+  stroke_run(pen, run, lane.middle(), lane.width * 0.86, tint(hue, 20.0))
+}
+
+// The words go opposite the season, where there are fewest feathers.
+pub fn paint_words(pen: Pen, words: Str, season: Run, lane: Band, days_late: Int?) {
+  opposite = start_angle(season.first + season.length / 2) + tau / 2.0
+  size = min(lane.width * 0.6, 17.0)
+  write_round(pen, words, opposite, lane.between_beads().middle(), size, color_of(days_late))
+}
+
+pub fn paint_bar(pen: Pen, usual: Slot, days_late: Int, lane: Band) {
+  if days_late == 0 { return }
   radius = lane.between_beads().middle()
-  delay = visit.timing.days_late()
-  color = match visit.timing {
-    :early(_) => early_color
-    :late(_) => late_color
-    else => pearl
-  }
+  between = Run { first: slot_at(usual + min(days_late, 0)), length: days_late.abs() }
+  stroke_run(pen, between, radius, 6.0, night)
+  stroke_run(pen, between, radius, 3.0, color_of(days_late))
+}
 
-  // The words go opposite the season, where there are fewest feathers.
-  opposite = start_angle(usual.first + usual.length / 2) + tau / 2.0
-  words = "{visit.name(usual)} · {visit.timing.label()}"
-  write_round(pen, words, opposite, radius, min(lane.width * 0.6, 17.0), color)
-
-  (some(days), some(usual_opening)) = (delay, bird.usual_opening()) else return
-  if days != 0 {
-    between = Run { first: slot_at(usual_opening + min(days, 0)), length: days.abs() }
-    stroke_run(pen, between, radius, 6.0, night)
-    stroke_run(pen, between, radius, 3.0, color)
-  }
-
-  opening = polar(start_angle(usual_opening + days), radius)
+pub fn paint_dot(pen: Pen, angle: F64, lane: Band, days_late: Int?) {
+  center = polar(angle, lane.between_beads().middle())
   pen.begin_path()
-  pen.arc(opening.x, opening.y, min(lane.width * 0.3, 7.0), 0, tau)
-  pen.fill_style = color
+  pen.arc(center.x, center.y, min(lane.width * 0.3, 7.0), 0, tau)
+  pen.fill_style = color_of(days_late)
   pen.fill()
   stroke(pen, 1.5, night)
+}
+
+pub fn paint_dashes(pen: Pen, usual: Slot, lane: Band) {
+  (angle, room) = (start_angle(usual), lane.between_beads())
+  pen.set_line_dash([4, 3])
+  stroke_line(pen, polar(angle, room.inner), polar(angle, room.outer()), 1.4, "white")
+  pen.set_line_dash(List<F64>())
 }
