@@ -36,7 +36,9 @@ view Page() {
         if viewing.layout == :arrivals { <ThisYear/> } else { <SeasonList/> }
         if viewing.lit_bird is some(bird) {
           if viewing.layout == :rings { <ArrivalTable bird={bird}/> }
-          if viewing.lit_outlook?.migration is some(migration) { <StayTable bird={bird} migration={migration}/> }
+          if viewing.lit_outlook?.migration is some(migration) {
+            <StayTable bird={bird} migration={migration}/>
+          }
         }
         <CloseUp on.log={@logging = viewing.day}/>
       </div>

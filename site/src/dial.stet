@@ -1,6 +1,6 @@
 // Paints what lies behind and around the feathers: the months, the lit season and the rim.
 import browser
-import ./calendar { Run, first_slot_of, month_name, slot_at }
+import ./calendar { Run, Slot, first_slot_of, month_name, slot_at }
 import ./chart { Chart }
 import ./flock { Bird }
 import ./marks {
@@ -55,6 +55,26 @@ pub fn paint_rim(pen: Pen, chart: Chart, pose: Pose) {
     color = tint(hue, 76.0, opacity: blend(0.75, 1.0, glow))
     write_along(pen, strand.bird.name, run, name_radius, size, color)
   }
+}
+
+// A pointer on the rim, and a tick beside the lanes. The month's name passes between them.
+pub fn paint_today(pen: Pen, today: Slot) {
+  angle = middle_angle(today)
+  stroke_line(
+    pen,
+    polar(angle, outer_radius + 1.0),
+    polar(angle, outer_radius + 13.0),
+    3.0,
+    "white",
+  )
+  pen.begin_path()
+  for (aside, out) in [(-0.018, 7.0), (0.0, -9.0), (0.018, 7.0)] {
+    corner = polar(angle + aside, rim_radius + out)
+    pen.line_to(corner.x, corner.y)
+  }
+
+  pen.fill_style = "white"
+  pen.fill()
 }
 
 // On a small wheel, lettering is drawn larger so that it can still be read.

@@ -62,5 +62,7 @@ pub fn this_year(tab: BrowserTab) -> List<Text> {
 pub fn is_all_readable(tab: BrowserTab, part: Str, window_width: Int) -> Bool {
   box = tab.bounding_box(css(part))
   0.0 <= box.x <= F64(window_width) - box.width
-    and not tab.overflows_horizontally(css("html, {part} :is(div, ul, td, th:not(:has(button)), button, span)"))
+    and not tab.overflows_horizontally(
+      css("html, {part} :is(div, ul, td, th:not(:has(button)), button, span)")
+    )
 }

@@ -53,8 +53,14 @@ pub fn junco_yard() -> Journal {
 // Three migrants, a stray, and eight birds that are there every day, until April 20, 2024.
 pub fn busy_yard() -> Journal {
   var journal = rufous_yard("2024-04-20")
-  for year in 2021..=2023 { see(edit journal, "Oriole", [("{year}-05-01", "{year}-08-31")]) }
-  for year in 2021..=2024 { see(edit journal, "Costa's", [("{year}-03-01", "{year}-03-31")]) }
+  for year in 2021..=2023 {
+    see(edit journal, "Oriole", [("{year}-05-01", "{year}-08-31")])
+  }
+
+  for year in 2021..=2024 {
+    see(edit journal, "Costa's", [("{year}-03-01", "{year}-03-31")])
+  }
+
   see(edit journal, "Bunting", [("2022-05-03", "2022-05-03")])
   residents = ["Cardinal", "Chickadee", "Dove", "Finch", "Jay", "Sparrow", "Titmouse", "Wren"]
   for index, name in residents {

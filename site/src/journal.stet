@@ -185,7 +185,8 @@ pub fn Journal.sightings(self) -> Map<Text, List<Sighting>> {
   for date, counts in @days {
     for name, count in counts {
       if count > 0 {
-        by_species.get_or_insert(name, []).push(Sighting { place: place_of(date), count: u32(count) })
+        by_species.get_or_insert(name, [])
+          .push(Sighting { place: place_of(date), count: u32(count) })
       }
     }
   }

@@ -1,16 +1,22 @@
 // Paints one frame of the wheel.
 import browser
-import ./calendar { Place, new_year, slot_at, slots_per_year }
+import ./calendar { Place, Slot, new_year, slot_at, slots_per_year, whole_year }
 import ./chart { Chart, Day }
-import ./dial { paint_months, paint_rim, paint_season, paint_track }
+import ./dial { paint_months, paint_rim, paint_season, paint_today, paint_track }
 import ./marks { Feather, Pen, Quill, add_bead, pearl, trace_spiral, write_tag }
+import ./migration { Migration }
 import ./paint_rings { paint_arrivals, paint_closed_ring, paint_lanes }
+import ./paint_stays { paint_firsts_and_lasts, paint_stays }
 import ./plumage { feather_color, feather_size }
 import ./pose { Pose, blend }
 import ./rings { perch, ring_of }
 import ./spiral { Point, Spiral, middle_angle, wheel_radius }
 
 const longest_feather = 64.0
+
+// What Arrivals shows in place of the lit bird's seasons. The migrations are by species, and a
+// year-round one has none.
+pub data Almanac { today: Slot, migrations: Map<Text, Migration> }
 
 // Every feather on the spiral, unlit. Painting this once leaves each frame only those that flash.
 pub fn paint_undercoat(pen: Pen, chart: Chart) {
@@ -20,19 +26,27 @@ pub fn paint_undercoat(pen: Pen, chart: Chart) {
 }
 
 // `lit` is the index of the species that flashes, which is painted over the others.
-pub fn paint_wheel(pen: Pen, undercoat: HTMLCanvasElement, chart: Chart, lit: Int, pose: Pose) {
+pub fn paint_wheel(
+  pen: Pen,
+  undercoat: HTMLCanvasElement,
+  chart: Chart,
+  lit: Int,
+  pose: Pose,
+  almanac: Almanac?,
+) {
   begin_picture(pen)
   paint_months(pen)
   paint_rim(pen, chart, pose)
   faded(pen, 1.0 - pose.fan, () => paint_track(pen, chart.spiral))
-  paint_seasons(pen, chart, pose)
+  if almanac is some(it) { faded(pen, pose.fan, () => paint_today(pen, it.today)) }
+  paint_seasons(pen, chart, pose, almanac)
   faded(pen, 1.0 - pose.fan, () => lay_undercoat(pen, undercoat, chart.spiral, pose))
   for index in 0..chart.strands.size {
     if index != lit and pose.glow(index) > 0.05 { paint_feathers(pen, chart, index, pose) }
   }
 
   if lit < chart.strands.size {
-    paint_lit(pen, chart, lit, pose)
+    paint_lit(pen, chart, lit, pose, almanac)
   } else {
     paint_years(pen, chart.spiral)
     paint_beads(pen, chart.bare_days, place => chart.spiral.radius_at(place))
@@ -59,12 +73,16 @@ fn lay_undercoat(pen: Pen, undercoat: HTMLCanvasElement, spiral: Spiral, pose: P
   pen.restore()
 }
 
-fn paint_lit(pen: Pen, chart: Chart, lit: Int, pose: Pose) {
+fn paint_lit(pen: Pen, chart: Chart, lit: Int, pose: Pose, almanac: Almanac?) {
   strand = chart.strands[lit]
   ring = ring_of(lit, pose)
   paint_feathers(pen, chart, lit, pose)
   faded(pen, 1.0 - pose.fan, () => paint_years(pen, chart.spiral))
-  faded(pen, pose.fan * pose.glow(lit), () => paint_arrivals(pen, strand, ring))
+  faded(pen, pose.fan * pose.glow(lit), () => match almanac {
+    some(it) => paint_firsts_and_lasts(pen, strand, it.migrations.get(strand.bird.name), ring)
+    none => paint_arrivals(pen, strand, ring)
+  })
+
   pen.global_alpha = blend(1.0, 0.6, pose.fan)
   days = wound_days(strand.days, pose)
   paint_beads(pen, days, place => perch(place, strand, chart.spiral, ring, pose.fan)?.inner)
@@ -77,15 +95,24 @@ fn faded(pen: Pen, opacity: F64, paint: fn()) {
   pen.global_alpha = 1
 }
 
-fn paint_seasons(pen: Pen, chart: Chart, pose: Pose) {
+fn paint_seasons(pen: Pen, chart: Chart, pose: Pose, almanac: Almanac?) {
   for index, strand in chart.strands {
     (ring, glow) = (ring_of(index, pose), pose.glow(index))
-    paint_season(pen, strand.bird, glow * (1.0 - pose.fan / 2.0))
-    faded(pen, pose.fan * glow, () => paint_lanes(pen, strand, ring))
+    is_year_round = almanac is some(it) and not it.migrations.has(strand.bird.name)
+    run = if is_year_round { whole_year } else { strand.bird.season.run }
+    if almanac is none {
+      paint_season(pen, strand.bird, glow * (1.0 - pose.fan / 2.0))
+    }
+
+    faded(pen, pose.fan * glow, () => match almanac {
+      some(it) => paint_stays(pen, strand, it.migrations.get(strand.bird.name), ring)
+      none => paint_lanes(pen, strand, ring)
+    })
+
     faded(
       pen,
       pose.fan * (1.0 - glow),
-      () => paint_closed_ring(pen, strand.bird, ring, pose.toward),
+      () => paint_closed_ring(pen, strand.bird, run, ring, pose.toward),
     )
   }
 }

@@ -2,7 +2,7 @@
 import test_tabs { BrowserTab, TestColor, css, wait }
 import time { Date }
 import ./calendar { Place, date_at, place_of }
-import ./driving { open_journal, pixel_at, seasons, wheel }
+import ./driving { is_all_readable, noon_on, open_journal, pixel_at, seasons, wheel }
 import ./flock { Bird, birds_of }
 import ./helpers { day }
 import ./journal { Counts, Journal }
@@ -97,14 +97,13 @@ fn unclear_gaps(tab: BrowserTab, journal: Journal, species: Str, spots: [Spot]) 
 }
 
 // `lit` counts the birds from the innermost ring.
-fn unclear_gaps_on_any_screen(layout: Str, yard: Yard, lit: Int) -> List<Text> {
-  journal = yard.journal()
-  bird = birds_of(journal, names, 80)[lit]
-  spots = if layout == "Rings" { ring_spots(bird, lit) } else { spiral_spots() }
+fn unclear_gaps_on_any_screen(layout: Str, journal: Journal, lit: Int) -> List<Text> {
+  bird = birds_of(journal, names, if layout == "Arrivals" { 90 } else { 80 })[lit]
+  spots = if layout == "Spiral" { spiral_spots() } else { ring_spots(bird, lit) }
   tab = open_journal(journal)
+  expect seasons(tab).size == 8 and tab.has_text(css(".notes"), "The wheel shows 2015 to 2026")
   tab.click(layout)
   tab.click(bird.name)
-  expect seasons(tab).size == 8 and tab.has_text(css(".notes"), "The wheel shows 2015 to 2026")
 
   var found = List<Text>()
   for screen in Screen.all {
@@ -119,16 +118,51 @@ fn unclear_gaps_on_any_screen(layout: Str, yard: Yard, lit: Int) -> List<Text> {
 test "every gap in a full spiral is darker than every zero" {
   set_time_limit(240s)
   (yard, lit) = each((Yard.winter, 0), (Yard.summer, 5))
-  expect unclear_gaps_on_any_screen("Spiral", yard, lit) == []
+  expect unclear_gaps_on_any_screen("Spiral", yard.journal(), lit) == []
 }
 
 test "every gap in the innermost ring is darker than every zero, even among words and arrivals" {
   set_time_limit(240s)
-  expect unclear_gaps_on_any_screen("Rings", each(Yard.winter, :summer), 0) == []
+  expect unclear_gaps_on_any_screen("Rings", each(Yard.winter, :summer).journal(), 0) == []
 }
 
 test "every gap in a ring further out is darker than every zero, even on a brighter shade" {
   set_time_limit(240s)
   (yard, lit) = each((Yard.winter, 1), (Yard.summer, 5))
-  expect unclear_gaps_on_any_screen("Rings", yard, lit) == []
+  expect unclear_gaps_on_any_screen("Rings", yard.journal(), lit) == []
+}
+
+test "in Arrivals every gap is darker than every zero, even beside a first, a last and today's mark"
+    with Clock = noon_on("2026-12-31") {
+  set_time_limit(240s)
+
+  // The outermost ring is the one beside today's mark.
+  expect unclear_gaps_on_any_screen("Arrivals", Yard.summer.journal(), 7) == []
+}
+
+test "in Arrivals every gap in the innermost ring is darker than every zero, even beside unsure ends" {
+  set_time_limit(240s)
+  var journal = Yard.winter.journal()
+  for visit in birds_of(journal, names, 100)[0].visits {
+    if visit.year % 3 == 0 { continue }
+    stay = (visit.season else continue).run
+    first = visit.from + (stay.first - visit.from).floor_mod(366)
+    for days in 8..18 {
+      for place in [first - days, first + stay.length + days] {
+        journal.forget(date_at(place) else continue)
+      }
+    }
+  }
+
+  expect unclear_gaps_on_any_screen("Arrivals", journal, 0) == []
+}
+
+test "with a full wheel, the list and both year tables fit a phone" {
+  set_time_limit(120s)
+  tab = open_journal(Yard.winter.journal())
+  tab.resize(360, 740)
+  tab.click("Rings")
+  expect is_all_readable(tab, ".arrivals", 360)
+  tab.click("Arrivals")
+  expect is_all_readable(tab, ".arrivals", 360) and is_all_readable(tab, ".this-year", 360)
 }

@@ -14,19 +14,19 @@ import ./spiral { Point, polar, start_angle }
 const early_color = "#8fe3ff"
 const late_color = "#ffd479"
 
-pub fn paint_closed_ring(pen: Pen, bird: Bird, ring: Band, toward: Point) {
+pub fn paint_closed_ring(pen: Pen, bird: Bird, run: Run, ring: Band, toward: Point) {
   sheen = pen.create_conic_gradient(0, 0, 0)
   for stop in 0..=60 {
     part = F64(stop) / 60.0
     sheen.add_color_stop(part, sheen_color(bird.hue, 0.9, part * tau * 5.0 - toward.x * 0.014))
   }
 
-  trace_run(pen, bird.season.run, ring.middle())
+  trace_run(pen, run, ring.middle())
   pen.line_width = min(ring.width * 0.8, 20.0)
   pen.stroke_style = sheen
   pen.stroke()
   stroke_run(pen, whole_year, ring.middle(), 1.0, tint(bird.hue, 60.0, opacity: 0.22))
-  write_along(pen, bird.name, bird.season.run, ring.middle(), 12.0, night)
+  write_along(pen, bird.name, run, ring.middle(), 12.0, night)
 }
 
 // This goes behind the feathers.

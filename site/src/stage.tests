@@ -25,7 +25,7 @@ fn open_yard() -> BrowserTab {
 }
 
 // With three pixels to the point, even a bead has one that's all its own.
-fn sharp(tab: BrowserTab) -> BrowserTab {
+pub fn sharp(tab: BrowserTab) -> BrowserTab {
   tab.resize(1280, 800, pixel_ratio: 3.0)
   wait(3s)
   expect tab.attribute(css("#wheel"), "width") == "2388"
@@ -37,12 +37,12 @@ fn press(tab: BrowserTab, label: Str) {
   wait(3s)
 }
 
-fn color(tab: BrowserTab, slot: Int, radius: F64) -> TestColor {
+pub fn color(tab: BrowserTab, slot: Int, radius: F64) -> TestColor {
   at = on_wheel(tab, slot, radius)
   tab.color_at(css("#wheel"), at.x, at.y)
 }
 
-fn paint(tab: BrowserTab, slot: Int, radius: F64) -> Text {
+pub fn paint(tab: BrowserTab, slot: Int, radius: F64) -> Text {
   TestColor { r, g, b, a } = color(tab, slot, radius)
   if a < 128 { return "none" }
   if max(r, max(g, b)) < 190 { return "dim" }
@@ -170,7 +170,7 @@ test "each lane is shaded for its own year's season, with a dot where that opens
 }
 
 // Whether the dashed line runs between this slot and the one before it.
-fn has_dash(tab: BrowserTab, slot: Int, radius: F64) -> Bool {
+pub fn has_dash(tab: BrowserTab, slot: Int, radius: F64) -> Bool {
   (before, after) = (on_wheel(tab, slot - 1, radius), on_wheel(tab, slot, radius))
   found = tab.color_at(css("#wheel"), (before.x + after.x) / 2.0, (before.y + after.y) / 2.0)
   min(found.g, found.a) > 200

@@ -1,8 +1,10 @@
 // The wheel on the page: its canvas, the pointer over it, and the task that keeps it painted.
 import browser
-import ./calendar { Place, place_of, slot_at }
+import ./calendar { Place, place_of, slot_at, slot_of }
+import ./framing
 import ./hub { Hub }
-import ./paint { paint_undercoat, paint_wheel }
+import ./notebook
+import ./paint { Almanac, paint_undercoat, paint_wheel }
 import ./pose { Pose }
 import ./spiral { Point, Spiral, bead_clearance, middle_angle, polar, wheel_radius }
 import ./tilt { eye_distance, lean }
@@ -24,6 +26,16 @@ live goal = Pose {
   fan: if viewing.layout == :spiral { 0.0 } else { 1.0 },
 }
 
+live almanac: Almanac? = if viewing.layout == :arrivals {
+  on_wheel = framing.outlooks.filter(it => framing.species.has(it.name))
+  Almanac {
+    today: slot_of(notebook.current_day),
+    migrations: Map.of_pairs(on_wheel.filter_map(it => (it.name, try it.migration))),
+  }
+} else {
+  none
+}
+
 task repaint_undercoat {
   restart on viewing.drawn, @pixels
 
@@ -35,7 +47,7 @@ task repaint_undercoat {
 // This paints until the picture has come to rest, so a still wheel costs nothing.
 task repaint {
   run while @pixels > 0
-  restart on viewing.drawn, @goal, @pixels
+  restart on viewing.drawn, @almanac, @goal, @pixels
 
   is_calm = Window.matches_media("(prefers-reduced-motion: reduce)")
   var last_frame: F64? = none
@@ -45,14 +57,15 @@ task repaint {
     last_frame = now
     @pose = if is_calm { @goal } else { @pose.eased(@goal, seconds) }
     pen = document.element("canvas#wheel").get_context("2d") else return
-    paint_wheel(pen, document.element("canvas#undercoat"), viewing.drawn, viewing.lit, @pose)
+    undercoat = document.element("canvas#undercoat")
+    paint_wheel(pen, undercoat, viewing.drawn, viewing.lit, @pose, @almanac)
     if @pose == @goal { return }
   }
 }
 
 table description(layout: Layout) -> Str {
-  :spiral => "A spiral of sightings, with one turn for each year"
-  :rings  => "A ring for each species' season, with the lit one fanned out by year"
+  :spiral   => "A spiral of sightings, with one turn for each year"
+  :rings    => "A ring for each species' season, with the lit one fanned out by year"
   :arrivals => "The lit species fanned out by year, each from its first bird to its last"
 }
 
@@ -131,7 +144,9 @@ pub view Wheel() {
         on.mount={ResizeObserver(_ => fit()).observe(element)}
       ></canvas>
       <canvas id="undercoat" width={@pixels} height={@pixels} hidden></canvas>
-      if viewing.lit_bird is some(bird) { <Hub bird={bird} caption={viewing.lit_outlook?.status.label() else bird.season.run.name()}/> }
+      if viewing.lit_bird is some(bird) {
+        <Hub bird={bird} caption={viewing.lit_outlook?.status.label() else bird.season.run.name()}/>
+      }
       if viewing.layout == :spiral and @pose.wound == 1.0 {
         <Marker place={place_of(viewing.day)} spiral={viewing.drawn.spiral}/>
       }
