@@ -3,7 +3,7 @@ import icons { Icon }
 import uploads
 import widgets/dialog
 import widgets/menus
-import ./help { Help }
+import ./help { Help, Topic }
 import ./notebook
 import ./transfer
 
@@ -22,7 +22,7 @@ action erase() {
 }
 
 pub view JournalBar(on.log) {
-  var shows_help = false
+  var help_topic: Topic? = none
 
   watched = notebook.shown.days.size.with_noun("day", "days")
 
@@ -39,7 +39,11 @@ pub view JournalBar(on.log) {
       if notebook.can_undo {
         <button class="ghost small" on.click={notebook.undo_change()}>"Undo"</button>
       }
-      <button class="ghost icon small end" aria-label="How it works" on.click={@shows_help = true}>
+      <button
+        class="ghost icon small end"
+        aria-label="How it works"
+        on.click={@help_topic = :wheel}
+      >
         <Icon name={icons.info}/>
       </button>
       <menus.Menu aria-label="More" class="ghost icon small">
@@ -70,11 +74,11 @@ pub view JournalBar(on.log) {
       <div role="alert" class="alert danger refusals">
         for index, refusal in transfer.refusals key index { <p>{refusal}</p> }
         <div class="row">
-          <button class="small" on.click={@shows_help = true}>"See an example"</button>
+          <button class="small" on.click={@help_topic = :files}>"See an example"</button>
           <button class="ghost small" on.click={transfer.dismiss_refusals()}>"Dismiss"</button>
         </div>
       </div>
     }
-    if @shows_help { <Help on.close={@shows_help = false}/> }
+    if @help_topic is some(topic) { <Help topic={topic} on.close={@help_topic = none}/> }
   </section>
 }

@@ -191,3 +191,12 @@ test "a damaged journal isn't passed off as an empty one" {
   tab.reload()
   expect tab.is_visible("The journal saved in this browser couldn't be read.")
 }
+
+test "a refused file's example is in sight, though it's at the end of the help" {
+  tab = open_page()
+  tab.add_file("bad.csv", "text/csv", "Date,Wren\nsoon,1".bytes)
+  tab.drop_files(css("h1"), ["bad.csv"])
+  tab.click("See an example")
+  (dialog, shapes) = (tab.bounding_box(css(".help")), tab.bounding_box(css(".shapes")))
+  expect shapes.y + shapes.height <= dialog.y + dialog.height
+}

@@ -22,7 +22,20 @@ i { width: 0.6rem; height: 0.6rem; border-radius: 50%; }
 .early { background: var(--early); }
 .late { background: var(--late); }
 .usual { height: 0; border-top: 1px dashed white; border-radius: 0; }
+.reach { height: 3px; border-radius: 0; }
+.shade { border-radius: 0; background: hsl(var(--hue) 95% 20%); }
+.sure { background: #cfd8e6; }
+.unsure { border: solid #cfd8e6; border-width: 2px 2px 0 0; border-radius: 0; rotate: 45deg; scale: 0.8; }
+.today { border-radius: 0; background: white; clip-path: polygon(0 0, 100% 0, 50% 100%); }
+
+/* In one column, this key would cover the wheel. */
+.stays { display: flex; flex-wrap: wrap; place-content: end; column-gap: 0.7rem; max-width: 13rem; }
+.stays li { justify-content: end; gap: 0.35rem; }
+.stays li:first-child { flex-basis: 100%; }
 
 @media (max-width: 62rem) {
   .legend { position: static; }
+  .legend:has(.stays) { flex-wrap: wrap; }
+  .stays { justify-content: start; max-width: 22rem; }
+  .stays li:first-child { flex-basis: auto; }
 }

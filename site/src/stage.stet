@@ -1,7 +1,7 @@
 // The wheel, with its controls and its key in the corners.
 import browser
 import widgets/tabs
-import ./legend { Legend }
+import ./legend { Legend, OpeningsKey, StaysKey }
 import ./viewing { Layout }
 import ./wheel { Wheel }
 
@@ -46,9 +46,14 @@ pub view Stage() {
     >
       <Wheel/>
     </tabs.Panel>
-    <Legend
-      has_arrivals={viewing.layout == :rings}
-      has_usual_opening={viewing.lit_bird?.usual_opening() is not none}
-    />
+    <Legend>
+      match viewing.layout {
+        :spiral => {}
+        :rings => <OpeningsKey has_usual_opening={viewing.lit_bird?.usual_opening() is not none}/>
+        :arrivals => <StaysKey
+          has_usual_first={viewing.lit_outlook?.migration?.usual_first is not none}
+        />
+      }
+    </Legend>
   </div>
 }

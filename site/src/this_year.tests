@@ -72,6 +72,23 @@ test "a guest leaves the wheel if another tab takes it out of the journal" {
   expect on_wheel(tab) == "Rufous" and lit_name(tab) == "Rufous"
 }
 
+test "the key explains the marks, and the help has the rules" {
+  var journal = busy_yard()
+  see(edit journal, "Vireo", [("2024-04-02", "2024-04-03")])
+  tab = open_arrivals(journal)
+  keys = ["Rufous", "Vireo"].map(name => {
+    choose(tab, name)
+    tab.texts(css(".legend .stays li")).join(" | ")
+  })
+
+  expect keys == [
+    "Today | Came early | Came late | Usually first | First to last | Sure end | Unsure, or so far",
+    "Today | Came early | Came late | First to last | Sure end | Unsure, or so far",
+  ]
+  tab.click("How it works")
+  expect tab.has_text(css(".help"), "Arrivals shades each year from its first sighting to its last")
+}
+
 test "a journal without birds says so" {
   tab = open_arrivals(watched_daily("2024-04-01", "2024-04-20"))
   expect this_year(tab) == [] and tab.has_text(css(".this-year"), "No birds yet.")
