@@ -103,7 +103,7 @@ Where the brief is silent, the page decides as follows.
   than eight, it joins them. It isn't a pick, and leaves when she changes her picks or reloads.
 - The lit bird has the lanes that Rings gives it at 90%, and a closed ring is a 90% season. The
   current year's lane says "none yet" until the bird comes. A year-round bird's lanes have just their
-  days and their years' names, and its closed ring is a full circle.
+  days, and its closed ring is a full circle.
 
 ## What's proved
 

@@ -19,17 +19,13 @@ pub fn paint_stays(pen: Pen, strand: Strand, migration: read Migration?, ring: B
 }
 
 pub fn paint_firsts_and_lasts(pen: Pen, strand: Strand, migration: read Migration?, ring: Band) {
-  season = strand.bird.season.run
+  it = migration else return
   for index, visit in strand.lanes {
     lane = ring.lane(index, strand.lanes.size)
-    if migration is some(it) {
-      words = "{visit.name(season)} · {lane_words(visit, it)}"
-      paint_words(pen, words, season, lane, it.days_late(visit.year))
-      paint_ends(pen, it, visit.year, lane)
-      if it.usual_first is some(usual) { paint_dashes(pen, slot_at(usual), lane) }
-    } else {
-      paint_words(pen, visit.name(season), season, lane, none)
-    }
+    words = "{visit.name(it.season)} · {lane_words(visit, it)}"
+    paint_words(pen, words, it.season, lane, it.days_late(visit.year))
+    paint_ends(pen, it, visit.year, lane)
+    if it.usual_first is some(usual) { paint_dashes(pen, slot_at(usual), lane) }
   }
 }
 

@@ -1,7 +1,7 @@
 h2 { margin: 0; }
 
-/* A long list scrolls, so that the lit bird's table stays near. */
-ul { max-height: 22rem; margin: 0.4rem -0.75rem 0; padding: 0; overflow-y: auto; list-style: none; }
+/* A long list scrolls, so that the lit bird's table stays near. Half a row shows that it does. */
+ul { max-height: 22.7rem; margin: 0.4rem -0.75rem 0; padding: 0; overflow-y: auto; list-style: none; }
 li { margin: 0; }
 
 .outlook {
