@@ -153,6 +153,15 @@ pub fn Journal.species(self) -> List<Text> {
   names.keys().sorted()
 }
 
+spec fn sightings_in(days: [MapEntry<Date, Counts>], species: Str) -> [Sighting] {
+  days.flat_map(day => sightings_on(day.key, day.value, species))
+}
+
+spec fn sightings_on(date: Date, counts: Counts, species: Str) -> [Sighting] {
+  count = counts.get(species) else 0
+  if count > 0 { [Sighting { place: place_of(date), count: u32(count) }] } else { [] }
+}
+
 pub fn Journal.sightings_of(self, species: Str) -> List<Sighting> {
   // Every bird is there, once, on the date when it was counted.
   claim total(result) == @days.values().sum(counts => counts.get(species) else 0)
@@ -165,6 +174,8 @@ pub fn Journal.sightings_of(self, species: Str) -> List<Sighting> {
   claim every it in result {
     @reading(it.place, species) is :seen(count) and count == it.count
   }
+
+  claim result == sightings_in(@days.entry_list(), species)
 
   var sightings = List<Sighting>()
   for date, counts in @days {
@@ -183,7 +194,19 @@ pub fn Journal.sightings(self) -> Map<Text, List<Sighting>> {
 
   var by_species = Map<Text, List<Sighting>>()
   for date, counts in @days {
+    invariant every other: Text {
+      (by_species.get(other) else [])
+        == sightings_in(@days.entry_list()[..@days.size - _rest.size()], other)
+    }
+
+    spec before = by_species
     for name, count in counts {
+      invariant every other: Text {
+        (by_species.get(other) else [])
+          == (before.get(other) else [])
+            + if _rest.has(other) { [] } else { sightings_on(date, counts, other) }
+      }
+
       if count > 0 {
         by_species.get_or_insert(name, [])
           .push(Sighting { place: place_of(date), count: u32(count) })

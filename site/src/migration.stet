@@ -28,12 +28,10 @@ spec fn is_usual(usual: Int?, days: [Int]) -> Bool {
 }
 
 pub spec fn is_migration(it: Migration, seen: Seen, watched: Watched, today: Int) -> Bool {
-  firsts = it.stays.filter_map((year, stay) => past_sure_day(stay.first, year, it.this_year))
-  lasts = it.stays.filter_map((year, stay) => past_sure_day(stay.last, year, it.this_year))
   is_in_year(today, it.this_year, it.season)
     and are_stays(it.stays, seen, it.season, watched)
-    and is_usual(it.usual_first, firsts)
-    and is_usual(it.usual_last, lasts)
+    and is_usual(it.usual_first, sure_firsts(it.stays, it.this_year))
+    and is_usual(it.usual_last, sure_lasts(it.stays, it.this_year))
     and are_watched_years(it.watched_years, it.this_year, it.season, watched)
 }
 
@@ -45,11 +43,19 @@ pub fn Migration.of(seen: Seen, season: Run, watched: Watched, today: Place) -> 
   Migration {
     season,
     this_year,
-    usual_first: median(stays.filter_map((year, it) => past_sure_day(it.first, year, this_year))),
-    usual_last: median(stays.filter_map((year, it) => past_sure_day(it.last, year, this_year))),
+    usual_first: median(sure_firsts(stays, this_year)),
+    usual_last: median(sure_lasts(stays, this_year)),
     stays,
     watched_years: watched_years(this_year, season, watched),
   }
+}
+
+fn sure_firsts(stays: Map<Int, Stay>, this_year: Int) -> List<Int> {
+  stays.filter_map((year, stay) => past_sure_day(stay.first, year, this_year))
+}
+
+fn sure_lasts(stays: Map<Int, Stay>, this_year: Int) -> List<Int> {
+  stays.filter_map((year, stay) => past_sure_day(stay.last, year, this_year))
 }
 
 fn past_sure_day(end: End, year: Int, this_year: Int) -> Int? {
@@ -72,6 +78,17 @@ fn watched_years(this_year: Int, season: Run, watched: Watched) -> Set<Int> {
   // Most days are in the same year as the one before, which saves looking in the set.
   var years = Set<Int>(), previous = this_year
   for place in watched.places {
+    invariant previous >= this_year or years.has(previous)
+    invariant every done in years {
+      done < this_year and any other in watched.places { is_in_year(other, done, season) }
+    }
+
+    invariant every other in watched.places {
+      _rest.has(other)
+        or visit_year(other, season) >= this_year
+        or years.has(visit_year(other, season))
+    }
+
     year = visit_year(place, season)
     if year < this_year and year != previous { years.add(year) }
     previous = year

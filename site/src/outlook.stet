@@ -1,6 +1,6 @@
 // What to say of each species this year: who's due, who came, and who's always here.
 import text_search
-import ./arrivals { Watched }
+import ./arrivals { Watched, is_in_year }
 import ./calendar { Place, slot_at, slot_name, year_at }
 import ./journal { Journal }
 import ./migration { Migration, first_name, is_migration }
@@ -40,10 +40,10 @@ spec fn is_outlook(it: Outlook, sightings: [Sighting], watched: Watched, today: 
 
 // Every species in the journal, in the order of "This year".
 pub fn outlooks_of(journal: Journal, today: Place) -> List<Outlook> {
-  claim is_permutation(
-    result.map(it => it.name),
-    journal.species().filter(name => total(journal.sightings_of(name)) > 0),
-  )
+  claim every name: Text {
+    (total(journal.sightings_of(name)) > 0) == any it in result { it.name == name }
+  }
+
   claim every it in result {
     is_outlook(it, journal.sightings_of(it.name), Watched.of(journal), today)
   }
@@ -140,4 +140,84 @@ pub fn Status.label(self) -> Text {
     :overdue(_, days) => "{days.with_noun("day", "days")} overdue"
     :was_due(place) => "Was due {slot_name(slot_at(place))}"
   }
+}
+
+// These two say what a birder could check in her journal, without knowing how it's worked out.
+pub proof fn ends_fit_the_counts(it: Outlook, journal: Journal, today: Place, year: Int) {
+  require is_outlook(it, journal.sightings_of(it.name), Watched.of(journal), today)
+
+  spec stay = it.migration?.stays.get(year)
+
+  // She counted the bird on each first and each last.
+  claim if stay is some(found) {
+    journal.reading(found.first.place, it.name) is :seen(_)
+      and journal.reading(found.last.place, it.name) is :seen(_)
+  }
+
+  // She never counted it outside them.
+  claim every place: Place {
+    if it.migration is not none
+        and is_in_year(place, year, it.season.run)
+        and journal.reading(place, it.name) is :seen(_) {
+      stay is some(found) and found.first.place <= place <= found.last.place
+    }
+  }
+
+  seen_is_counted(journal, it.name)
+}
+
+// A bird is never over a week late or overdue unless she logged a day without it, on or after its
+// due day, and before any came that year.
+pub proof fn lateness_was_watched(it: Outlook, journal: Journal, today: Place, year: Int) {
+  require is_outlook(it, journal.sightings_of(it.name), Watched.of(journal), today)
+
+  claim if it.migration is some(found)
+      and found.stays.get(year) is some(stay)
+      and found.days_late(year) is some(days)
+      and days > 7 {
+    waited_in_vain(stay.first.place - days, stay.first.place, year, it, journal)
+  }
+
+  claim if it.status is :overdue(due, days)
+      and days > 7
+      and is_in_year(today, year, it.season.run) {
+    waited_in_vain(due, today, year, it, journal)
+  }
+
+  ends_fit_the_counts(it, journal, today, year)
+  if it.status is :overdue(_, _) { zero_comes_before(today, journal, it.name) }
+  if it.migration?.stays.get(year) is some(stay) and stay.first.is_sure {
+    zero_comes_before(stay.first.place, journal, it.name)
+  }
+}
+
+spec fn waited_in_vain(due: Int, until: Int, year: Int, it: Outlook, journal: Journal) -> Bool {
+  any place: Place {
+    due <= place < until and journal.reading(place, it.name) == :zero
+  }
+    and every place: Place {
+      place >= until
+        or not is_in_year(place, year, it.season.run)
+        or journal.reading(place, it.name) is not :seen(_)
+    }
+}
+
+proof fn seen_is_counted(journal: Journal, name: Str) {
+  claim every place: Place {
+    Seen.of(journal.sightings_of(name)).places.has(place)
+      == (journal.reading(place, name) is :seen(_))
+  }
+}
+
+// One of the eight days before a sure first was watched. If that's an empty February 29, then so
+// were the real days beside it.
+proof fn zero_comes_before(first: Place, journal: Journal, name: Str) {
+  require shows_absence(first - 21, Seen.of(journal.sightings_of(name)), Watched.of(journal))
+  claim any place: Place {
+    first - 8 <= place < first and journal.reading(place, name) == :zero
+  }
+
+  seen_is_counted(journal, name)
+  prove not Watched.of(journal).is_break(first - 8, first)
+  prove any place: Place { first - 8 <= place < first and journal.has_day_at(place) }
 }

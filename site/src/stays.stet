@@ -12,6 +12,10 @@ pub data Stay { first: End, last: End }
 pub data Seen { places: Set<Place> }
 
 pub fn Seen.of(sightings: [Sighting]) -> Seen {
+  claim every place: Place {
+    result.places.has(place) == any it in sightings { it.place == place }
+  }
+
   Seen { places: Set.of(sightings.map(it => it.place)) }
 }
 
@@ -65,8 +69,17 @@ pub spec fn are_stays(stays: Map<Int, Stay>, seen: Seen, season: Run, watched: W
 pub fn stays_of(seen: Seen, season: Run, watched: Watched) -> Map<Int, Stay> {
   claim are_stays(result, seen, season, watched)
 
+  spans = spans_of(seen, season)
   var stays = Map<Int, Stay>()
-  for year, span in spans_of(seen, season) {
+  for year, span in spans {
+    invariant every other, stay in stays { is_stay(stay, other, seen, season, watched) }
+    invariant every other, done in spans {
+      _rest.has(other)
+        or (stays.get(other) is some(stay)
+          and stay.first.place == done.first
+          and stay.last.place == done.last)
+    }
+
     stays[year] = Stay {
       first: seen.first_at(span.first, watched),
       last: seen.last_at(span.last, watched),
@@ -78,9 +91,26 @@ pub fn stays_of(seen: Seen, season: Run, watched: Watched) -> Map<Int, Stay> {
 
 data Span { first: Place, last: Place }
 
+spec fn Span.is_seen_in(self, year: Int, seen: Seen, season: Run) -> Bool {
+  seen.places.has(@first)
+    and seen.places.has(@last)
+    and is_in_year(@first, year, season)
+    and is_in_year(@last, year, season)
+}
+
+spec fn is_spanned(place: Place, spans: Map<Int, Span>, season: Run) -> Bool {
+  spans.get(visit_year(place, season)) is some(span) and span.first <= place <= span.last
+}
+
 fn spans_of(seen: Seen, season: Run) -> Map<Int, Span> {
+  claim every year, span in result { span.is_seen_in(year, seen, season) }
+  claim every place in seen.places { is_spanned(place, result, season) }
+
   var spans = Map<Int, Span>()
   for place in seen.places {
+    invariant every other, done in spans { done.is_seen_in(other, seen, season) }
+    invariant every other in seen.places { _rest.has(other) or is_spanned(other, spans, season) }
+
     year = visit_year(place, season)
     span = spans.get(year) else Span { first: place, last: place }
     spans[year] = Span { first: min(span.first, place), last: max(span.last, place) }
