@@ -191,6 +191,7 @@ pub fn Journal.sightings_of(self, species: Str) -> List<Sighting> {
 // Every species' sightings, in one pass, since a journal can have hundreds of species.
 pub fn Journal.sightings(self) -> Map<Text, List<Sighting>> {
   claim every name: Text { (result.get(name) else []) == @sightings_of(name) }
+  claim every _, seen in result { total(seen) > 0 }
 
   var by_species = Map<Text, List<Sighting>>()
   for date, counts in @days {
@@ -199,6 +200,8 @@ pub fn Journal.sightings(self) -> Map<Text, List<Sighting>> {
         == sightings_in(@days.entry_list()[..@days.size - _rest.size()], other)
     }
 
+    invariant every _, seen in by_species { total(seen) > 0 }
+
     spec before = by_species
     for name, count in counts {
       invariant every other: Text {
@@ -206,6 +209,8 @@ pub fn Journal.sightings(self) -> Map<Text, List<Sighting>> {
           == (before.get(other) else [])
             + if _rest.has(other) { [] } else { sightings_on(date, counts, other) }
       }
+
+      invariant every _, seen in by_species { total(seen) > 0 }
 
       if count > 0 {
         by_species.get_or_insert(name, [])

@@ -51,10 +51,16 @@ pub fn Migration.of(seen: Seen, season: Run, watched: Watched, today: Place) -> 
 }
 
 fn sure_firsts(stays: Map<Int, Stay>, this_year: Int) -> List<Int> {
+  claim result
+    == stays.entry_list().filter_map(it => past_sure_day(it.value.first, it.key, this_year))
+
   stays.filter_map((year, stay) => past_sure_day(stay.first, year, this_year))
 }
 
 fn sure_lasts(stays: Map<Int, Stay>, this_year: Int) -> List<Int> {
+  claim result
+    == stays.entry_list().filter_map(it => past_sure_day(it.value.last, it.key, this_year))
+
   stays.filter_map((year, stay) => past_sure_day(stay.last, year, this_year))
 }
 
@@ -98,15 +104,27 @@ fn watched_years(this_year: Int, season: Run, watched: Watched) -> Set<Int> {
 }
 
 pub fn Migration.is_expected(self) -> Bool {
+  spec years_seen = @stays.count((year, _) => year < @this_year)
+  claim result == (@usual_first is not none and years_seen >= @watched_years.size - years_seen)
+
   @usual_first is not none
     and @stays.count((year, _) => year < @this_year) * 2 >= @watched_years.size
 }
 
 // The place of the usual first in this year.
-pub fn Migration.due_in(self, year: Int) -> Place? { new_year(year) + (try @usual_first) }
+pub fn Migration.due_in(self, year: Int) -> Place? {
+  claim (result is none) == (@usual_first is none)
+  claim if result is some(due) { @usual_first == due - year * slots_per_year }
+
+  new_year(year) + (try @usual_first)
+}
 
 // Negative if the year's first was early. It's none unless that's sure, and there's a usual first.
 pub fn Migration.days_late(self, year: Int) -> Int? {
+  spec stay = @stays.get(year)
+  claim (result is not none) == (stay is some(it) and it.first.is_sure and @usual_first is not none)
+  claim if result is some(days) and stay is some(it) { @due_in(year) == it.first.place - days }
+
   first = (try @stays.get(year)).first
   if first.is_sure { first.place - (try @due_in(year)) } else { none }
 }

@@ -48,10 +48,37 @@ pub fn outlooks_of(journal: Journal, today: Place) -> List<Outlook> {
     is_outlook(it, journal.sightings_of(it.name), Watched.of(journal), today)
   }
 
+  claim is_permutation(result.map(it => it.name), journal.sightings().keys())
+  claim is_in_order(result)
+
   watched = Watched.of(journal)
-  var found = journal.sightings().filter_map((name, seen) => outlook(name, seen, watched, today))
-  found.sort_by(it => (it.status.rank(), text_search.fold(it.name), it.name[..]))
-  found
+  by_species = journal.sightings()
+  found = by_species.filter_map((name, seen) => outlook(name, seen, watched, today))
+  prove found.map(it => it.name) == by_species.keys()
+  in_order(found)
+}
+
+fn in_order(take outlooks: List<Outlook>) -> List<Outlook> {
+  claim is_permutation(result, old outlooks) and is_in_order(result)
+
+  outlooks.sort_by(it => (text_search.fold(it.name), it.name[..]))
+  outlooks.sort_by(it => it.status.rank())
+  outlooks
+}
+
+spec fn is_in_order(outlooks: [Outlook]) -> Bool {
+  every at in 1..outlooks.size { may_precede(outlooks[at - 1].status, outlooks[at].status) }
+}
+
+spec fn may_precede(above: Status, below: Status) -> Bool {
+  match below {
+    :overdue(later, _) | :due(later) => above is :overdue(due, _) | :due(due) and due <= later
+    :came(earlier, _) => match above {
+      :came(first, _) => first.place >= earlier.place
+      else => above is :overdue(_, _) | :due(_)
+    }
+    else => true
+  }
 }
 
 fn Status.rank(self) -> (Int, Int) {
