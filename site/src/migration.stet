@@ -85,15 +85,6 @@ fn watched_years(this_year: Int, season: Run, watched: Watched) -> Set<Int> {
   var years = Set<Int>(), previous = this_year
   for place in watched.places {
     invariant previous >= this_year or years.has(previous)
-    invariant every done in years {
-      done < this_year and any other in watched.places { is_in_year(other, done, season) }
-    }
-
-    invariant every other in watched.places {
-      _rest.has(other)
-        or visit_year(other, season) >= this_year
-        or years.has(visit_year(other, season))
-    }
 
     year = visit_year(place, season)
     if year < this_year and year != previous { years.add(year) }

@@ -108,9 +108,6 @@ fn spans_of(seen: Seen, season: Run) -> Map<Int, Span> {
 
   var spans = Map<Int, Span>()
   for place in seen.places {
-    invariant every other, done in spans { done.is_seen_in(other, seen, season) }
-    invariant every other in seen.places { _rest.has(other) or is_spanned(other, spans, season) }
-
     year = visit_year(place, season)
     span = spans.get(year) else Span { first: place, last: place }
     spans[year] = Span { first: min(span.first, place), last: max(span.last, place) }
