@@ -30,6 +30,7 @@ i { width: 0.6rem; height: 0.6rem; border-radius: 50%; }
 
 /* In one column, this key would cover the wheel. */
 .stays { display: flex; flex-wrap: wrap; place-content: end; column-gap: 0.7rem; max-width: 13rem; }
+.legend:has(.stays) { align-items: end; }
 .stays li { justify-content: end; gap: 0.35rem; }
 .stays li:first-child { flex-basis: 100%; }
 
