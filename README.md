@@ -17,6 +17,8 @@ pages are experimental, and it has only been tried in Chromium.
   a day without watching. Feathers are scaled to each species' own highest count.
 - **The slider** sets the share of sightings that a season has to hold, from 50% to 100%.
 - **Rings** gives each season a ring, and fans the lit one out by year, to show early and late years.
+- **Arrivals** shades each year from its first bird to its last, and lists who's due this year. A dot
+  is a sure end, an arrowhead is an unsure or unfinished one, and a pointer on the rim is today.
 - **Log a day** or **Open a CSV** to replace the made-up sample with your own journal. It stays in
   your browser, and you can download it. The ⓘ button shows the two shapes that a file can have.
 
@@ -107,9 +109,9 @@ Where the brief is silent, the page decides as follows.
 
 ## What's proved
 
-The proofs reach the functions that the page calls: `birds_of`, `chart_of`, `days_between` and
-`Journal.update`. They hold for every journal and share, in any call that returns, and they stop where
-painting begins.
+The proofs reach the functions that the page calls: `birds_of`, `outlooks_of`, `wheel_order`,
+`chart_of`, `days_between` and `Journal.update`. They hold for every journal, share and today, in any
+call that returns, and they stop where words and painting begin.
 
 - **Seasons** (season.stet). A season holds the share, no shorter run anywhere round the calendar
   does, no run of the same length holds more, and none that holds as many begins earlier in the year.
@@ -128,6 +130,18 @@ painting begins.
 - **The usual opening** (arrivals.stet, median.stet). It lies as many days after the season's first
   day as the median above does, and there's one exactly when some year is early, on time or late. At
   most half of those years are early, and at most half are late. Turning it into a date is only tested.
+- **Firsts and lasts** (stays.stet, outlook.stet). Each is a day when the journal has that bird, and
+  none of that year's sightings lies outside them. A bird has them in every year when it was seen,
+  unless its 90% season is over 270 days. Each is sure exactly when the rule above says so.
+- **The usual first and last** (migration.stet). Each is the median of the sure ones in past years,
+  and exists exactly when there's one of those. At most half of them are before it, and at most half
+  after. The current year holds today, and a bird is expected exactly when the rule above says so.
+- **This year** (outlook.stet). Each species that was seen is listed once, with the status that fits
+  it. Overdue and due birds come first, earliest first, and then those that came, latest first.
+  Ordering ties and the rest by name is only tested. A bird is never over seven days late or overdue
+  unless the journal has a real day without it, on or after its due day and before any came that year.
+- **The wheel's places** (outlook.stet). Expected birds are ranked first, and then the others, each
+  by most counted. Taking eight of those, and her picks and the guest, are only tested.
 - **Leap days** (calendar.stet). Two dates share a position on the calendar exactly when they have the
   same month and day. The positions are in calendar order, every date is found again from its year
   and position, and only February 29's is ever empty.
@@ -151,15 +165,18 @@ painting begins.
 
 - **That a gap looks different from a zero.** paint.tests fills the wheel with 12 years and 8 species,
   watched on every other day, and reads the pixel at each zero and each gap of the lit bird. The
-  faintest zero has to be twice as pale as the palest gap. It does so in the spiral and in three of
-  the rings, among their words and arrivals, in six windows from 1280 × 800 down to 320 × 568. One of
+  faintest zero has to be twice as pale as the palest gap. It does so in the spiral, in three of
+  the rings, among their words and arrivals, and in the innermost and outermost rings of Arrivals,
+  beside their ends and today's mark. It tries six windows from 1280 × 800 down to 320 × 568. One of
   them has the least wheel. It reads the canvas at rest, and not as it moves or leans. wheel.tests
   checks the least size in 36 windows, and that each side of the wheel can be reached and pointed at.
   close_up.tests checks that the chosen day's marker stays between the rows of beads.
 - All else that's drawn, such as that March 1 lies on one spoke. Page tests read pixels from the
   canvas and figures from the lists, for a journal worked out by hand.
-- That the page hands those four functions the right journal, species, share and years, and puts
-  their answers into the right words. Choosing the 8 most counted species, and their order and colors.
+- That the page hands those functions the right journal, species, share, years and date, and puts
+  their answers into the right words and rows. The species' order and colors on the wheel.
+  outlook_model.tests compares the words of "This year" with a slow model, on 400 random journals.
+- That today moves on at midnight, and that "This year" and both year tables fit at 360 and 320 points.
 - Reading and writing CSV, the form, saving, Undo, two tabs at once, and the pointer, touch and keys.
 
 ## The code
@@ -168,9 +185,9 @@ It's all in site/src.
 
 | Part | Files |
 |-|-|
-| Rules | calendar, season, journal, arrivals, median, flock, entry, spreadsheet, sample |
+| Rules | calendar, season, journal, arrivals, median, flock, stays, migration, outlook, entry, spreadsheet, sample |
 | Shapes and colors | spiral, rings, tilt, chart, pose, plumage |
-| Painting | paint, paint_rings, dial, marks |
+| Painting | paint, paint_rings, paint_stays, dial, marks |
 | State | notebook, transfer, framing, viewing |
 | Views | app, and the rest |
 
@@ -179,6 +196,7 @@ MultiSelect. It leaves these that might have fit:
 
 - zoomable and gestures, since a drag has to tilt the wheel, and it mustn't shrink to fit. The
   close-up magnifies the days instead.
+- data_table for "This year", since that's a list of buttons in a fixed order, like the seasons.
 - tooltips, since a day on the canvas isn't an element, and a tip would cover the feathers.
 - shortcuts, since the only keys are the arrows, and those belong to the wheel while it has the focus.
 - range_slider, since the window of years has a fixed width, and needs just one thumb.
