@@ -21,6 +21,8 @@ pages are experimental, and it has only been tried in Chromium.
   is a sure end, an arrowhead is an unsure or unfinished one, and a pointer on the rim is today.
 - **Log a day** or **Open a CSV** to replace the made-up sample with your own journal. It stays in
   your browser, and you can download it. The ⓘ button shows the two shapes that a file can have.
+- **Remove a species,** in the More menu, takes a bird out of your journal, and keeps files from
+  bringing it back. The same dialog has **Allow again**.
 
 The wheel shows up to 8 species and 12 years at once. A larger journal gets fields to choose which,
 and its seasons still count every year.
@@ -42,6 +44,8 @@ follow the arrow keys.
    outside them.
 7. In Arrivals, a bird is never over seven days late or overdue unless she watched, and didn't see
    it, on or after its due day and before any came.
+8. While a species is on the removed list, the journal has no count of it, whatever files she opens.
+9. Undo gives back exactly the counts that a removal took.
 
 Where the brief is silent, the page decides as follows.
 
@@ -71,9 +75,10 @@ Where the brief is silent, the page decides as follows.
 - Dates run from 1900 to today, and a file writes them as 2024-03-01. In a file, a blank is no count,
   X is one bird, and rows for the same species and day add up. One bad line refuses it all. Undo
   takes back the last 20 changes, until the page is reloaded or another tab saves.
-- Each count in a file, a zero too, replaces the journal's for that species and day. A row with no
-  species and a zero only makes its day watched. The page says how many counts above zero changed.
-  A download has no zeros for species, so opening an old one doesn't remove a species logged since.
+- Each count in a file, a zero too, replaces the journal's for that species and day, unless the
+  species was removed. A row with no species and a zero only makes its day watched. The page says how
+  many counts above zero changed. A download has no zeros for species, so opening an old one doesn't
+  remove a species logged since.
 - A file is refused if two columns could be its date, or its count. With a column for each species,
   every heading but a few such as Notes and Total is a species, and a count under no heading refuses
   the file, unless it's in a first column of row numbers.
@@ -81,6 +86,20 @@ Where the brief is silent, the page decides as follows.
 - In the form, a count that was typed stays, and the others follow the date and other tabs' saves.
   Cancel and Escape drop what was typed. The browser asks before leaving typed counts, or a journal
   that it couldn't save.
+
+### Removed species
+
+- Removing a species asks first, and then takes its counts under every spelling. Its days stay
+  watched, even those that had no other bird.
+- The removed list is saved with the journal, so every tab has it, and Undo takes back a change to
+  both as one. It isn't in the download.
+- A file's counts of a removed bird are passed over, but their days become watched, and a bad one
+  still refuses the file. If any was above zero, the message ends "Left out House Sparrow.", spelled
+  as on the list. Names there and in the dialog are alphabetical, whatever their case and accents.
+- Allow again restores no counts, but lets files bring the bird in. So does logging at least one by
+  hand, even in a form that was open before the removal. Erasing the journal clears the list.
+- If she takes back every day one by one, the sample returns and the list stays. The dialog can be
+  opened again once she has a day.
 
 ### Arrivals
 
