@@ -1,7 +1,7 @@
 import json
 import random
 import test_tabs { BrowserTab, css, role }
-import ./driving { open_journal, open_page, seasons }
+import ./driving { open_journal, open_page, seasons, stored_journal }
 import ./helpers { day, journal_of }
 import ./journal { Count }
 
@@ -178,10 +178,6 @@ test "a species that two tabs add at once keeps one spelling" {
 
   for tab in [first, second] { tab.click("Save") }
   expect seasons(second) == ["Wren | May 1 – May 2 | 2 of 2 sightings | 2 days"]
-}
-
-fn stored_journal(tab: BrowserTab) -> Journal {
-  json.decode<Journal>(tab.stored(:unsent, "journal") else panic("a journal was saved"))
 }
 
 test "saving changes just the counts that were typed, whatever happened while the form was open" {

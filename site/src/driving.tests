@@ -46,6 +46,17 @@ pub fn open_arrivals(journal: Journal) -> BrowserTab {
   tab
 }
 
+pub fn drop(tab: BrowserTab, text: Str) {
+  tab.add_file("birds.csv", "text/csv", text.bytes)
+  tab.drop_files(css("h1"), ["birds.csv"])
+}
+
+pub fn latest_message(tab: BrowserTab) -> Text { tab.texts(css(".toast"))[0].replace(" ×", "") }
+
+pub fn stored_journal(tab: BrowserTab) -> Journal {
+  json.decode<Journal>(tab.stored(:unsent, "journal") else panic("a journal was saved"))
+}
+
 pub fn noon_on(date: Str) -> FakeClock { FakeClock { ms: (day(date).start_of_day() + 12h).ms() } }
 
 // Each row of the list of seasons.

@@ -1,5 +1,6 @@
 // A birder's journal, which keeps a day that she didn't watch apart from one when she saw nothing.
 import json { Json }
+import text_search
 import time { Date }
 import unicode
 import ./calendar { Place, date_at, place_of }
@@ -10,8 +11,8 @@ pub type Count = Int where 0 <= it <= 1_000_000, "Enter a whole number from 0 to
 // One day's counts, by species. A species that isn't listed has a count of zero.
 pub type Counts = Map<Text, Count>
 
-// Only the days that were watched are here.
-pub data Journal { days: Map<Date, Counts> = Map() }
+// Only the days that were watched are here. `removed` names the species that she keeps out.
+pub data Journal { days: Map<Date, Counts> = Map(), removed: List<Text> = [] }
 pub Journal is Json
 
 pub spec fn Journal.has_day_at(self, place: Place) -> Bool {
@@ -56,6 +57,7 @@ pub fn Journal.forget(edit self, date: Date) {
 }
 
 // Each of the other journal's days replaces that date here, so merging twice counts no bird twice.
+// A removed species that's counted there is allowed again.
 pub fn Journal.merge(edit self, other: Journal) {
   claim every date, counts in other.days { @days.get(date) == counts }
   claim every date: Date {
@@ -63,6 +65,32 @@ pub fn Journal.merge(edit self, other: Journal) {
   }
 
   for date, counts in other.days { @days[date] = counts }
+  counted = other.species()
+  @removed.retain(name => not is_among(name, counted))
+}
+
+pub fn Journal.is_removed(self, species: Str) -> Bool { is_among(species, @removed) }
+
+// Takes away the species' counts, and remembers its name. Its days stay watched.
+pub fn Journal.remove(edit self, species: Str) {
+  spellings = @spellings_of(species)
+  for _, edit counts in @days { counts.retain((name, _) => not spellings.has(name)) }
+  if not @is_removed(species) { @removed.push(species) }
+}
+
+pub fn Journal.allow(edit self, species: Str) {
+  @removed.retain(name => key_of(name) != key_of(species))
+}
+
+// How many days would lose a count if the species were removed.
+pub fn Journal.days_with(self, species: Str) -> Int {
+  spellings = @spellings_of(species)
+  @days.count((_, counts) => spellings.any(name => (counts.get(name) else 0) > 0))
+}
+
+// An older journal may have more than one.
+fn Journal.spellings_of(self, species: Str) -> List<Text> {
+  @species().filter(name => key_of(name) == key_of(species))
 }
 
 // Each given count is there, a zero too, and a species that isn't given under any spelling keeps
@@ -241,6 +269,14 @@ pub fn Spellings.new(known: [Text]) -> Spellings {
 
 pub fn Spellings.spell(edit self, typed: Str) -> Text {
   @by_key.get_or_insert(key_of(typed), unicode.trim(typed))
+}
+
+// Whatever their case and accents.
+pub fn alphabetical(names: [Text]) -> List<Text> { names.sorted_by(name => text_search.fold(name)) }
+
+fn is_among(species: Str, names: [Text]) -> Bool {
+  key = key_of(species)
+  names.any(name => key_of(name) == key)
 }
 
 // A phone types a curly apostrophe where a spreadsheet has a straight one, and the page shows any

@@ -37,6 +37,26 @@ test "a file's count replaces both spellings in an older journal, so no bird is 
   expect journal == journal_of([("2023-05-01", "House Wren", 3), ("2023-05-01", "Rufous", 4)])
 }
 
+test "a removal takes both spellings in an older journal, and its days stay watched" {
+  var journal = journal_of([
+    ("2023-05-01", "House Wren", 1),
+    ("2023-05-01", "House  Wren", 2),
+    ("2023-05-02", "House  Wren", 2),
+    ("2023-05-02", "Rufous", 4),
+    ("2023-05-03", "House Wren", 0),
+  ])
+  expect journal.days_with("House Wren") == 2
+  for name in ["House Wren", "HOUSE WREN"] { journal.remove(name) }
+  expect journal.species() == ["Rufous"] and journal.removed == ["House Wren"]
+  expect readings(journal, "2023-05-01", 4) == [:zero, :seen(4), :zero, :unwatched]
+}
+
+test "a day's count allows a removed bird again under any spelling, but a zero doesn't" {
+  var journal = Journal { removed: ["Anna's", "Jay", "Wren"] }
+  journal.merge(journal_of([("2023-05-01", "ANNA’S", 1), ("2023-05-01", "Jay", 0)]))
+  expect journal.removed == ["Jay", "Wren"]
+}
+
 test "only birds that were seen are species and sightings" {
   journal = journal_of([
     ("2023-05-01", "Rufous", 3),

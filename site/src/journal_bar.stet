@@ -5,6 +5,7 @@ import widgets/dialog
 import widgets/menus
 import ./help { Help, Topic }
 import ./notebook
+import ./removal { RemovalDialog }
 import ./transfer
 
 action erase() {
@@ -23,6 +24,7 @@ action erase() {
 
 pub view JournalBar(on.log) {
   var help_topic: Topic? = none
+  var is_removing = false
 
   watched = notebook.shown.days.size.with_noun("day", "days")
 
@@ -49,6 +51,9 @@ pub view JournalBar(on.log) {
       <menus.Menu aria-label="More" class="ghost icon small">
         view label() { <Icon name={icons.ellipsis}/> }
         <menus.MenuItem on.click={transfer.download_journal()}>"Download as CSV"</menus.MenuItem>
+        <menus.MenuItem disabled={notebook.is_sample} on.click={@is_removing = true}>
+          "Remove a species"
+        </menus.MenuItem>
         <menus.MenuItem disabled={notebook.is_sample} on.click={erase()}>
           "Erase my journal"
         </menus.MenuItem>
@@ -80,5 +85,6 @@ pub view JournalBar(on.log) {
       </div>
     }
     if @help_topic is some(topic) { <Help topic={topic} on.close={@help_topic = none}/> }
+    if @is_removing { <RemovalDialog on.close={@is_removing = false}/> }
   </section>
 }

@@ -1,16 +1,11 @@
 import json
 import random
 import test_tabs { BrowserTab, css }
-import ./driving { open_page, seasons }
+import ./driving { drop, latest_message, open_page, seasons }
 import ./helpers { day, journal_of }
 import ./journal { Journal }
 
 with test_tabs
-
-fn drop(tab: BrowserTab, text: Str) {
-  tab.add_file("birds.csv", "text/csv", text.bytes)
-  tab.drop_files(css("h1"), ["birds.csv"])
-}
 
 test "both shapes in the help mean what it says, and download the same" {
   tab = open_page()
@@ -37,8 +32,6 @@ test "opening a file twice counts no bird twice" {
   tab.click("Undo")
   expect seasons(tab).size == 6
 }
-
-fn latest_message(tab: BrowserTab) -> Text { tab.texts(css(".toast"))[0].replace(" ×", "") }
 
 // Such as "Wren: 2 of 2 sightings".
 fn totals(tab: BrowserTab) -> List<Text> {

@@ -52,7 +52,11 @@ pub fn update(file: Journal) { change(it => it.update(file)) }
 
 pub fn forget(date: Date) { change(it => it.forget(date)) }
 
-pub fn erase() { change(it => it.days.clear()) }
+pub fn remove(species: Str) { change(it => it.remove(species)) }
+
+pub fn allow(species: Str) { change(it => it.allow(species)) }
+
+pub fn erase() { change(it => it = Journal {}) }
 
 fn change(make_change: pure fn(edit Journal)) {
   before = @saved.change(it => {

@@ -1,0 +1,164 @@
+import json
+import test_tabs { BrowserTab, css }
+import ./driving { noon_on, open_journal, open_page, seasons, stored_journal }
+import ./helpers { journal_of, see }
+import ./journal { Journal }
+
+with test_tabs, Clock = noon_on("2024-04-10")
+
+fn march() -> Journal {
+  var journal = Journal {}
+  see(edit journal, "Rufous", [("2024-03-01", "2024-03-31")], count: 2)
+  see(edit journal, "House Sparrow", [("2024-03-01", "2024-03-31")], count: 5)
+  see(edit journal, "Starling", [("2024-03-01", "2024-03-10")])
+  journal
+}
+
+const rufous = "Rufous | Mar 1 – Mar 25 | 50 of 62 sightings | 25 days"
+const sparrow = "House Sparrow | Mar 1 – Mar 25 | 125 of 155 sightings | 25 days"
+const starling = "Starling | Mar 1 – Mar 8 | 8 of 10 sightings | 8 days"
+
+fn from_menu(tab: BrowserTab, item: Str) {
+  tab.click("More")
+  tab.click(item)
+}
+
+fn remove_species(tab: BrowserTab, name: Str) {
+  from_menu(tab, "Remove a species")
+  tab.click("Remove {name}")
+  tab.click(css("button.danger"))
+  tab.click("Close")
+}
+
+fn allow_again(tab: BrowserTab, name: Str) {
+  from_menu(tab, "Remove a species")
+  tab.click("Allow again: {name}")
+  tab.click("Close")
+}
+
+// The dialog's two lists, with a bar between them.
+fn listed(tab: BrowserTab) -> Text {
+  from_menu(tab, "Remove a species")
+  (kept, removed) = (tab.texts(css(".kept span")), tab.texts(css(".removed span")))
+  tab.click("Close")
+  "{kept.join(", ")} | {removed.join(", ")}".trim()
+}
+
+fn downloaded(tab: BrowserTab) -> Text {
+  from_menu(tab, "Download as CSV")
+  tab.downloads().last()?.text() else panic("a file was downloaded")
+}
+
+fn without_sparrow() -> BrowserTab {
+  tab = open_journal(march())
+  remove_species(tab, "House Sparrow")
+  tab
+}
+
+test "nothing can be removed from the sample" {
+  tab = open_page()
+  tab.click("More")
+  expect tab.is_disabled("Remove a species")
+}
+
+test "removing asks first, and cancelling changes nothing" {
+  tab = open_journal(march())
+  from_menu(tab, "Remove a species")
+  tab.click("Remove House Sparrow")
+  expect tab.is_visible("Remove House Sparrow?")
+    and tab.is_visible("Its counts on 31 days will go.")
+  tab.click("Cancel")
+  tab.click("Close")
+  expect stored_journal(tab) == march() and not tab.is_visible("Undo")
+  expect listed(tab) == "House Sparrow, Rufous, Starling |"
+}
+
+test "a removed bird leaves the seasons, This year, the form and the download" {
+  set_time_limit(120s)
+  tab = without_sparrow()
+  if each(false, true) { tab.reload() }
+  expect seasons(tab) == [starling, rufous]
+  expect listed(tab) == "Rufous, Starling | House Sparrow"
+  expect downloaded(tab).lines().size == 1 + 41
+  tab.click("Arrivals")
+  expect tab.texts(css(".outlook .name")) == ["Rufous", "Starling"]
+  tab.click("Log a day")
+  expect tab.texts(css(".line span")) == ["Rufous", "Starling"]
+}
+
+test "Allow again restores no counts, and Undo takes it back" {
+  set_time_limit(120s)
+  tab = without_sparrow()
+  allow_again(tab, "House Sparrow")
+  expect seasons(tab) == [starling, rufous] and listed(tab) == "Rufous, Starling |"
+  tab.click("Undo")
+  expect listed(tab) == "Rufous, Starling | House Sparrow"
+}
+
+test "Undo gives back the bird's counts, and takes it off the list" {
+  set_time_limit(120s)
+  tab = without_sparrow()
+  tab.click("Undo")
+  expect seasons(tab) == [starling, sparrow, rufous] and stored_journal(tab) == march()
+  expect listed(tab) == "House Sparrow, Rufous, Starling |"
+}
+
+test "logging a bird by hand allows it again, and erasing clears the list" {
+  set_time_limit(120s)
+  tab = without_sparrow()
+  tab.click("Log a day")
+  tab.type(css(".line:first-child input"), "1")
+  tab.click("Add a species")
+  tab.type("Species 3", "House Sparrow")
+  tab.type("Count 3", "2")
+  tab.click("Save")
+  expect seasons(tab).has("House Sparrow | Apr 10 | 2 of 2 sightings | 1 day")
+  expect listed(tab) == "House Sparrow, Rufous, Starling |"
+  tab.click("Undo")
+  expect seasons(tab) == [starling, rufous] and listed(tab) == "Rufous, Starling | House Sparrow"
+
+  from_menu(tab, "Erase my journal")
+  tab.click("Erase")
+  expect stored_journal(tab) == Journal {}
+  tab.click("Undo")
+  expect listed(tab) == "Rufous, Starling | House Sparrow"
+}
+
+test "a journal saved before there was a list opens, and its last bird leaves a zero" {
+  tab = open_page()
+  tab.store(:unsent, "journal", `{"days":{"2024-03-01":{"Wren":2}}}`)
+  tab.reload()
+  from_menu(tab, "Remove a species")
+  tab.click("Remove Wren")
+  expect tab.is_visible("Its counts on 1 day will go.")
+  tab.click(css("button.danger"))
+  expect tab.is_visible("Your journal has no birds.") and tab.is_focused(css(".lists"))
+  tab.click("Close")
+  expect tab.is_visible("Mar 1, 2024: saw none") and tab.is_visible("Mar 2, 2024: didn't watch")
+}
+
+test "both lists are alphabetical, whatever the case and accents" {
+  set_time_limit(120s)
+  tab = open_journal(journal_of(["Wren", "Émeu", "junco", "Auk"].map(it => ("2024-03-01", it, 1))))
+  expect listed(tab) == "Auk, Émeu, junco, Wren |"
+  for name in ["Wren", "junco", "Émeu"] { remove_species(tab, name) }
+  expect listed(tab) == "Auk | Émeu, junco, Wren"
+}
+
+test "a removal is laid over what another tab saves, even if this one hasn't heard" {
+  tab = open_journal(march())
+  from_menu(tab, "Remove a species")
+  var theirs = march()
+  see(edit theirs, "House Sparrow", [("2024-04-01", "2024-04-01")])
+  tab.store(:unsent, "journal", json.encode(theirs), is_heard: false)
+  tab.click("Remove House Sparrow")
+  expect tab.is_visible("Its counts on 32 days will go.")
+  see(edit theirs, "House Sparrow", [("2024-04-02", "2024-04-02")])
+  see(edit theirs, "Jay", [("2024-04-02", "2024-04-02")])
+  tab.store(:unsent, "journal", json.encode(theirs), is_heard: each(true, false))
+  tab.click(css("button.danger"))
+  tab.click("Close")
+  expect listed(tab) == "Jay, Rufous, Starling | House Sparrow"
+  tab.click("Undo")
+  expect stored_journal(tab) == theirs
+}
