@@ -93,40 +93,59 @@ fn Journal.spellings_of(self, species: Str) -> List<Text> {
   @species().filter(name => key_of(name) == key_of(species))
 }
 
-// Each given count is there, a zero too, and a species that isn't given under any spelling keeps
-// the count that it had.
-spec fn is_update(counts: Counts, had: Counts?, given: Counts) -> Bool {
-  every species, count in given { (counts.get(species) else 0) == count } and every species: Text {
-    counts.get(species) == had?.get(species)
-      or any name, _ in given { key_of(name) == key_of(species) }
+// Each given count is there, a zero too, unless its species was removed. A species that isn't given
+// under any spelling keeps the count that it had.
+spec fn is_update(counts: Counts, had: Counts?, given: Counts, removed: [Text]) -> Bool {
+  every species, count in given {
+    (counts.get(species) else 0) == if is_among(species, removed) { 0 } else { count }
   }
+    and every species: Text {
+      counts.get(species) == had?.get(species)
+        or any name, _ in given { key_of(name) == key_of(species) }
+    }
 }
 
-// Takes in a file's counts. Its days become watched, and no count that it doesn't give changes.
+// Takes in a file's counts, but for those of removed species. Its days become watched, and no count
+// that it doesn't give changes.
 pub fn Journal.update(edit self, file: Journal) {
   claim every date, given in file.days {
-    @days.get(date) is some(counts) and is_update(counts, (old @days).get(date), given)
+    @days.get(date) is some(counts) and is_update(counts, (old @days).get(date), given, @removed)
   }
 
   claim every date: Date {
     file.days.has(date) or @days.get(date) == (old @days).get(date)
   }
 
+  unwanted = Set.of(file.species().filter(name => @is_removed(name)))
   for date, given in file.days {
     invariant every other: Date {
       if file.days.get(other) is some(done) and not _rest.has(other) {
-        @days.get(other) is some(counts) and is_update(counts, (old @days).get(other), done)
+        @days.get(other) is some(counts)
+          and is_update(counts, (old @days).get(other), done, @removed)
       } else {
         identical(@days.get(other), (old @days).get(other))
       }
     }
 
-    @days[date] = updated(@days.get(date), given)
+    @days[date] = updated(@days.get(date), given, unwanted)
   }
 }
 
-fn updated(had: Counts?, given: Counts) -> Counts {
-  claim is_update(result, had, given)
+// The removed species that the file has seen, as the list spells them.
+pub fn Journal.left_out_of(self, file: Journal) -> List<Text> {
+  seen = file.species()
+  alphabetical(@removed.filter(name => is_among(name, seen)))
+}
+
+fn updated(had: Counts?, given: Counts, unwanted: Set<Text>) -> Counts {
+  claim every species, count in given {
+    (result.get(species) else 0) == if unwanted.has(species) { 0 } else { count }
+  }
+
+  claim every species: Text {
+    result.get(species) == had?.get(species)
+      or any name, _ in given { key_of(name) == key_of(species) }
+  }
 
   // An older journal may have two spellings of a species, and its new count replaces both.
   keys = Set.of(given.keys().map(name => key_of(name)))
@@ -134,11 +153,12 @@ fn updated(had: Counts?, given: Counts) -> Counts {
   spec kept = counts
   for name, count in given {
     invariant every other: Text {
-      is_written = not _rest.has(other) and (given.get(other) else 0) > 0
+      is_written =
+        not _rest.has(other) and (given.get(other) else 0) > 0 and not unwanted.has(other)
       counts.get(other) == if is_written { given.get(other) } else { kept.get(other) }
     }
 
-    if count > 0 { counts[name] = count }
+    if count > 0 and not unwanted.has(name) { counts[name] = count }
   }
 
   counts

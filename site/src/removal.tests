@@ -1,7 +1,7 @@
 import json
 import test_tabs { BrowserTab, css }
-import ./driving { noon_on, open_journal, open_page, seasons, stored_journal }
-import ./helpers { journal_of, see }
+import ./driving { drop, latest_message, noon_on, open_journal, open_page, seasons, stored_journal }
+import ./helpers { day, journal_of, see }
 import ./journal { Journal }
 
 with test_tabs, Clock = noon_on("2024-04-10")
@@ -17,6 +17,15 @@ fn march() -> Journal {
 const rufous = "Rufous | Mar 1 – Mar 25 | 50 of 62 sightings | 25 days"
 const sparrow = "House Sparrow | Mar 1 – Mar 25 | 125 of 155 sightings | 25 days"
 const starling = "Starling | Mar 1 – Mar 8 | 8 of 10 sightings | 8 days"
+
+const april =
+  "Date,Species,Count\n2024-04-01,Rufous,3\n2024-04-01,HOUSE SPARROW,9\n2024-04-02,Rufous,1"
+
+// Returns the page's message.
+fn open_file(tab: BrowserTab, text: Str) -> Text {
+  drop(tab, text)
+  latest_message(tab)
+}
 
 fn from_menu(tab: BrowserTab, item: Str) {
   tab.click("More")
@@ -101,6 +110,9 @@ test "Undo gives back the bird's counts, and takes it off the list" {
   tab.click("Undo")
   expect seasons(tab) == [starling, sparrow, rufous] and stored_journal(tab) == march()
   expect listed(tab) == "House Sparrow, Rufous, Starling |"
+  expect open_file(tab, april) == "Read 2 days."
+  expect seasons(tab)
+    .any(row => row.starts_with("House Sparrow") and row.contains(" of 164 sightings"))
 }
 
 test "logging a bird by hand allows it again, and erasing clears the list" {
@@ -161,4 +173,67 @@ test "a removal is laid over what another tab saves, even if this one hasn't hea
   expect listed(tab) == "Jay, Rufous, Starling | House Sparrow"
   tab.click("Undo")
   expect stored_journal(tab) == theirs
+}
+
+test "after a reload, a file's counts of a removed bird are left out under any spelling" {
+  set_time_limit(120s)
+  tab = without_sparrow()
+  tab.reload()
+  expect open_file(tab, april) == "Read 2 days. Left out House Sparrow."
+  expect seasons(tab) == [starling, "Rufous | Mar 7 – Apr 1 | 53 of 66 sightings | 26 days"]
+  expect not downloaded(tab).lower_ascii().contains("sparrow")
+}
+
+test "the message names the removed birds that a file has seen, and a bad count of one refuses it" {
+  set_time_limit(120s)
+  tab = open_journal(march())
+  for name in ["Starling", "House Sparrow"] { remove_species(tab, name) }
+  (before, headed) = (stored_journal(tab), "Date,Starling,Rufous,House Sparrow\n")
+  drop(tab, "{headed}2024-03-05,4,7,lots")
+  expect tab.has_text(css(".refusals"), "On line 2, “lots” isn't a count")
+  expect open_file(tab, "{headed}2024-03-05,0,2,") == "Read 1 day."
+  expect stored_journal(tab) == before
+  expect open_file(tab, "{headed}2024-03-05,4,7,6")
+    == "Read 1 day, changing 1 count that you had. Left out House Sparrow, Starling."
+  expect stored_journal(tab).days[day("2024-03-05")].into_list() == [("Rufous", 7)]
+}
+
+test "a file's day with only a removed bird was still watched" {
+  tab = without_sparrow()
+  expect open_file(tab, "Date,house  sparrow\n2024-04-02,X")
+    == "Read 1 day. Left out House Sparrow."
+  expect tab.is_visible("Apr 2, 2024: saw none") and tab.is_visible("Apr 1, 2024: didn't watch")
+}
+
+test "a file brings a bird in once it's allowed again, or the journal is erased" {
+  set_time_limit(120s)
+  tab = without_sparrow()
+  if each(true, false) {
+    allow_again(tab, "House Sparrow")
+  } else {
+    from_menu(tab, "Erase my journal")
+    tab.click("Erase")
+  }
+
+  expect open_file(tab, april) == "Read 2 days."
+  expect seasons(tab).has("HOUSE SPARROW | Apr 1 | 9 of 9 sightings | 1 day")
+}
+
+test "a second tab drops the bird too, and keeps it out" {
+  set_time_limit(120s)
+  (first, second) = (open_journal(march()), open_page())
+  expect seasons(second) == [starling, sparrow, rufous]
+  remove_species(first, "House Sparrow")
+  expect seasons(second) == [starling, rufous]
+  expect open_file(second, april) == "Read 2 days. Left out House Sparrow."
+  expect listed(first) == "Rufous, Starling | House Sparrow"
+}
+
+test "a tab that hasn't heard of a removal still keeps the bird out" {
+  tab = open_journal(march())
+  var theirs = march()
+  theirs.remove("House Sparrow")
+  tab.store(:unsent, "journal", json.encode(theirs), is_heard: false)
+  expect open_file(tab, april) == "Read 2 days. Left out House Sparrow."
+  expect stored_journal(tab).species() == ["Rufous", "Starling"]
 }

@@ -32,7 +32,9 @@ fn open_file(file: File) {
     ", changing {changed.with_noun("count", "counts")} that you had"
   }
 
-  toasts.show("Read {days}{overlap}.", kind: :success)
+  left_out = before.left_out_of(found)
+  ending = if left_out.is_empty() { "" } else { " Left out {left_out.join(", ")}." }
+  toasts.show("Read {days}{overlap}.{ending}", kind: :success)
 }
 
 pub fn dismiss_refusals() { @refusals = [] }
