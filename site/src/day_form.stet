@@ -75,6 +75,11 @@ pub view DayForm(first_date: Date, on.close) {
       </label>
       <div class="lines">
         for index in 0..@lines.size {
+          // Another tab may remove a species. Dropping its line would move what's typed below it.
+          if @lines[index].source == :journal and notebook.own.is_removed(@lines[index].species) {
+            continue
+          }
+
           <CountField line={edit @lines[index]} number={index + 1}/>
         }
       </div>

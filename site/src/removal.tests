@@ -1,5 +1,5 @@
 import json
-import test_tabs { BrowserTab, css }
+import test_tabs { BrowserTab, css, role }
 import ./driving { drop, latest_message, noon_on, open_journal, open_page, seasons, stored_journal }
 import ./helpers { day, journal_of, see }
 import ./journal { Journal }
@@ -236,4 +236,26 @@ test "a tab that hasn't heard of a removal still keeps the bird out" {
   tab.store(:unsent, "journal", json.encode(theirs), is_heard: false)
   expect open_file(tab, april) == "Read 2 days. Left out House Sparrow."
   expect stored_journal(tab).species() == ["Rufous", "Starling"]
+}
+
+test "a form that's open in another tab drops the bird, unless she has typed its count" {
+  set_time_limit(120s)
+  (first, second) = (open_journal(march()), open_page())
+  second.click("Edit this day")
+  second.type(role(:field, "Starling"), "4")
+  for name in ["House Sparrow", "Starling"] { remove_species(first, name) }
+  expect second.texts(css(".line span")) == ["Rufous", "Starling"]
+  second.click("Save")
+  expect second.texts(css(".close-up p")) == ["4 Starling, 2 Rufous"]
+  expect listed(first) == "Rufous, Starling | House Sparrow"
+}
+
+test "saving a form doesn't bring back a bird that was removed unheard" {
+  tab = open_journal(march())
+  tab.click("Edit this day")
+  var theirs = march()
+  theirs.remove("House Sparrow")
+  tab.store(:unsent, "journal", json.encode(theirs), is_heard: false)
+  tab.click("Save")
+  expect stored_journal(tab) == theirs
 }
