@@ -291,8 +291,10 @@ pub fn Spellings.spell(edit self, typed: Str) -> Text {
   @by_key.get_or_insert(key_of(typed), unicode.trim(typed))
 }
 
-// Whatever their case and accents.
-pub fn alphabetical(names: [Text]) -> List<Text> { names.sorted_by(name => text_search.fold(name)) }
+// Each species once, in an order that ignores case and accents.
+pub fn alphabetical(names: [Text]) -> List<Text> {
+  Spellings(names).by_key.values().sorted_by(name => text_search.fold(name))
+}
 
 fn is_among(species: Str, names: [Text]) -> Bool {
   key = key_of(species)

@@ -259,3 +259,27 @@ test "saving a form doesn't bring back a bird that was removed unheard" {
   tab.click("Save")
   expect stored_journal(tab) == theirs
 }
+
+test "Undo goes back through a run of changes, and each time the journal is just as it was" {
+  set_time_limit(240s)
+  var journal = march()
+  see(edit journal, "House  Sparrow", [("2024-03-30", "2024-04-02")], count: 7)
+  tab = open_journal(journal)
+  var saved = List<Text?>()
+  for step in ["Starling", "file", "House Sparrow", "allow", "Rufous", "file"] {
+    saved.push(tab.stored(:unsent, "journal"))
+    match step {
+      "file" => drop(tab, "Date,Rufous,Starling\n2024-04-01,3,6")
+      "allow" => allow_again(tab, "Starling")
+      else => remove_species(tab, step)
+    }
+  }
+
+  expect listed(tab) == "Starling | House Sparrow, Rufous"
+  for text in reverse saved {
+    tab.click("Undo")
+    expect tab.stored(:unsent, "journal") == text
+  }
+
+  expect not tab.is_visible("Undo")
+}
