@@ -1,6 +1,6 @@
 .close-up { position: relative; padding: 0.7rem 0.75rem; margin-inline: -0.75rem; border-radius: var(--radius); background: var(--card); }
 h2, p { margin: 0 0 0.15rem; }
-p { max-height: 3em; overflow-y: auto; color: var(--muted-foreground); overflow-wrap: anywhere; }
+p { color: var(--muted-foreground); overflow-wrap: anywhere; }
 .change { position: absolute; top: 0.55rem; right: 0.75rem; }
 
 ol { display: flex; gap: 2px; margin: 0.5rem 0 0; padding: 0; list-style: none; }

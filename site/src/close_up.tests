@@ -1,8 +1,8 @@
 import json
 import test_tabs { BrowserTab, css, wait }
 import ./calendar { place_of }
-import ./driving { on_wheel, open_journal, open_page, point_toward, wheel }
-import ./helpers { day, journal_of }
+import ./driving { is_all_readable, on_wheel, open_journal, open_page, point_toward, wheel }
+import ./helpers { big_day, day, journal_of }
 
 with test_tabs
 
@@ -88,4 +88,17 @@ test "on the smallest screen the close-up tells the lit species' zero from a gap
     expect tab.bounding_box(css(".close-up circle")).width >= 4.0
     expect tab.is_visible("Mar 1, 2023: didn't watch")
   }
+}
+
+test "all of a day's twenty counts show, with no scrolling inside the close-up" {
+  set_time_limit(120s)
+  (width, height) = each((1280, 800), (360, 740))
+  tab = open_journal(big_day())
+  tab.resize(width, height)
+  expect tab.texts(css(".close-up p"))[0].split_text(", ").list().size == 20
+
+  // At most two of these names fit on a line, and a line is over 18 points high.
+  (card, counts) = (tab.bounding_box(css(".close-up")), tab.bounding_box(css(".close-up p")))
+  expect counts.height > 10.0 * 18.0 and counts.y + counts.height <= card.y + card.height
+  expect is_all_readable(tab, ".close-up", width)
 }

@@ -69,3 +69,16 @@ pub fn busy_yard() -> Journal {
 
   journal
 }
+
+// One day with twenty species, whose names are long.
+pub fn big_day() -> Journal {
+  var journal = Journal {}
+  for index, color in ["Ruby", "Blue", "Gold", "Rose", "Gray"] {
+    for part in ["throated", "breasted", "whiskered", "shouldered"] {
+      name = "{color}-{part} Hummingbird"
+      see(edit journal, name, [("2024-03-05", "2024-03-05")], count: 1 + 7 * index)
+    }
+  }
+
+  journal
+}
