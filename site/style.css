@@ -46,6 +46,9 @@ h1 { margin: 0; font-size: 2.2rem; font-weight: 400; font-style: italic; line-he
 main > header p { margin: 0; }
 h2 { font: 400 1.4rem / 1.25 var(--font-heading); }
 
+/* A question can have a species' name in it, which may be one long word. */
+dialog h2 { overflow-wrap: anywhere; }
+
 /* If it's taller than the window, it scrolls with the page until its foot shows. */
 .stage {
   grid-area: stage;

@@ -24,8 +24,8 @@ pub view RemovalDialog(on.close) {
 
   <dialog.Dialog aria-label="Remove a species" class="removal" on.close={on.close()}>
     // This takes the focus when the row that had it goes.
-    <div class="lists" tabindex="-1" autofocus>
-      <h2>"Remove a species"</h2>
+    <div class="lists" tabindex="-1">
+      <h2 tabindex="-1" autofocus>"Remove a species"</h2>
       <p class="muted">"Its counts go, and the files that you open won't bring it back."</p>
       <ul class="kept" aria-label="Your species">
         for name in @kept {

@@ -1,7 +1,9 @@
 import json
 import test_tabs { BrowserTab, css, role }
-import ./driving { drop, latest_message, noon_on, open_journal, open_page, seasons, stored_journal }
-import ./helpers { day, journal_of, see }
+import ./driving {
+  drop, is_all_readable, latest_message, noon_on, open_journal, open_page, seasons, stored_journal,
+}
+import ./helpers { big_day, day, journal_of, see }
 import ./journal { Journal }
 
 with test_tabs, Clock = noon_on("2024-04-10")
@@ -282,4 +284,25 @@ test "Undo goes back through a run of changes, and each time the journal is just
   }
 
   expect not tab.is_visible("Undo")
+}
+
+test "a long dialog needs no sideways scrolling, and keeps its place after a removal" {
+  set_time_limit(120s)
+  (width, height) = each((1280, 800), (360, 740))
+  var journal = big_day()
+  for name in ["W".repeat(60), "Z".repeat(60)] {
+    see(edit journal, name, [("2024-03-05", "2024-03-05")])
+  }
+
+  tab = open_journal(journal)
+  tab.resize(width, height)
+  from_menu(tab, "Remove a species")
+  expect tab.count(css(".kept li")) == 22 and is_all_readable(tab, ".removal", width)
+  tab.click("Remove {"Z".repeat(60)}")
+  expect not tab.overflows_horizontally(css("dialog"))
+  top = tab.bounding_box(css(".lists")).y
+  tab.click(css("button.danger"))
+  expect top < 0.0 and tab.bounding_box(css(".lists")).y.is_near(top, 1.0)
+  expect tab.count(css(".removed li")) == 1 and is_all_readable(tab, ".removal", width)
+  expect not tab.overflows_horizontally(css("dialog"))
 }
