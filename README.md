@@ -125,6 +125,7 @@ Where the brief is silent, the page decides as follows.
 - The lit bird has the lanes that Rings gives it at 90%, and a closed ring is a 90% season. The
   current year's lane says "none yet" until the bird comes. A year-round bird's lanes have just their
   days, and its closed ring is a full circle.
+- Every bird's stays have the same deep blue-green shade, since red feathers are lost on dark red.
 
 ## What's proved
 

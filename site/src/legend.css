@@ -23,7 +23,7 @@ i { width: 0.6rem; height: 0.6rem; border-radius: 50%; }
 .late { background: var(--late); }
 .usual { height: 0; border-top: 1px dashed white; border-radius: 0; }
 .reach { height: 3px; border-radius: 0; }
-.shade { border-radius: 0; background: hsl(var(--hue) 95% 20%); }
+.shade { border-radius: 0; background: #0a2635; }
 .sure { background: #cfd8e6; }
 .unsure { border: solid #cfd8e6; border-width: 2px 2px 0 0; border-radius: 0; rotate: 45deg; scale: 0.8; }
 .today { border-radius: 0; background: white; clip-path: polygon(0 0, 100% 0, 50% 100%); }

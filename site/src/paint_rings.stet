@@ -33,7 +33,7 @@ pub fn paint_closed_ring(pen: Pen, bird: Bird, run: Run, ring: Band, toward: Poi
 pub fn paint_lanes(pen: Pen, strand: Strand, ring: Band) {
   for index, visit in strand.lanes {
     season = visit.season else continue
-    paint_shade(pen, season.run, ring.lane(index, strand.lanes.size), strand.bird.hue)
+    paint_shade(pen, season.run, ring.lane(index, strand.lanes.size), tint(strand.bird.hue, 20.0))
   }
 }
 
@@ -60,8 +60,8 @@ fn color_of(days_late: Int?) -> Str {
   if days < 0 { early_color } else if days > 0 { late_color } else { pearl }
 }
 
-pub fn paint_shade(pen: Pen, run: Run, lane: Band, hue: F64) {
-  stroke_run(pen, run, lane.middle(), lane.width * 0.86, tint(hue, 20.0))
+pub fn paint_shade(pen: Pen, run: Run, lane: Band, color: Str) {
+  stroke_run(pen, run, lane.middle(), lane.width * 0.86, color)
 }
 
 // The words go opposite the season, where there are fewest feathers.

@@ -9,12 +9,16 @@ import ./paint_rings { paint_bar, paint_dashes, paint_dot, paint_shade, paint_wo
 import ./rings { Band }
 import ./spiral { polar, start_angle }
 
+// Red feathers are lost on a shade of their own hue, so every bird has this one. A gray would make
+// the gaps in it too pale to tell from zeros.
+const shade_color = "#0a2635"
+
 // This goes behind the feathers. A year-round bird has no migration, and gets no shade.
 pub fn paint_stays(pen: Pen, strand: Strand, migration: read Migration?, ring: Band) {
   for index, visit in strand.lanes {
     stay = migration?.stays.get(visit.year) else continue
     run = Run { first: slot_at(stay.first.place), length: stay.last.place - stay.first.place + 1 }
-    paint_shade(pen, run, ring.lane(index, strand.lanes.size), strand.bird.hue)
+    paint_shade(pen, run, ring.lane(index, strand.lanes.size), shade_color)
   }
 }
 

@@ -1,5 +1,5 @@
 // These read the marks of Arrivals from the canvas. A lone bird's lanes share 160 to 416.
-import test_tabs { BrowserTab, wait }
+import test_tabs { BrowserTab, TestColor, wait }
 import ./calendar { place_of }
 import ./driving { noon_on, open_arrivals }
 import ./flock { birds_of }
@@ -48,6 +48,41 @@ test "each lane is shaded from its first to its last, and a bar joins the first 
   expect [104, 105].map(slot => paint(tab, slot, middle(2021)) == "early") == [true, false]
   expect [104, 105, 112].map(slot => paint(tab, slot, middle(2024))) == ["none", "late", "late"]
   expect [end_mark(tab, 2024, 115, -1), end_mark(tab, 2023, 268, 1)] == ["dot", "dot"]
+}
+
+// As WCAG defines them. It asks for a contrast of 3 in a drawing.
+fn luminance(it: TestColor) -> F64 {
+  [(it.r, 0.2126), (it.g, 0.7152), (it.b, 0.0722)].sum(((channel, weight)) => {
+    part = F64(channel) / 255.0
+    weight * if part <= 0.04045 { part / 12.92 } else { ((part + 0.055) / 1.055).pow(2.4) }
+  })
+}
+
+fn contrast(light: TestColor, dark: TestColor) -> F64 {
+  (luminance(light) + 0.05) / (luminance(dark) + 0.05)
+}
+
+test "each of a red bird's feathers stands out from its shade" {
+  set_time_limit(120s)
+
+  // The last of four birds is scarlet, and the last of six is crimson. Its ring is the outermost.
+  others = each(3, 5)
+  var journal = watched_daily("2024-01-01", "2024-04-25")
+  for index in 0..others {
+    see(edit journal, "Bird {index}", [("2024-01-05", "2024-01-05")])
+  }
+
+  for date in day("2024-02-01").through(day("2024-04-20")) {
+    if place_of(date) % 2 == 0 { see(edit journal, "Rufous", [("{date}", "{date}")]) }
+  }
+
+  tab = open_arrivals(journal)
+  tab.click("Rufous")
+  _ = sharp(tab)
+  shade = color(tab, 70, 390.0)
+  expect shade.a == 255 and shade.r < shade.b and color(tab, 20, 390.0).a == 0
+  root = 162.0 + 256.0 * F64(others) / F64(others + 11)
+  for slot in 32..110 by 2 { expect contrast(color(tab, slot, root + 56.0), shade) >= 3.0 }
 }
 
 test "an unsure end is an arrowhead, and an unsure first has no bar" {
