@@ -40,6 +40,17 @@ pub view Help(topic: Topic, on.close) {
       "first today would be sure. Otherwise it “was due”. Expected birds get the wheel's places "
       "first, until you pick your own. Choose any bird in “This year” to light it."
     </p>
+    <h2>"Birds that you don't follow"</h2>
+    <p>
+      "“Remove a species”, in the More menu, takes away all of a bird's counts, and its days stay "
+      "watched. This browser remembers the name, so the files that you open leave that bird out, "
+      "and say so."
+    </p>
+    <p>
+      "“Allow again”, in the same place, lets files bring the bird in, but restores no counts. "
+      "Logging it by hand allows it too, and erasing your journal clears the list. Until you reload, "
+      "Undo takes back any of these, the counts and the list together."
+    </p>
     <h2>"Bringing your own counts"</h2>
     <p>"Open a CSV file, or drop it on the page, in either of these shapes."</p>
     <div class="shapes" tabindex="-1" autofocus={topic == :files}>
