@@ -12,8 +12,13 @@ pub type Count = Int where 0 <= it <= 1_000_000, "Enter a whole number from 0 to
 pub type Counts = Map<Text, Count>
 
 // Only the days that were watched are here. `removed` names the species that she keeps out.
+// None of those has a count, since a name is only listed as its counts go, and then it gains none.
 pub data Journal { days: Map<Date, Counts> = Map(), removed: List<Text> = [] }
 pub Journal is Json
+
+pub spec fn Journal.count(self, date: Date, species: Str) -> Int {
+  @days.get(date)?.get(species) else 0
+}
 
 pub spec fn Journal.has_day_at(self, place: Place) -> Bool {
   date_at(place) is some(date) and @days.has(date)
@@ -52,6 +57,7 @@ pub proof fn unwatched_is_not_zero(journal: Journal, date: Date, species: Str) {
 pub fn Journal.forget(edit self, date: Date) {
   claim not @days.has(date)
   claim every other: Date { other == date or @days.get(other) == (old @days).get(other) }
+  claim @removed == old @removed
 
   _ = @days.swap_remove(date)
 }
@@ -64,6 +70,15 @@ pub fn Journal.merge(edit self, other: Journal) {
     other.days.has(date) or @days.get(date) == (old @days).get(date)
   }
 
+  claim every name: Text {
+    @is_removed(name) == (old @is_removed(name) and not is_among(name, other.species()))
+  }
+
+  // A species that stays on the list gains no count.
+  claim every date: Date, name: Text {
+    not @is_removed(name) or @count(date, name) <= old @count(date, name)
+  }
+
   for date, counts in other.days { @days[date] = counts }
   counted = other.species()
   @removed.retain(name => not is_among(name, counted))
@@ -73,12 +88,26 @@ pub fn Journal.is_removed(self, species: Str) -> Bool { is_among(species, @remov
 
 // Takes away the species' counts, and remembers its name. Its days stay watched.
 pub fn Journal.remove(edit self, species: Str) {
+  claim every date: Date { @days.has(date) == (old @days).has(date) }
+  claim every date: Date, name: Text {
+    @count(date, name) == if key_of(name) == key_of(species) { 0 } else { old @count(date, name) }
+  }
+
+  claim every name: Text {
+    @is_removed(name) == (old @is_removed(name) or key_of(name) == key_of(species))
+  }
+
   spellings = @spellings_of(species)
   for _, edit counts in @days { counts.retain((name, _) => not spellings.has(name)) }
   if not @is_removed(species) { @removed.push(species) }
 }
 
 pub fn Journal.allow(edit self, species: Str) {
+  claim identical(@days, old @days)
+  claim every name: Text {
+    @is_removed(name) == (old @is_removed(name) and key_of(name) != key_of(species))
+  }
+
   @removed.retain(name => key_of(name) != key_of(species))
 }
 
@@ -116,6 +145,13 @@ pub fn Journal.update(edit self, file: Journal) {
     file.days.has(date) or @days.get(date) == (old @days).get(date)
   }
 
+  claim @removed == old @removed
+
+  // Whatever the file has, a removed species gains no count under any spelling.
+  claim every date: Date, name: Text {
+    not @is_removed(name) or @count(date, name) <= old @count(date, name)
+  }
+
   unwanted = Set.of(file.species().filter(name => @is_removed(name)))
   for date, given in file.days {
     invariant every other: Date {
@@ -125,6 +161,10 @@ pub fn Journal.update(edit self, file: Journal) {
       } else {
         identical(@days.get(other), (old @days).get(other))
       }
+    }
+
+    invariant every other: Date, name: Text {
+      not @is_removed(name) or @count(other, name) <= old @count(other, name)
     }
 
     @days[date] = updated(@days.get(date), given, unwanted)
@@ -145,6 +185,10 @@ fn updated(had: Counts?, given: Counts, unwanted: Set<Text>) -> Counts {
   claim every species: Text {
     result.get(species) == had?.get(species)
       or any name, _ in given { key_of(name) == key_of(species) }
+  }
+
+  claim every species: Text {
+    given.has(species) or (result.get(species) else 0) <= (had?.get(species) else 0)
   }
 
   // An older journal may have two spellings of a species, and its new count replaces both.
@@ -297,6 +341,8 @@ pub fn alphabetical(names: [Text]) -> List<Text> {
 }
 
 fn is_among(species: Str, names: [Text]) -> Bool {
+  claim result == any name in names { key_of(name) == key_of(species) }
+
   key = key_of(species)
   names.any(name => key_of(name) == key)
 }
