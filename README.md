@@ -130,8 +130,8 @@ Where the brief is silent, the page decides as follows.
 ## What's proved
 
 The proofs reach the functions that the page calls: `birds_of`, `outlooks_of`, `wheel_order`,
-`chart_of`, `days_between` and `Journal.update`. They hold for every journal, share and today, in any
-call that returns, and they stop where words and painting begin.
+`chart_of`, `days_between`, and the journal's `update`, `merge`, `remove` and `allow`. They hold for
+every journal, share and today, in any call that returns, and they stop where words and painting begin.
 
 - **Seasons** (season.stet). A season holds the share, no shorter run anywhere round the calendar
   does, no run of the same length holds more, and none that holds as many begins earlier in the year.
@@ -174,9 +174,14 @@ call that returns, and they stop where words and painting begin.
 - **The journal** (journal.stet). A species' sightings are its counts, on the right dates, and nothing
   else. Its list of species has just those that were seen. Writing or removing days changes no other
   day.
-- **Files** (journal.stet). Once a file has been read, each of its counts becomes the journal's, every
-  other count stays, and just its days become watched. Reading it, telling which names are one
-  species, and the number in the message are only tested.
+- **Files** (journal.stet). Once a file has been read, each of its counts becomes the journal's, unless
+  its species was removed. Every other count stays, and just its days become watched. Reading it,
+  telling which names are one species, and the number and names in the message are only tested.
+- **Removed species** (journal.stet). Removing a species lists it and takes all of its counts, under
+  every spelling, and changes no other count, name or watched day. While it's listed, neither a file
+  nor a logged day gives it a count. A file never changes the list. Allowing a bird again, or logging
+  some, takes just that bird off it, and allowing changes no count. Telling which names are one
+  species, the number of days in the question, erasing and Undo are only tested.
 - **The form** (entry.stet). Bringing its lines up to date keeps what was typed, and gives every other
   species the journal's count. Doing that at the right times, and saving the lines, is only tested.
 - **Tilting** (tilt.stet). Each direction picks exactly one species, and each species has a direction.
@@ -196,6 +201,11 @@ call that returns, and they stop where words and painting begin.
 - That the page hands those functions the right journal, species, share, years and date, and puts
   their answers into the right words and rows. The species' order and colors on the wheel.
   outlook_model.tests compares the words of "This year" with a slow model, on 400 random journals.
+- That Undo gives back exactly what a removal took. removal.tests compares the saved text after each
+  Undo in a run of changes. removal_model.tests compares random runs of removals, files and logged
+  days with a plain model, under three spellings of each name.
+- That a red bird's feathers have a contrast of at least 3 with their shade in Arrivals, for two reds,
+  and that twenty counts fit the close-up, and their names the dialog, at 1280 and 360 points.
 - That today moves on at midnight, and that "This year" and both year tables fit at 360 and 320 points.
 - Reading and writing CSV, the form, saving, Undo, two tabs at once, and the pointer, touch and keys.
 
@@ -216,7 +226,8 @@ MultiSelect. It leaves these that might have fit:
 
 - zoomable and gestures, since a drag has to tilt the wheel, and it mustn't shrink to fit. The
   close-up magnifies the days instead.
-- data_table for "This year", since that's a list of buttons in a fixed order, like the seasons.
+- data_table for "This year", since that's a list of buttons in a fixed order, like the seasons. Nor
+  is it used for "Remove a species", whose two lists have only a name and a button to a row.
 - tooltips, since a day on the canvas isn't an element, and a tip would cover the feathers.
 - shortcuts, since the only keys are the arrows, and those belong to the wheel while it has the focus.
 - range_slider, since the window of years has a fixed width, and needs just one thumb.
