@@ -129,9 +129,9 @@ Where the brief is silent, the page decides as follows.
 
 ## What's proved
 
-The proofs reach the functions that the page calls: `birds_of`, `outlooks_of`, `wheel_order`,
-`chart_of`, `days_between`, and the journal's `update`, `merge`, `remove` and `allow`. They hold for
-every journal, share and today, in any call that returns, and they stop where words and painting begin.
+The rules below are proved for every journal, share and date, unless the page stops with an error.
+They share three gaps, which are only tested: showing the answers in words and pictures; saving, Undo
+and keeping two tabs in step; and telling which spellings are one species.
 
 - **Seasons** (season.stet). A season holds the share, no shorter run anywhere round the calendar
   does, no run of the same length holds more, and none that holds as many begins earlier in the year.
@@ -144,12 +144,12 @@ every journal, share and today, in any call that returns, and they stop where wo
   watched. It's listed once, and in order.
 - **Early and late** (arrivals.stet). The number of days is that from the usual opening to the year's
   own, and the bird really was counted on that day of that year. A year is "too little watched"
-  exactly when the rule above says so. So it never is if it and the eight days before it
-  were logged daily. A bird is never "not seen" in a year when it was counted, and never over seven
-  days late or not seen unless one of the days in question counts as watched.
-- **The usual opening** (arrivals.stet, median.stet). It lies as many days after the season's first
-  day as the median above does, and there's one exactly when some year is early, on time or late. At
-  most half of those years are early, and at most half are late. Turning it into a date is only tested.
+  exactly when the rule above says so, and never if she logged all its days and the eight before.
+  A bird is "not seen" only if she never counted it that year, and watched some of its usual season.
+  It's over seven days late only if she watched on some day from the usual opening until its own.
+- **The usual opening** (arrivals.stet, median.stet). It's the median of the openings of the years
+  that are early, on time or late, and there's one exactly when there's such a year. At most half of
+  those years are early, and at most half are late. Turning it into a date is only tested.
 - **Firsts and lasts** (stays.stet, outlook.stet). Each is a day when the journal has that bird, and
   none of that year's sightings lies outside them. A bird has them in every year when it was seen,
   unless its 90% season is over 270 days. Each is sure exactly when the rule above says so.
@@ -159,9 +159,10 @@ every journal, share and today, in any call that returns, and they stop where wo
 - **This year** (outlook.stet). Each species that was seen is listed once, with the status that fits
   it. Overdue and due birds come first, earliest first, and then those that came, latest first.
   Ordering ties and the rest by name is only tested. A bird is never over seven days late or overdue
-  unless the journal has a real day without it, on or after its due day and before any came that year.
+  unless she logged a day without it, on or after its due day and before any came that year.
 - **The wheel's places** (outlook.stet). Expected birds are ranked first, and then the others, each
-  by most counted. Taking eight of those, and her picks and the guest, are only tested.
+  by most counted. That this ranking uses the same "expected" as above is only tested. So are taking
+  the first eight, her picks and the guest.
 - **Leap days** (calendar.stet). Two dates share a position on the calendar exactly when they have the
   same month and day. The positions are in calendar order, every date is found again from its year
   and position, and only February 29's is ever empty.
@@ -175,15 +176,16 @@ every journal, share and today, in any call that returns, and they stop where wo
   else. Its list of species has just those that were seen. Writing or removing days changes no other
   day.
 - **Files** (journal.stet). Once a file has been read, each of its counts becomes the journal's, unless
-  its species was removed. Every other count stays, and just its days become watched. Reading it,
-  telling which names are one species, and the number and names in the message are only tested.
-- **Removed species** (journal.stet). Removing a species lists it and takes all of its counts, under
-  every spelling, and changes no other count, name or watched day. While it's listed, neither a file
-  nor a logged day gives it a count. A file never changes the list. Allowing a bird again, or logging
-  some, takes just that bird off it, and allowing changes no count. Telling which names are one
-  species, the number of days in the question, erasing and Undo are only tested.
-- **The form** (entry.stet). Bringing its lines up to date keeps what was typed, and gives every other
-  species the journal's count. Doing that at the right times, and saving the lines, is only tested.
+  its species was removed. Every other count stays, and just its days become watched. Reading the
+  file, and the number and names in the message, are only tested.
+- **Removed species** (journal.stet). Removing a species takes all of its counts and puts it on the
+  list, and changes no other bird or watched day. A file never gives a listed bird a count, and never
+  changes the list. Allow again takes just that bird off the list, and changes no count. Logging a
+  day takes off just the birds that she counted. The number of days in the question, and erasing, are
+  only tested.
+- **The form** (entry.stet). When the form is brought up to date, what she typed stays, and every other
+  line gets the journal's count. It's only tested that every species has a line, that this is done at
+  the right times, and that Save turns the lines into the right counts.
 - **Tilting** (tilt.stet). Each direction picks exactly one species, and each species has a direction.
 
 ## What's only tested
