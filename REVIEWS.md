@@ -59,3 +59,63 @@ README.md records all but the first of these as choices. I saw each, and each co
 - A season of Feb 28 – Mar 1 is "3 days", even in a journal that has only 2023.
 - If she takes back every day, the removed list stays, but both "Remove a species" and "Erase my
   journal" are disabled until she has a day again.
+
+## 2027-01-08, second review, at fb2be35
+
+The code is as it was for the review above, so its two bugs are still open. I drove the built page in
+Chromium, and looked where that review didn't. These all held:
+
+- Arrivals' tables and usual firsts and lasts matched a model written from README.md, on 12 random
+  journals of five species, with shuffled rows, long breaks and winter birds.
+- The journal came through a killed browser, a frozen tab, and leaving the page and coming Back. With
+  storage blocked, the page warned and went on working. A hidden tab's wheel caught up when shown.
+- I tried five locales, time zones from −11 to +14, impossible dates in the form, files dropped on an
+  open dialog, bad files among good ones, picks and guests, the year slider, sorting, and taps.
+
+### Bugs
+
+**1. A day saved in one tab is lost if another tab is still opening a file.**
+
+1. Open a file of `Date,Wren,House Sparrow` and `2024-03-01,3,1`, and then open the page in a second
+   tab. There, press "Log a day" and type 9 for Wren.
+2. In the first tab, open a large file that doesn't have today. Mine had a column for each of 150
+   species, and 5,810 days from 2007 to 2026, in 1.8 MB. It takes 8 s, and is small enough to save.
+3. While that tab is busy, go to the second and press Save. It says "Your journal, with 2 days
+   watched. It stays in this browser."
+
+The journal should end with 5,811 days, today's 9 Wren among them, as it does if Save comes before or
+after those 8 s. Rule 4 says that a file never changes a count that it doesn't give.
+
+Both tabs ended with 5,810 days, and today was unwatched. There was no warning, and neither Undo nor a
+reload brought the day back. That happened with Save at 1, 2 and 3 s, and also with a file of 83,000
+rows that opened in 2 s. Removing House Sparrow in step 3 was lost in the same way: the bird was back,
+and the removed list was empty.
+
+**2. The wheel jumps under the pointer, so a click keeps another day than the one that's shown.** This
+needs scroll bars that take up room, as on Windows and Linux.
+
+1. In a window of 1280 × 800, open a file with 1 of each of eight species on every odd day of the
+   month, from 2015 to 2026. Mine had full names, such as "Black-capped Chickadee".
+2. Move the pointer onto the spiral, hold it still, and read the close-up's date. Then click.
+
+The click should keep that date, as README.md says: "Click to keep the bird and the day."
+
+In 5 of 24 tries it kept another. At (454, 585) the close-up said Jun 18, 2019, and the click kept
+Jun 20, 2018. "Edit this day" is then for the wrong day. As the pointer goes from day to day, the page's
+scroll bar comes and goes, and each time the wheel moves or changes size, here between 796 and 781
+points. It was 3 of 24 at 1440 × 800, and 5 of 24 at 1920 × 950. The sample didn't do it in the two
+windows that I tried.
+
+### For the owner to decide
+
+- Rings can call a bird late because of days that she missed. Count 10 a day on March 1–10 and
+  April 1–10, 1 a day between them, and 0 on other days, from March 11, 2022 to the end of 2024. The
+  counts are the same each year, and she saw the bird on her very first day, yet 2022 is "31 days
+  late". That follows README.md's rule for "too little watched". Arrivals says "by Mar 11".
+- With firsts on Feb 28, 2025 and Mar 1, 2026, "This year" says "Due Feb 29" in 2027, which has none.
+- In a light high-contrast theme (forced colors), the wheel is on white, and its beads can barely be
+  seen, so zeros look much like gaps. The lit bird's dates in the list are white on a pale tint.
+- If two columns could be the species, the first is taken without a word. So with the headings
+  `Bird,Species,Date,Count`, band numbers such as 1041 become species.
+- In a file typed by hand, a `"` for ditto in two rows' notes makes them one row, as CSV has it. The
+  second day's count is dropped, and the only sign is "Read 3 days." for a file of four.
