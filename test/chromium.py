@@ -14,6 +14,7 @@ import threading
 import time
 
 PATIENCE = 60  # In seconds. Only a failing test waits this long.
+CLICK = ["Moved", "Pressed", "Released"]
 
 
 class QuietHandler(http.server.SimpleHTTPRequestHandler):
@@ -124,7 +125,18 @@ class Tab:
 
     def click(self, label):
         self.wait_for(button(label))
-        self.run(f"{button(label)}.click()")
+        self.run(f"{button(label)}.scrollIntoView({{ block: 'nearest' }})")
+        self.settle()
+        box = self.box(button(label))
+        self.mouse(box["x"] + box["width"] / 2, box["y"] + box["height"] / 2, *CLICK)
+
+    def box(self, element):
+        return self.run(f"{element}.getBoundingClientRect().toJSON()")
+
+    def mouse(self, x, y, *events):
+        for event in events:
+            self.call("Input.dispatchMouseEvent", type=f"mouse{event}", x=x, y=y,
+                      **({} if event == "Moved" else {"button": "left", "clickCount": 1}))
 
     def type(self, selector, text):
         self.wait_for(f"{every(selector)}[0]")
