@@ -6,6 +6,7 @@ pages are experimental, and it has only been tried in Chromium.
 
     stet run --watch    # serves the page
     stet test           # runs the tests, which need Chromium
+    stet test --scripts # also drives the built site in real tabs, which needs Python
     stet prove          # proves the claims
     stet release        # writes the site to site/dist
 
@@ -46,6 +47,8 @@ follow the arrow keys.
    it, on or after its due day and before any came.
 8. While a species is on the removed list, the journal has no count of it, whatever files she opens.
 9. Undo gives back exactly the counts that a removal took.
+10. A change that the page said was saved is never lost to another tab's file or Undo, except as
+    "Saving" says below.
 
 Where the brief is silent, the page decides as follows.
 
@@ -86,6 +89,16 @@ Where the brief is silent, the page decides as follows.
 - In the form, a count that was typed stays, and the others follow the date and other tabs' saves.
   Cancel and Escape drop what was typed. The browser asks before leaving typed counts, or a journal
   that it couldn't save.
+
+### Saving
+
+- Tabs take turns to change the journal. While one opens a large file, another's change waits, and
+  is then made to the result. A form stays open until its day is saved, and closing it with Escape
+  no longer stops that. The browser asks before leaving a change that's still waiting.
+- Taking turns needs the browser's locks, which it only gives to https and localhost. Over plain
+  http, a change can be lost if it's made while another tab is busy with one.
+- A tab waits two seconds to hear of the last turn's save, which takes a few milliseconds. If the
+  browser were slower than that, the save could be lost. After a crash, one change may wait that long.
 
 ### Removed species
 
@@ -209,7 +222,9 @@ and keeping two tabs in step; and telling which spellings are one species.
 - That a red bird's feathers have a contrast of at least 3 with their shade in Arrivals, for two reds,
   and that twenty counts fit the close-up, and their names the dialog, at 1280 and 360 points.
 - That today moves on at midnight, and that "This year" and both year tables fit at 360 and 320 points.
-- Reading and writing CSV, the form, saving, Undo, two tabs at once, and the pointer, touch and keys.
+- That tabs lose none of each other's changes. test/two_tabs.py races pairs of changes in real tabs,
+  and 45 files in three. test/large_file.py saves while a file opens, and slow/races.py tries more.
+- Reading and writing CSV, the form, saving, Undo, and the pointer, touch and keys.
 
 ## The code
 
@@ -220,7 +235,7 @@ It's all in site/src.
 | Rules | calendar, season, journal, arrivals, median, flock, stays, migration, outlook, entry, spreadsheet, sample |
 | Shapes and colors | spiral, rings, tilt, chart, pose, plumage |
 | Painting | paint, paint_rings, paint_stays, dial, marks |
-| State | notebook, transfer, framing, viewing |
+| State | notebook, turns, transfer, framing, viewing |
 | Views | app, and the rest |
 
 Of Stet's parts it uses the look, data_table, undo, uploads, icons, dialog, toasts, tabs, menus and

@@ -6,7 +6,7 @@ import itertools
 import json
 import time
 
-from chromium import JOURNAL_KEY, Browser, Tab, button, opening, wait_until
+from chromium import JOURNAL_KEY, Browser, Tab, button, days_of, one_of_each, opening, wait_until
 
 # Each tab has a day, a bird and a removed bird of its own to change.
 DAYS, BIRDS, REMOVED = ["2024-03-01", "2024-03-02"], ["Jay", "Junco"], ["Crow", "Dove"]
@@ -107,15 +107,53 @@ def is_at_rest(tabs):
     return not locks["held"] and not locks["pending"] and tabs[0].saved() == tabs[1].saved()
 
 
+def open_tabs(browser, count):
+    first = Tab(browser, 600, 600)
+    first.run(opening("Date,Wren\n2024-03-01,1"))
+    first.wait_for(button("Undo"))
+    return [first] + [Tab(browser, 600, 600) for _ in range(count - 1)]
+
+
 def check(pairs):
     with Browser() as browser:
-        tabs = [Tab(browser, 600, 600)]
-        tabs[0].run(opening("Date,Wren\n2024-03-01,1"))
-        tabs[0].wait_for(button("Undo"))
-        tabs.append(Tab(browser, 600, 600))
+        tabs = open_tabs(browser, 2)
         lost = [f"{slow.__name__} during which {quick.__name__}: {saved}"
                 for slow, quick in pairs if (saved := outcome(tabs, [slow, quick]))]
     assert not lost, f"{len(lost)} of {len(pairs)} pairs lost a change:\n" + "\n".join(lost)
+
+
+def check_a_crowd():
+    """Each save here comes right after another tab's, and long names make that slow to arrive."""
+    with Browser() as browser:
+        tabs, days = open_tabs(browser, 3), days_of(2023, 2023)[:45]
+        for index, day in enumerate(days):
+            tabs[index % 3].start(opening(one_of_each(["Wren" * 5000], [day])))
+        wait_until(lambda: len(tabs[0].saved()["days"]) == 1 + len(days),
+                   lambda: f"{len(tabs[0].saved()['days']) - 1} of {len(days)} files were kept")
+
+
+def check_leaving_while_waiting():
+    asks = "!dispatchEvent(new Event('beforeunload', { cancelable: true }))"
+    with Browser() as browser:
+        busy, waiting = open_tabs(browser, 2)
+        busy.run("new Promise(held => navigator.locks.request('turn', () => new Promise(it => held(end = it))))")
+        assert not waiting.run(asks)
+        for label in ["More", "Remove a species", "Remove Wren", "Remove", "Close"]:
+            waiting.click(label)
+        assert waiting.run(asks) and waiting.saved()["removed"] == []
+        busy.run("end()")
+        wait_until(lambda: waiting.saved()["removed"] == ["Wren"] and not waiting.run(asks), waiting.saved)
+
+
+def check_without_locks():
+    plain_http = "delete Navigator.prototype.locks; Object.defineProperty(window, 'isSecureContext', { value: false })"
+    refused = "LockManager.prototype.request = async () => { throw new DOMException('', 'SecurityError') }"
+    with Browser() as browser:
+        [tab] = open_tabs(browser, 1)
+        for day, script in [("2024-04-01", refused), ("2024-04-02", plain_http)]:
+            tab.run(f"{script}; true")
+            tab.run(opening(f"Date,Wren\n{day},1"))
+            wait_until(lambda: day in tab.saved()["days"], tab.saved)
 
 
 # Only one tab at a time has an Undo.
@@ -124,3 +162,6 @@ EVERY_PAIR = [pair for pair in itertools.product(CHANGES, CHANGES) if pair != (u
 if __name__ == "__main__":
     # slow/races.py tries the other pairs too.
     check([pair for pair in EVERY_PAIR if open_file in pair or undo in pair])
+    check_a_crowd()
+    check_leaving_while_waiting()
+    check_without_locks()

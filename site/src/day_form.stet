@@ -45,16 +45,17 @@ pub view DayForm(first_date: Date, on.close) {
       return
     }
 
-    notebook.catch_up()
-    @lines = lines_on(day, @lines)
-    counts = counts_of(@lines) catch mistake {
-      @problem = mistake.message
-      return
-    }
+    await notebook.in_turn(turn => {
+      @lines = lines_on(day, @lines)
+      counts = counts_of(@lines) catch mistake {
+        @problem = mistake.message
+        return
+      }
 
-    notebook.write(Journal { days: Map.of([day], it => (it, counts)) })
-    viewing.choose_day(day)
-    on.close()
+      notebook.write(turn, Journal { days: Map.of([day], it => (it, counts)) })
+      viewing.choose_day(day)
+      _ = on.close()
+    })
   }
 
   fn take_back() {
@@ -64,7 +65,7 @@ pub view DayForm(first_date: Date, on.close) {
 
   // A stray click outside doesn't close this kind of dialog, so it loses nothing that was typed.
   <dialog.AlertDialog aria-label="A day's counts" on.close={on.close()}>
-    <form id="day" on.submit={save()}>
+    <form id="day" on.submit={await save()}>
       <h2>"A day's counts"</h2>
       if notebook.is_sample {
         <p class="muted">"This begins your own journal, in place of the sample."</p>

@@ -6,6 +6,7 @@ import time { Date }
 import extra/undo
 import ./journal { Journal }
 import ./sample { sample_journal }
+import ./turns { Turn, take_turn }
 
 var history = undo.History<Journal>.new(max_steps: 20)
 
@@ -21,8 +22,11 @@ pub live can_undo = @history.can_undo()
 pub live is_unreadable = @saved.is_unreadable
 pub live is_unsaved = @saved.has_failed
 
+// How many changes are waiting for their turn.
+var waiting = 0
+
 task guard_unsaved_journal {
-  run while @is_unsaved and not @is_sample
+  run while (@is_unsaved and not @is_sample) or @waiting > 0
 
   await router.ask_before_leaving("Leave without saving your journal?")
 }
@@ -44,21 +48,47 @@ task follow_the_date {
 // A tab that was asleep may not have heard of another's save.
 pub fn catch_up() { @saved.read_again() }
 
+// While the work runs, `own` is the latest journal, and no other tab can change it.
+pub fn in_turn(work: fn(Turn)) {
+  @waiting += 1
+  await take_turn(turn => {
+    @waiting -= 1
+    catch_up()
+    work(turn)
+  })
+}
+
 // Each of these days replaces what the journal had for its date.
-pub fn write(days: Journal) { change(it => it.merge(days)) }
+pub fn write(turn: Turn, days: Journal) { change(turn, it => it.merge(days)) }
 
 // Each of the file's counts replaces the journal's, and the rest of its day stays.
-pub fn update(file: Journal) { change(it => it.update(file)) }
+pub fn update(turn: Turn, file: Journal) { change(turn, it => it.update(file)) }
 
-pub fn forget(date: Date) { change(it => it.forget(date)) }
+pub action forget(date: Date) {
+  queue if running
 
-pub fn remove(species: Str) { change(it => it.remove(species)) }
+  await in_turn(turn => change(turn, it => it.forget(date)))
+}
 
-pub fn allow(species: Str) { change(it => it.allow(species)) }
+pub action remove(species: Text) {
+  queue if running
 
-pub fn erase() { change(it => it = Journal {}) }
+  await in_turn(turn => change(turn, it => it.remove(species)))
+}
 
-fn change(make_change: pure fn(edit Journal)) {
+pub action allow(species: Text) {
+  queue if running
+
+  await in_turn(turn => change(turn, it => it.allow(species)))
+}
+
+pub action erase() {
+  queue if running
+
+  await in_turn(turn => change(turn, it => it = Journal {}))
+}
+
+fn change(_turn: Turn, make_change: pure fn(edit Journal)) {
   before = @saved.change(it => {
     was = copy it
     make_change(edit it)
@@ -68,8 +98,11 @@ fn change(make_change: pure fn(edit Journal)) {
   if before != @own { @history.record(before) }
 }
 
-pub fn undo_change() {
-  catch_up()
-  var earlier = copy @own
-  if @history.undo(edit earlier) { @saved.set(earlier) }
+pub action undo_change() {
+  queue if running
+
+  await in_turn(_ => {
+    var earlier = copy @own
+    if @history.undo(edit earlier) { @saved.set(earlier) }
+  })
 }

@@ -3,6 +3,7 @@ import browser
 import widgets/toasts
 import ./notebook
 import ./spreadsheet { BadFile, read_journal, write_journal }
+import ./turns { Turn }
 
 // Why each of the latest files was refused.
 pub var refusals = List<Text>()
@@ -12,18 +13,18 @@ pub action open_files(files: List<File>) {
 
   @refusals = []
   for file in files {
-    await open_file(file) catch problem {
+    text = await Files.read_text(file)
+    await notebook.in_turn(turn => take_in(turn, text) catch problem {
       @refusals.push("Nothing was taken from {Files.name(file)}. {problem.message}")
-    }
+    })
   }
 }
 
-fn open_file(file: File) {
-  text = await Files.read_text(file) else fail BadFile { message: "Save it as CSV in UTF-8 first." }
-  notebook.catch_up()
+fn take_in(turn: Turn, contents: Text?) {
+  text = contents else fail BadFile { message: "Save it as CSV in UTF-8 first." }
   before = notebook.own
   found = read_journal(text, before.species(), notebook.today())
-  notebook.update(found)
+  notebook.update(turn, found)
   changed = notebook.own.counts_changed_since(before)
   days = found.days.size.with_noun("day", "days")
   overlap = if changed == 0 {
