@@ -1,12 +1,15 @@
 #!/usr/bin/env python3
-"""One tab opens a large file, and another saves a change before that has finished."""
+"""One tab opens a file that's slow to open, or too large to save, and another saves a change."""
 
 import time
 
-from chromium import Browser, Tab, days_of, one_of_each, opening, wait_until
+from chromium import Browser, Tab, button, days_of, one_of_each, opening, wait_until
 
 BIRDS = [f"Bird {number}" for number in range(1, 41)]
 LARGE_FILE = one_of_each(BIRDS, days_of(2011, 2023))
+WARBLERS = [f"Long-named Warbler {number:02}" for number in range(1, 26)]
+TOO_LARGE_FILE = one_of_each(WARBLERS, days_of(1999, 2023))
+WARNING = ["This browser couldn't save your journal. Download it before you leave."]
 
 
 def two_tabs(browser):
@@ -26,12 +29,17 @@ def expect_in_both(tabs, watched):
     return tabs[0].saved()
 
 
+def type_nine_wrens(tab):
+    """Returns today's date."""
+    tab.click("Log a day")
+    tab.type(".line:last-child input", "9")
+    return tab.run("document.querySelector('input[type=date]').value")
+
+
 def a_day_is_kept(delay):
     with Browser() as browser:
         first, second = two_tabs(browser)
-        second.click("Log a day")
-        second.type(".line:last-child input", "9")
-        today = second.run("document.querySelector('input[type=date]').value")
+        today = type_nine_wrens(second)
         first.start(opening(LARGE_FILE))
         time.sleep(delay)
         second.click("Save")
@@ -53,7 +61,25 @@ def a_removal_is_kept(delay):
         assert journal["removed"] == ["House Sparrow"] and journal["days"]["2024-03-01"] == {"Wren": 3}
 
 
+def undo_lasts_until_another_tab_saves():
+    with Browser() as browser:
+        first, second = two_tabs(browser)
+        first.run(opening(TOO_LARGE_FILE))
+        wait_until(lambda: first.texts(".whose") == WARNING, lambda: first.texts(".whose"))
+        first.click("Undo")
+        first.wait_for("document.querySelector('.whose').textContent.includes('1 day watched')")
+
+        first.run(opening(TOO_LARGE_FILE))
+        wait_until(lambda: first.texts(".whose") == WARNING, lambda: first.texts(".whose"))
+        today = type_nine_wrens(second)
+        second.click("Save")
+        first.wait_for(f"!{button('Undo')}")
+        assert first.texts(".whose") == WARNING and "Warbler" in first.texts(".season .name")[0]
+        assert expect_in_both([second], "2 days")["days"][today] == {"Wren": 9}
+
+
 if __name__ == "__main__":
     for delay in [0.3, 1.0]:
         a_day_is_kept(delay)
         a_removal_is_kept(delay)
+    undo_lasts_until_another_tab_saves()

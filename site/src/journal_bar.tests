@@ -169,6 +169,24 @@ test "a journal that can't be saved says so, and can still be undone and downloa
   expect tab.downloads()[0].text().ends_with("2024-03-01,Wren,2\r\n2024-03-02,Wren,2\r\n")
 }
 
+test "after a failed save, Undo ends when another tab saves, and the journal can be downloaded" {
+  first = open_page()
+  drop(first, "Date,Wren,House Sparrow\n2024-03-01,3,1")
+  second = open_page()
+  first.set_storage_full(true)
+  drop(first, "Date,Warbler\n2023-05-01,1")
+  first.set_storage_full(false)
+  expect first.is_visible("Undo")
+  drop(second, "Date,Wren\n2024-03-02,9")
+  expect not first.is_visible("Undo")
+  expect first.has_text(css(".whose"), "couldn't save your journal")
+  first.click("More")
+  first.click("Download as CSV")
+  expect first.downloads()[0].text().contains("2023-05-01,Warbler,1")
+  first.reload()
+  expect totals(first) == ["House Sparrow: 1 of 1 sighting", "Wren: 12 of 12 sightings"]
+}
+
 test "the browser asks before a journal that couldn't be saved is left" {
   tab = open_page()
   tab.set_storage_full(true)
