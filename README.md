@@ -92,6 +92,10 @@ Where the brief is silent, the page decides as follows.
 
 ### Saving
 
+- A browser saves about 5 million characters, and a count takes five or so more than its bird's name.
+  That's roughly 200,000 counts with full names, such as 20 birds a day for 25 years.
+- A tab that couldn't save keeps its journal, with a warning, and can download it. If another tab
+  then saves, the first one's Undo ends, and it saves nothing more until it's reloaded.
 - Tabs take turns to change the journal. While one opens a large file, another's change waits, and
   is then made to the result. A form stays open until its day is saved, and closing it with Escape
   no longer stops that. The browser asks before leaving a change that's still waiting.
@@ -224,6 +228,7 @@ and keeping two tabs in step; and telling which spellings are one species.
 - That today moves on at midnight, and that "This year" and both year tables fit at 360 and 320 points.
 - That tabs lose none of each other's changes. test/two_tabs.py races pairs of changes in real tabs,
   and 45 files in three. test/large_file.py saves while a file opens, and slow/races.py tries more.
+  notebook.tests takes random runs of files, Undo, full storage and another tab's saves.
 - Reading and writing CSV, the form, saving, Undo, and the pointer, touch and keys.
 
 ## The code

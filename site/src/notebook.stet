@@ -10,8 +10,14 @@ import ./turns { Turn, take_turn }
 
 var history = undo.History<Journal>.new(max_steps: 20)
 
-// Undo mustn't erase what another tab has saved.
-live saved = storage.slot("journal", Journal {}, area: :unsent, on.outside_change: @history.clear())
+live saved = storage.slot("journal", Journal {}, area: :unsent)
+
+// Undo ends when another tab saves. The slot can't tell us that, since after a failed save it keeps
+// its own value. So this is the text that was stored after this tab's last change.
+var text_left: Text? = none
+live other_tabs = storage.watch("journal", on.outside_change: catch_up())
+
+fn stored_text() -> Text? { Storage.get(:unsent, "journal") }
 
 live example = sample_journal()
 
@@ -46,7 +52,10 @@ task follow_the_date {
 }
 
 // A tab that was asleep may not have heard of another's save.
-pub fn catch_up() { @saved.read_again() }
+pub fn catch_up() {
+  @saved.read_again()
+  if stored_text() != @text_left { @history.clear() }
+}
 
 // While the work runs, `own` is the latest journal, and no other tab can change it.
 pub fn in_turn(work: fn(Turn)) {
@@ -88,21 +97,29 @@ pub action erase() {
   await in_turn(turn => change(turn, it => it = Journal {}))
 }
 
-fn change(_turn: Turn, make_change: pure fn(edit Journal)) {
-  before = @saved.change(it => {
-    was = copy it
-    make_change(edit it)
-    was
-  })
-
+fn change(turn: Turn, make_change: pure fn(edit Journal)) {
+  before = save(turn, make_change)
   if before != @own { @history.record(before) }
 }
 
 pub action undo_change() {
   queue if running
 
-  await in_turn(_ => {
+  await in_turn(turn => {
     var earlier = copy @own
-    if @history.undo(edit earlier) { @saved.set(earlier) }
+    if @history.undo(edit earlier) { _ = save(turn, it => it = copy earlier) }
   })
+}
+
+// Returns the journal as it was. Unlike the slot's `set`, its `change` won't write an unsaved
+// journal over one that another tab has saved since.
+fn save(_turn: Turn, make_change: pure fn(edit Journal)) -> Journal {
+  before = @saved.change(it => {
+    was = copy it
+    make_change(edit it)
+    was
+  })
+
+  @text_left = stored_text()
+  before
 }
