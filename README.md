@@ -49,6 +49,8 @@ follow the arrow keys.
 9. Undo gives back exactly the counts that a removal took.
 10. A change that the page said was saved is never lost to another tab's file or Undo, except as
     "Saving" says below.
+11. A click on the wheel keeps the day that the close-up showed. Going from day to day moves neither
+    the wheel nor the close-up's row of days, so the day's counts are below that row.
 
 Where the brief is silent, the page decides as follows.
 
@@ -225,6 +227,8 @@ and keeping two tabs in step; and telling which spellings are one species.
   days with a plain model, under three spellings of each name.
 - That a red bird's feathers have a contrast of at least 3 with their shade in Arrivals, for two reds,
   and that twenty counts fit the close-up, and their names the dialog, at 1280 and 360 points.
+- That the wheel and the row of days stay put, and a click keeps the day shown. test/steady_wheel.py
+  tries that with scroll bars that take up room, in six windows and all three views.
 - That today moves on at midnight, and that "This year" and both year tables fit at 360 and 320 points.
 - That tabs lose none of each other's changes. test/two_tabs.py races pairs of changes in real tabs,
   and 45 files in three. test/large_file.py saves while a file opens, and slow/races.py tries more.

@@ -12,6 +12,9 @@
 
 :root, body { background: #080b14; }
 
+/* A scroll bar that came and went would move the wheel under the pointer. */
+:root { overflow-y: scroll; }
+
 .dark {
   --background: #080b14;
   --card: #0f1524;
@@ -22,9 +25,6 @@
   --border: #232d45;
   background: var(--background);
 }
-
-/* The corners of the leaning canvas mustn't make the page scroll. */
-.stage { overflow: clip; overflow-clip-margin: 1rem; }
 
 .drop-zone { display: block; padding: 0; border: 0; border-radius: 0; }
 .drop-zone.dropping { outline: 2px dashed var(--primary); outline-offset: -8px; }
@@ -58,6 +58,7 @@ dialog h2 { overflow-wrap: anywhere; }
   grid-template-columns: min(100%, var(--stage-height));
   place-content: center;
   height: var(--stage-height);
+  margin-bottom: -1px; /* The page scrolls by whole pixels, and so can go a little past its end. */
 }
 
 .notes {

@@ -113,7 +113,18 @@ def check_wandering():
     assert not problems, f"{len(problems)} of 12 went wrong:\n" + "\n".join(problems)
 
 
+def check_leaning():
+    """The sample's page fits this window, unless the leaning wheel sticks out of it."""
+    with Browser() as browser:
+        tab = Tab(browser, 1440, 800)
+        for x, y in spots(tab.box(WHEEL), 10):
+            tab.mouse(x, y, "Moved")
+            tab.settle()
+            assert tab.run("document.documentElement.scrollHeight") == 800
+
+
 if __name__ == "__main__":
+    check_leaning()
     check_wandering()
     for birds in [8, 20]:
         with Browser() as browser:

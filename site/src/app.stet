@@ -9,6 +9,7 @@ import ./framing
 import ./framing_fields { SpeciesPicker, YearSlider }
 import ./journal_bar { JournalBar }
 import ./notebook
+import ./notes { Notes }
 import ./season_list { SeasonList }
 import ./stage { Stage }
 import ./this_year { ThisYear }
@@ -29,7 +30,7 @@ view Page() {
         <p class="muted">"One turn a year. Tilt the wheel to make each bird flash."</p>
       </header>
       <Stage/>
-      <div class="notes">
+      <Notes>
         <JournalBar on.log={@logging = notebook.today()}/>
         if framing.has_many_species { <SpeciesPicker/> }
         if framing.turns != framing.all_years { <YearSlider/> }
@@ -41,7 +42,7 @@ view Page() {
           }
         }
         <CloseUp on.log={@logging = viewing.day}/>
-      </div>
+      </Notes>
       if @logging is some(date) { <DayForm first_date={date} on.close={@logging = none}/> }
       <dialog.ConfirmDialog/>
       <toasts.ToastList/>

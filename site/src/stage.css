@@ -13,8 +13,8 @@
 .panel { margin: 0; padding: 0; }
 .scrolls { overflow: auto hidden; }
 
-/* A finger has to scroll this wheel, and its lean mustn't change how far that goes. */
-.scrolls :global(.wheel) { touch-action: manipulation; contain: layout; }
+/* A finger has to scroll this wheel. */
+.scrolls :global(.wheel) { touch-action: manipulation; }
 
 @media (max-width: 62rem) {
   .controls { position: static; margin-bottom: 0.75rem; }

@@ -1,5 +1,7 @@
+/* Its lean mustn't change how far anything scrolls. */
 .wheel {
   container-type: inline-size;
+  contain: layout;
   position: relative;
   width: 100%;
   min-width: var(--least-wheel);

@@ -118,7 +118,9 @@ pub view Wheel() {
     on.keydown.down.prevent={walk(0, -1)}
     on.pointerdown={
       @is_pressed = event.button == 0
-      viewing.point_at(point_of(event))
+
+      // A mouse has already pointed, and keeps the day that's shown even if the page has scrolled.
+      if event.touch or event.pen { viewing.point_at(point_of(event)) }
     }
     on.pointermove={viewing.point_at(point_of(event))}
     on.pointerup={
