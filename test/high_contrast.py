@@ -1,0 +1,108 @@
+#!/usr/bin/env python3
+"""Measures contrast on the screen, in a light and a dark theme with forced colors."""
+
+import base64
+import collections
+import math
+
+from chromium import Browser, Tab, every
+
+WIDTH, HEIGHT = 1280, 800
+VIEWS = ["Rings", "Arrivals", "Spiral"]
+
+# Notes where the wheel's beads are painted. Without them, each one's place looks as a gap would.
+WATCH_THE_PEN = """{
+    const pen = CanvasRenderingContext2D.prototype, { arc, reset } = pen
+    const onScreen = (it, x, y) => {
+        const point = it.getTransform().transformPoint({ x, y }), box = it.canvas.getBoundingClientRect()
+        return [box.x + point.x, box.y + point.y]
+    }
+    pen.reset = function () { window.beads = []; reset.call(this) }
+    pen.arc = function (x, y, radius, ...rest) {
+        if (radius <= 1.5) beads.push(onScreen(this, x, y))
+        if (radius > 1.5 || !window.hidesBeads) arc.call(this, x, y, radius, ...rest)
+    }
+}"""
+
+LINEAR = [it / 12.92 if it <= 0.04045 else ((it + 0.055) / 1.055) ** 2.4
+          for it in (level / 255 for level in range(256))]
+
+
+def contrast(one, other):
+    return (max(one, other) + 0.05) / (min(one, other) + 0.05)
+
+
+class Picture:
+    def __init__(self, tab):
+        tab.settle()
+        png = tab.call("Page.captureScreenshot", optimizeForSpeed=True)["data"]
+        self.pixels = base64.b64decode(tab.run(f"""(async () => {{
+            const pen = new OffscreenCanvas({WIDTH}, {HEIGHT}).getContext('2d')
+            pen.drawImage(await createImageBitmap(new Blob([Uint8Array.fromBase64('{png}')])), 0, 0)
+            return new Uint8Array(pen.getImageData(0, 0, {WIDTH}, {HEIGHT}).data.buffer).toBase64()
+        }})()"""))
+
+    def luminance(self, x, y):
+        at = 4 * (y * WIDTH + x)
+        red, green, blue = self.pixels[at:at + 3]
+        return 0.2126 * LINEAR[red] + 0.7152 * LINEAR[green] + 0.0722 * LINEAR[blue]
+
+    def contrast_in(self, box, margin=0):
+        """Of whatever stands out most in the box, with its commonest color."""
+        xs, ys = (range(round(box[start]) - margin, round(box[start] + box[size]) + margin)
+                  for start, size in [("x", "width"), ("y", "height")])
+        shades = collections.Counter(self.luminance(x, y) for x in xs for y in ys)
+        return max(contrast(shade, shades.most_common(1)[0][0]) for shade in shades)
+
+
+def open_tab(browser, theme, hides_beads=False):
+    tab = Tab(browser, WIDTH, HEIGHT, forced_colors="active", prefers_color_scheme=theme)
+    tab.run(f"window.hidesBeads = {str(hides_beads).lower()}; {WATCH_THE_PEN}; true")
+    return tab
+
+
+def boxes(tab, selector):
+    found = tab.run(f"{every(selector)}.map(it => it.getBoundingClientRect().toJSON())")
+    assert found, selector
+    return found
+
+
+def faintest_bead(tab, picture, without_beads):
+    """A bead can straddle pixels, so it's judged by the best of the four round its middle."""
+    beads = tab.run("beads")
+    assert len(beads) > 500
+    return min(max(contrast(picture.luminance(x, y), without_beads.luminance(x, y))
+                   for x in [math.floor(at_x - 0.5), math.floor(at_x + 0.5)]
+                   for y in [math.floor(at_y - 0.5), math.floor(at_y + 0.5)])
+               for at_x, at_y in beads)
+
+
+def measure(tab, beadless):
+    """Yields what was measured, its contrast, and the least that will do."""
+    picture = Picture(tab)
+    yield "the wheel's faintest bead", faintest_bead(tab, picture, Picture(beadless)), 3
+    for box in boxes(tab, ".legend circle, .close-up circle"):
+        if box["bottom"] + 2 < HEIGHT:
+            yield "a bead beside the wheel", picture.contrast_in(box, margin=1), 3
+    for box in boxes(tab, "[aria-pressed=true] :is(.dates, .news)"):
+        yield "the lit row's dates", picture.contrast_in(box), 4.5
+
+
+def check(theme, birds):
+    faint = {}
+    with Browser() as browser:
+        tabs = [open_tab(browser, theme), open_tab(browser, theme, hides_beads=True)]
+        for view in VIEWS:
+            for bird in birds:
+                for tab in tabs:
+                    tab.click(view)
+                    tab.click(bird)
+                for what, found, least in measure(*tabs):
+                    if found < least:
+                        faint[f"{theme} {view}, {bird}: {what}"] = found
+    return [f"{what} has {found:.2f}" for what, found in faint.items()]
+
+
+if __name__ == "__main__":
+    faint = [it for theme in ["light", "dark"] for it in check(theme, ["Anna's", "Rufous"])]
+    assert not faint, f"{len(faint)} are too faint:\n" + "\n".join(faint)
