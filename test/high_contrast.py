@@ -9,20 +9,39 @@ from chromium import Browser, Tab, every
 
 WIDTH, HEIGHT = 1280, 800
 VIEWS = ["Rings", "Arrivals", "Spiral"]
+DAY = ".close-up li button:enabled"
+BIRDS = ["Costa's", "Broad-billed", "Rivoli's", "Berylline", "Rufous", "Anna's"]
 
-# Notes where the wheel's beads are painted. Without them, each one's place looks as a gap would.
+# Notes where the wheel's beads and letters are painted. Without its bead, a zero looks as a gap would.
 WATCH_THE_PEN = """{
-    const pen = CanvasRenderingContext2D.prototype, { arc, reset } = pen
+    const pen = CanvasRenderingContext2D.prototype, { arc, fillText, reset } = pen
     const onScreen = (it, x, y) => {
         const point = it.getTransform().transformPoint({ x, y }), box = it.canvas.getBoundingClientRect()
         return [box.x + point.x, box.y + point.y]
     }
-    pen.reset = function () { window.beads = []; reset.call(this) }
+    pen.reset = function () { window.beads = []; window.letters = []; reset.call(this) }
+    pen.fillText = function (text, x, y, ...rest) {
+        letters.push([this.fillStyle, ...onScreen(this, x, y)])
+        fillText.call(this, text, x, y, ...rest)
+    }
     pen.arc = function (x, y, radius, ...rest) {
         if (radius <= 1.5) beads.push(onScreen(this, x, y))
         if (radius > 1.5 || !window.hidesBeads) arc.call(this, x, y, radius, ...rest)
     }
 }"""
+
+# Each line of words that's in the window, but for those of disabled controls.
+WORDS = """(() => {
+    const walker = document.createTreeWalker(document.querySelector('main'), NodeFilter.SHOW_TEXT), found = []
+    while (walker.nextNode()) {
+        const node = walker.currentNode, range = new Range()
+        if (!/\\w/.test(node.data) || node.parentElement.closest(':disabled, .sr-only')) continue
+        range.selectNode(node)
+        for (const box of range.getClientRects())
+            if (box.width && box.bottom < innerHeight) found.push([node.data, box.toJSON()])
+    }
+    return found
+})()"""
 
 LINEAR = [it / 12.92 if it <= 0.04045 else ((it + 0.055) / 1.055) ** 2.4
           for it in (level / 255 for level in range(256))]
@@ -63,6 +82,7 @@ def open_tab(browser, theme, hides_beads=False):
 
 def boxes(tab, selector):
     found = tab.run(f"{every(selector)}.map(it => it.getBoundingClientRect().toJSON())")
+    found = [box for box in found if box["bottom"] <= HEIGHT - 2]
     assert found, selector
     return found
 
@@ -82,21 +102,40 @@ def measure(tab, beadless):
     picture = Picture(tab)
     yield "the wheel's faintest bead", faintest_bead(tab, picture, Picture(beadless)), 3
     for box in boxes(tab, ".legend circle, .close-up circle"):
-        if box["bottom"] + 2 < HEIGHT:
-            yield "a bead beside the wheel", picture.contrast_in(box, margin=1), 3
-    for box in boxes(tab, "[aria-pressed=true] :is(.dates, .news)"):
-        yield "the lit row's dates", picture.contrast_in(box), 4.5
+        yield "a bead beside the wheel", picture.contrast_in(box, margin=1), 3
+    for box in boxes(tab, ".legend :is(i:not(.shade), .vane), .hub .gorget"):
+        yield "a key", picture.contrast_in(box, margin=2), 3
+    for words, box in tab.run(WORDS):
+        yield f"“{words}”", picture.contrast_in(box), 4.5
+    for color, found in rim_words(tab, picture).items():
+        yield f"the rim's words in {color}", found, 4.5
 
 
-def check(theme, birds):
+def rim_words(tab, picture):
+    """Each name has a color of its own. It's judged by its best letter, since some are very thin."""
+    [wheel], best = boxes(tab, ".wheel"), collections.defaultdict(float)
+    middle = (wheel["x"] + wheel["width"] / 2, wheel["y"] + wheel["height"] / 2)
+    for color, x, y in tab.run("letters"):
+        if math.dist((x, y), middle) > 0.43 * wheel["width"]:
+            letter = {"x": x, "y": y, "width": 0, "height": 0}
+            best[color] = max(best[color], picture.contrast_in(letter, margin=6))
+    assert len(best) == len(BIRDS) + 1
+    return best
+
+
+def check(theme):
     faint = {}
     with Browser() as browser:
         tabs = [open_tab(browser, theme), open_tab(browser, theme, hides_beads=True)]
         for view in VIEWS:
-            for bird in birds:
+            for index, bird in enumerate(BIRDS):
                 for tab in tabs:
                     tab.click(view)
                     tab.click(bird)
+
+                    # The chosen day is sometimes a zero, and sometimes a day without watching.
+                    kind = ".unwatched" if index % 2 else ":has(circle)"
+                    tab.run(f"({every(DAY + kind)}[0] ?? {every(DAY)}[0]).click()")
                 for what, found, least in measure(*tabs):
                     if found < least:
                         faint[f"{theme} {view}, {bird}: {what}"] = found
@@ -104,5 +143,5 @@ def check(theme, birds):
 
 
 if __name__ == "__main__":
-    faint = [it for theme in ["light", "dark"] for it in check(theme, ["Anna's", "Rufous"])]
+    faint = [it for theme in ["light", "dark"] for it in check(theme)]
     assert not faint, f"{len(faint)} are too faint:\n" + "\n".join(faint)
