@@ -35,7 +35,9 @@ follow the arrow keys.
 
 ## The rules that it keeps
 
-1. A day without watching always looks different from a count of zero, in a window of any size.
+1. A day without watching always looks different from a count of zero, in a window of any size, and
+   in a high-contrast theme. There the wheel and the days' marks keep their dark ground, and beads
+   have a contrast of at least 3 with it.
 2. Each season is the shortest circular run of whole days that holds the chosen share of sightings.
 3. Leap days never push later dates out of line.
 4. Opening a file never changes a count of birds that the file doesn't give.
@@ -217,6 +219,9 @@ and keeping two tabs in step; and telling which spellings are one species.
   them has the least wheel. It reads the canvas at rest, and not as it moves or leans. wheel.tests
   checks the least size in 36 windows, and that each side of the wheel can be reached and pointed at.
   close_up.tests checks that the chosen day's marker stays between the rows of beads.
+- That beads have a contrast of at least 3 in forced colors, and words 4.5. test/high_contrast.py
+  reads the screen with each of the sample's birds lit, in each view of a light and a dark theme. It
+  also reads the beads of a full wheel at its least size.
 - All else that's drawn, such as that March 1 lies on one spoke. Page tests read pixels from the
   canvas and figures from the lists, for a journal worked out by hand.
 - That the page hands those functions the right journal, species, share, years and date, and puts

@@ -74,3 +74,9 @@ dialog h2 { overflow-wrap: anywhere; }
   h1 { font-size: 1.9rem; }
   .stage { position: relative; grid-template-columns: 100%; height: auto; margin-bottom: 1.25rem; }
 }
+
+/* The look exempts a pressed button from forced colors, so its tints have to give way here. */
+@media (forced-colors: active) {
+  [aria-pressed="true"] { background: Highlight !important; }
+  [aria-pressed="true"], [aria-pressed="true"] * { color: HighlightText !important; }
+}

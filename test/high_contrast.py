@@ -3,16 +3,18 @@
 
 import base64
 import collections
+import itertools
 import math
 
-from chromium import Browser, Tab, every
+from chromium import Browser, Tab, days_of, every, opening
 
 WIDTH, HEIGHT = 1280, 800
 VIEWS = ["Rings", "Arrivals", "Spiral"]
 DAY = ".close-up li button:enabled"
 BIRDS = ["Costa's", "Broad-billed", "Rivoli's", "Berylline", "Rufous", "Anna's"]
 
-# Notes where the wheel's beads and letters are painted. Without its bead, a zero looks as a gap would.
+# Notes where the wheel's beads and letters are painted. A bare wheel leaves them out, to show their
+# ground, and so each of its zeros looks like a gap.
 WATCH_THE_PEN = """{
     const pen = CanvasRenderingContext2D.prototype, { arc, fillText, reset } = pen
     const onScreen = (it, x, y) => {
@@ -22,11 +24,11 @@ WATCH_THE_PEN = """{
     pen.reset = function () { window.beads = []; window.letters = []; reset.call(this) }
     pen.fillText = function (text, x, y, ...rest) {
         letters.push([this.fillStyle, ...onScreen(this, x, y)])
-        fillText.call(this, text, x, y, ...rest)
+        if (!window.isBare) fillText.call(this, text, x, y, ...rest)
     }
     pen.arc = function (x, y, radius, ...rest) {
         if (radius <= 1.5) beads.push(onScreen(this, x, y))
-        if (radius > 1.5 || !window.hidesBeads) arc.call(this, x, y, radius, ...rest)
+        if (radius > 1.5 || !window.isBare) arc.call(this, x, y, radius, ...rest)
     }
 }"""
 
@@ -74,9 +76,9 @@ class Picture:
         return max(contrast(shade, shades.most_common(1)[0][0]) for shade in shades)
 
 
-def open_tab(browser, theme, hides_beads=False):
+def open_tab(browser, theme, is_bare=False):
     tab = Tab(browser, WIDTH, HEIGHT, forced_colors="active", prefers_color_scheme=theme)
-    tab.run(f"window.hidesBeads = {str(hides_beads).lower()}; {WATCH_THE_PEN}; true")
+    tab.run(f"window.isBare = {str(is_bare).lower()}; {WATCH_THE_PEN}; true")
     return tab
 
 
@@ -87,20 +89,20 @@ def boxes(tab, selector):
     return found
 
 
-def faintest_bead(tab, picture, without_beads):
+def faintest_bead(tab, picture, bare):
     """A bead can straddle pixels, so it's judged by the best of the four round its middle."""
     beads = tab.run("beads")
     assert len(beads) > 500
-    return min(max(contrast(picture.luminance(x, y), without_beads.luminance(x, y))
+    return min(max(contrast(picture.luminance(x, y), bare.luminance(x, y))
                    for x in [math.floor(at_x - 0.5), math.floor(at_x + 0.5)]
                    for y in [math.floor(at_y - 0.5), math.floor(at_y + 0.5)])
                for at_x, at_y in beads)
 
 
-def measure(tab, beadless):
+def measure(tab, bare_tab):
     """Yields what was measured, its contrast, and the least that will do."""
-    picture = Picture(tab)
-    yield "the wheel's faintest bead", faintest_bead(tab, picture, Picture(beadless)), 3
+    picture, bare = Picture(tab), Picture(bare_tab)
+    yield "the wheel's faintest bead", faintest_bead(tab, picture, bare), 3
     for box in boxes(tab, ".legend circle, .close-up circle"):
         yield "a bead beside the wheel", picture.contrast_in(box, margin=1), 3
     for box in boxes(tab, ".legend :is(i:not(.shade), .vane), .hub .gorget"):
@@ -109,6 +111,9 @@ def measure(tab, beadless):
         yield f"“{words}”", picture.contrast_in(box), 4.5
     for color, found in rim_words(tab, picture).items():
         yield f"the rim's words in {color}", found, 4.5
+    for color, x, y in tab.run("letters"):
+        if color == "#080b14":  # Its luminance is 0.003.
+            yield "a name on a ring", contrast(0.003, bare.luminance(int(x), int(y))), 4.5
 
 
 def rim_words(tab, picture):
@@ -126,7 +131,7 @@ def rim_words(tab, picture):
 def check(theme):
     faint = {}
     with Browser() as browser:
-        tabs = [open_tab(browser, theme), open_tab(browser, theme, hides_beads=True)]
+        tabs = [open_tab(browser, theme), open_tab(browser, theme, is_bare=True)]
         for view in VIEWS:
             for index, bird in enumerate(BIRDS):
                 for tab in tabs:
@@ -142,6 +147,24 @@ def check(theme):
     return [f"{what} has {found:.2f}" for what, found in faint.items()]
 
 
+def check_the_smallest_beads():
+    """Twelve years of eight birds fill the least wheel, and the first bird has the innermost ring."""
+    names = ["Auk", "Crow", "Dove", "Emu", "Finch", "Gull", "Hawk", "Ibis"]
+    rows = [f"{day},{name},{int((day.timetuple().tm_yday - 150 - 20 * index) % 366 < 70 and day.day % 7 > 0)}"
+            for day in days_of(2015, 2026)[::2] for index, name in enumerate(names)]
+    with Browser() as browser:
+        tabs = [open_tab(browser, "light"), open_tab(browser, "light", is_bare=True)]
+        tabs[0].run(opening("\n".join(["Date,Species,Count", *rows])))
+        for view, bird in itertools.product(VIEWS, ["Auk", "Finch"]):
+            for tab in tabs:
+                tab.resize(WIDTH, 550)
+                tab.click(view)
+                tab.click(bird)
+            found = faintest_bead(tabs[0], *map(Picture, tabs))
+            assert found >= 3, (view, bird, found)
+
+
 if __name__ == "__main__":
+    check_the_smallest_beads()
     faint = [it for theme in ["light", "dark"] for it in check(theme)]
     assert not faint, f"{len(faint)} are too faint:\n" + "\n".join(faint)

@@ -40,3 +40,10 @@ i { width: 0.6rem; height: 0.6rem; border-radius: 50%; }
   .stays { justify-content: start; max-width: 22rem; }
   .stays li:first-child { flex-basis: auto; }
 }
+
+/* The marks keep the wheel's colors and its dark ground, in the close-up too. */
+@media (forced-colors: active) {
+  svg { forced-color-adjust: none; background: #0b0f1b; }
+  .early, .late, .shade, .sure { forced-color-adjust: none; box-shadow: 0 0 0 2px #0b0f1b; }
+  .today { background: CanvasText; }
+}

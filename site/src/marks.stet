@@ -9,6 +9,12 @@ pub type Pen = CanvasRenderingContext2D
 pub const night = "#080b14"
 pub const pearl = "#cfd8e6"
 
+// On a small wheel a bead covers only part of a pixel, so for high contrast it needs all its light.
+pub table Theme | bead_color: Str | ring_bead_opacity: F64 {
+  ordinary      | pearl           | 0.6
+  high_contrast | "white"         | 1.0
+}
+
 // One unit long and about as wide, with its quill at the origin and its tip along the x axis.
 pub const feather_outline =
   "M0 0C.3 -.04 .42 -.52 .74 -.46C.92 -.4 1 -.06 1 .2C.9 .5 .76 .56 .62 .5C.4 .4 .3 .08 0 0Z"

@@ -3,7 +3,7 @@ import browser
 import ./calendar { Place, Slot, new_year, slot_at, slots_per_year, whole_year }
 import ./chart { Chart, Day }
 import ./dial { paint_months, paint_rim, paint_season, paint_today, paint_track }
-import ./marks { Feather, Pen, Quill, add_bead, pearl, trace_spiral, write_tag }
+import ./marks { Feather, Pen, Quill, Theme, add_bead, pearl, trace_spiral, write_tag }
 import ./migration { Migration }
 import ./paint_rings { paint_arrivals, paint_closed_ring, paint_lanes }
 import ./paint_stays { paint_firsts_and_lasts, paint_stays }
@@ -33,23 +33,24 @@ pub fn paint_wheel(
   lit: Int,
   pose: Pose,
   almanac: Almanac?,
+  theme: Theme,
 ) {
   begin_picture(pen)
   paint_months(pen)
   paint_rim(pen, chart, pose)
   faded(pen, 1.0 - pose.fan, () => paint_track(pen, chart.spiral))
   if almanac is some(it) { faded(pen, pose.fan, () => paint_today(pen, it.today)) }
-  paint_seasons(pen, chart, pose, almanac)
+  paint_seasons(pen, chart, pose, almanac, theme)
   faded(pen, 1.0 - pose.fan, () => lay_undercoat(pen, undercoat, chart.spiral, pose))
   for index in 0..chart.strands.size {
     if index != lit and pose.glow(index) > 0.05 { paint_feathers(pen, chart, index, pose) }
   }
 
   if lit < chart.strands.size {
-    paint_lit(pen, chart, lit, pose, almanac)
+    paint_lit(pen, chart, lit, pose, almanac, theme)
   } else {
     paint_years(pen, chart.spiral)
-    paint_beads(pen, chart.bare_days, place => chart.spiral.radius_at(place))
+    paint_beads(pen, chart.bare_days, theme.bead_color, place => chart.spiral.radius_at(place))
   }
 }
 
@@ -73,7 +74,7 @@ fn lay_undercoat(pen: Pen, undercoat: HTMLCanvasElement, spiral: Spiral, pose: P
   pen.restore()
 }
 
-fn paint_lit(pen: Pen, chart: Chart, lit: Int, pose: Pose, almanac: Almanac?) {
+fn paint_lit(pen: Pen, chart: Chart, lit: Int, pose: Pose, almanac: Almanac?, theme: Theme) {
   strand = chart.strands[lit]
   ring = ring_of(lit, pose)
   paint_feathers(pen, chart, lit, pose)
@@ -83,9 +84,14 @@ fn paint_lit(pen: Pen, chart: Chart, lit: Int, pose: Pose, almanac: Almanac?) {
     none => paint_arrivals(pen, strand, ring)
   })
 
-  pen.global_alpha = blend(1.0, 0.6, pose.fan)
+  pen.global_alpha = blend(1.0, theme.ring_bead_opacity, pose.fan)
   days = wound_days(strand.days, pose)
-  paint_beads(pen, days, place => perch(place, strand, chart.spiral, ring, pose.fan)?.inner)
+  paint_beads(
+    pen,
+    days,
+    theme.bead_color,
+    place => perch(place, strand, chart.spiral, ring, pose.fan)?.inner,
+  )
 }
 
 fn faded(pen: Pen, opacity: F64, paint: fn()) {
@@ -95,7 +101,7 @@ fn faded(pen: Pen, opacity: F64, paint: fn()) {
   pen.global_alpha = 1
 }
 
-fn paint_seasons(pen: Pen, chart: Chart, pose: Pose, almanac: Almanac?) {
+fn paint_seasons(pen: Pen, chart: Chart, pose: Pose, almanac: Almanac?, theme: Theme) {
   for index, strand in chart.strands {
     (ring, glow) = (ring_of(index, pose), pose.glow(index))
     is_year_round = almanac is some(it) and not it.migrations.has(strand.bird.name)
@@ -112,7 +118,7 @@ fn paint_seasons(pen: Pen, chart: Chart, pose: Pose, almanac: Almanac?) {
     faded(
       pen,
       pose.fan * (1.0 - glow),
-      () => paint_closed_ring(pen, strand.bird, run, ring, pose.toward),
+      () => paint_closed_ring(pen, strand.bird, run, ring, pose.toward, theme),
     )
   }
 }
@@ -145,7 +151,7 @@ fn paint_feathers(pen: Pen, chart: Chart, index: Int, pose: Pose) {
 
 // A bead is a count of zero. A day without watching gets neither a bead nor a feather. The beads
 // are painted last, so that nothing can cover one.
-fn paint_beads(pen: Pen, days: [Day], radius_at: fn(Place) -> F64?) {
+fn paint_beads(pen: Pen, days: [Day], color: Str, radius_at: fn(Place) -> F64?) {
   pixel = 2.0 * wheel_radius / F64(pen.canvas.width)
   pen.begin_path()
   for day in days {
@@ -153,7 +159,7 @@ fn paint_beads(pen: Pen, days: [Day], radius_at: fn(Place) -> F64?) {
     add_bead(pen, middle_angle(slot_at(day.place)), radius_at(day.place) else continue, pixel)
   }
 
-  pen.fill_style = pearl
+  pen.fill_style = color
   pen.fill()
 }
 

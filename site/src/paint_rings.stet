@@ -5,7 +5,8 @@ import ./calendar { Run, Slot, slot_at, whole_year }
 import ./chart { Strand }
 import ./flock { Bird }
 import ./marks {
-  Pen, night, pearl, stroke, stroke_line, stroke_run, tint, trace_run, write_along, write_round,
+  Pen, Theme, night, pearl, stroke, stroke_line, stroke_run, tint, trace_run, write_along,
+  write_round,
 }
 import ./plumage { sheen_color }
 import ./rings { Band }
@@ -14,7 +15,7 @@ import ./spiral { Point, polar, start_angle }
 const early_color = "#8fe3ff"
 const late_color = "#ffd479"
 
-pub fn paint_closed_ring(pen: Pen, bird: Bird, run: Run, ring: Band, toward: Point) {
+pub fn paint_closed_ring(pen: Pen, bird: Bird, run: Run, ring: Band, toward: Point, theme: Theme) {
   sheen = pen.create_conic_gradient(0, 0, 0)
   for stop in 0..=60 {
     part = F64(stop) / 60.0
@@ -23,7 +24,14 @@ pub fn paint_closed_ring(pen: Pen, bird: Bird, run: Run, ring: Band, toward: Poi
 
   trace_run(pen, run, ring.middle())
   pen.line_width = min(ring.width * 0.8, 20.0)
-  pen.stroke_style = sheen
+
+  // The name is faint where the sheen is deep blue.
+  if theme == :high_contrast {
+    pen.stroke_style = tint(bird.hue, 76.0)
+  } else {
+    pen.stroke_style = sheen
+  }
+
   pen.stroke()
   stroke_run(pen, whole_year, ring.middle(), 1.0, tint(bird.hue, 60.0, opacity: 0.22))
   write_along(pen, bird.name, run, ring.middle(), 12.0, night)

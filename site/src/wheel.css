@@ -32,3 +32,8 @@ canvas { position: absolute; inset: 0; width: 100%; height: 100%; }
   translate: -50% -50%;
   scroll-margin: 2rem;
 }
+
+/* Forced colors don't reach into a canvas, so what's painted there keeps its dark ground. */
+@media (forced-colors: active) {
+  .plate { forced-color-adjust: none; background: #0b0f1b; color: white; }
+}

@@ -3,6 +3,7 @@ import browser
 import ./calendar { Place, place_of, slot_at, slot_of }
 import ./framing
 import ./hub { Hub }
+import ./marks { Theme }
 import ./notebook
 import ./paint { Almanac, paint_undercoat, paint_wheel }
 import ./pose { Pose }
@@ -18,6 +19,7 @@ pub live least_width = F64(least_pixels) / @pixel_ratio
 
 var pixels = 0
 var pose = Pose {}
+var theme = Theme.ordinary
 
 live goal = Pose {
   toward: viewing.pointer else Point {},
@@ -47,7 +49,7 @@ task repaint_undercoat {
 // This paints until the picture has come to rest, so a still wheel costs nothing.
 task repaint {
   run while @pixels > 0
-  restart on viewing.drawn, @almanac, @goal, @pixels
+  restart on viewing.drawn, @almanac, @goal, @pixels, @theme
 
   is_calm = Window.matches_media("(prefers-reduced-motion: reduce)")
   var last_frame: F64? = none
@@ -58,7 +60,7 @@ task repaint {
     @pose = if is_calm { @goal } else { @pose.eased(@goal, seconds) }
     pen = document.element("canvas#wheel").get_context("2d") else return
     undercoat = document.element("canvas#undercoat")
-    paint_wheel(pen, undercoat, viewing.drawn, viewing.lit, @pose, @almanac)
+    paint_wheel(pen, undercoat, viewing.drawn, viewing.lit, @pose, @almanac, @theme)
     if @pose == @goal { return }
   }
 }
@@ -80,6 +82,14 @@ task follow_pixel_ratio {
     _ = await window.match_media("(resolution: {window.device_pixel_ratio}dppx)").next_change()
     @pixel_ratio = window.device_pixel_ratio
     fit()
+  }
+}
+
+task follow_forced_colors {
+  forced = window.match_media("(forced-colors: active)")
+  loop {
+    @theme = if forced.matches { :high_contrast } else { :ordinary }
+    _ = await forced.next_change()
   }
 }
 
