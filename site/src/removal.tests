@@ -306,3 +306,38 @@ test "a long dialog needs no sideways scrolling, and keeps its place after a rem
   expect tab.count(css(".removed li")) == 1 and is_all_readable(tab, ".removal", width)
   expect not tab.overflows_horizontally(css("dialog"))
 }
+
+const iiwi = "Date,Species,Count\n2024-03-01,'I'iwi,2\n2024-03-02,‘I‘iwi,3"
+
+test "a name with another apostrophe is the same bird, and is left out once that's removed" {
+  tab = open_page()
+  drop(tab, iiwi)
+  expect seasons(tab) == ["'I'iwi | Mar 1 – Mar 2 | 5 of 5 sightings | 2 days"]
+  tab.click("Undo")
+  drop(tab, "Date,Species,Count\n2024-03-01,'I'iwi,2")
+  remove_species(tab, "'I'iwi")
+  expect open_file(tab, "Date,Species,Count\n2024-03-02,‘I‘iwi,3") == "Read 1 day. Left out 'I'iwi."
+  expect seasons(tab) == []
+}
+
+test "all seven apostrophes are one, but a name without its apostrophe is another bird" {
+  tab = open_page()
+  names = ["Anna's", "Anna’s", "Anna‘s", "Annaʼs", "Annaʻs", "Anna´s", "Anna`s", "Annas"]
+  drop(tab, "Date,Species,Count{names.map(name => "\n2024-03-01,{name},1").join("")}")
+  expect seasons(tab)
+    == ["Anna's | Mar 1 | 7 of 7 sightings | 1 day", "Annas | Mar 1 | 1 of 1 sighting | 1 day"]
+}
+
+test "an older journal's spellings join, and one that has counts leaves the removed list" {
+  tab = open_page()
+  days = `{"2024-03-01":{"'I'iwi":2,"‘I‘iwi":1},"2024-03-02":{"‘I‘iwi":3}}`
+  tab.store(:unsent, "journal", "\{\"days\":{days},\"removed\":[]}")
+  tab.reload()
+  expect seasons(tab) == ["'I'iwi | Mar 1 – Mar 2 | 6 of 6 sightings | 2 days"]
+
+  days_left = `{"2024-03-01":{"‘I‘iwi":1},"2024-03-02":{"‘I‘iwi":3}}`
+  tab.store(:unsent, "journal", "\{\"days\":{days_left},\"removed\":[\"'I'iwi\"]}")
+  tab.reload()
+  expect seasons(tab) == ["‘I‘iwi | Mar 1 – Mar 2 | 4 of 4 sightings | 2 days"]
+  expect listed(tab) == "‘I‘iwi |"
+}
