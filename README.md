@@ -89,7 +89,12 @@ Where the brief is silent, the page decides as follows.
 - A file is refused if two columns could be its date, or its count. With a column for each species,
   every heading but a few such as Notes and Total is a species, and a count under no heading refuses
   the file, unless it's in a first column of row numbers.
-- Names that differ only in case, spacing or the kind of apostrophe are one species.
+- Names that differ only in case, spacing or the kind of apostrophe are one species. There are seven
+  kinds: ' (U+0027), ’ (U+2019), ‘ (U+2018), ʼ (U+02BC), ʻ (U+02BB), ´ (U+00B4) and \` (U+0060). A
+  name without its apostrophe is another species.
+- If a saved journal has several such spellings, they join under one as it opens, and a pick follows
+  its bird. Their counts on one day add up, to 1,000,000 at most. If one was removed while another
+  has counts, the counts stay, and the name leaves the removed list.
 - In the form, a count that was typed stays, and the others follow the date and other tabs' saves.
   Cancel and Escape drop what was typed. The browser asks before leaving typed counts, or a journal
   that it couldn't save.

@@ -2,6 +2,7 @@
 import json { Json }
 import storage
 import ./calendar { place_of }
+import ./journal { Spellings }
 import ./notebook
 import ./outlook { outlooks_of, wheel_order }
 import ./spiral { Spiral }
@@ -20,7 +21,13 @@ var guest: Text? = none
 
 pub live all_species = notebook.shown.species()
 pub live has_many_species = @all_species.size > most_species
-pub live picks = @saved_picks.value.species.filter(name => @all_species.has(name))
+pub live picks = still_seen(@saved_picks.value.species, @all_species)
+
+// A pick may have been saved under a spelling that has since joined another.
+fn still_seen(names: [Text], seen: [Text]) -> List<Text> {
+  var spellings = Spellings(seen)
+  Set.of(names.map(name => spellings.spell(name))).keys().filter(name => seen.has(name))
+}
 
 pub live outlooks = outlooks_of(notebook.shown, place_of(notebook.current_day))
 

@@ -76,3 +76,10 @@ test "whatever moves the years or the day, the day in the close-up is one on the
     expect any year in last - 11..=last { tab.has_text(css(".close-up h2"), "{year}") }
   }
 }
+
+test "a pick follows its bird when an older journal's spellings join" {
+  birds = ["Crow", "Dove", "Emu", "Finch", "Gull", "Hawk", "Ibis", "Jay", "'I'iwi", "‘I‘iwi"]
+  tab = open_journal(journal_of(birds.map(name => ("2024-05-01", name, 2))))
+  tab.store(:local, "picks", each(`{"species":["‘I‘iwi"]}`, `{"species":["‘I‘iwi","'I'iwi"]}`))
+  expect seasons(tab) == ["'I'iwi | May 1 | 4 of 4 sightings | 1 day"]
+}

@@ -117,6 +117,36 @@ pub fn Journal.days_with(self, species: Str) -> Int {
   @days.count((_, counts) => spellings.any(name => (counts.get(name) else 0) > 0))
 }
 
+// An older journal may have a species under several spellings, or have counts of one that's
+// removed. Each species is left with one spelling, and any that has counts leaves the removed list.
+pub fn Journal.join_spellings(edit self) {
+  claim every date: Date { @days.has(date) == (old @days).has(date) }
+  claim every name: Text {
+    @is_removed(name) == (old @is_removed(name) and not is_among(name, old @species()))
+  }
+
+  // No bird is split, and the spelling that's left has the birds of them all.
+  claim every one in @species() {
+    every other in @species() { one == other or key_of(one) != key_of(other) }
+  }
+
+  seen = @species()
+  var kept = Map<Text, Text>()
+  for name in seen {
+    into = copy kept.get_or_insert(key_of(name), name)
+    if into != name { @move_counts(name, into) }
+  }
+
+  @removed.retain(name => not is_among(name, seen))
+}
+
+fn Journal.move_counts(edit self, from: Str, into: Str) {
+  for _, edit counts in @days {
+    moved = counts.swap_remove(from) else continue
+    counts[into] = min((counts.get(into) else 0) + moved, 1_000_000)
+  }
+}
+
 // An older journal may have more than one.
 fn Journal.spellings_of(self, species: Str) -> List<Text> {
   @species().filter(name => key_of(name) == key_of(species))
@@ -347,8 +377,13 @@ fn is_among(species: Str, names: [Text]) -> Bool {
   names.any(name => key_of(name) == key)
 }
 
-// A phone types a curly apostrophe where a spreadsheet has a straight one, and the page shows any
-// run of spaces as one.
+// A phone types a curly apostrophe where a spreadsheet has a straight one, and a Hawaiian name's
+// ʻokina is typed in any of these ways.
+const other_apostrophes = ["\u{2019}", "\u{2018}", "\u{2bc}", "\u{2bb}", "\u{b4}", "`"]
+
+// Two names are one species if they have the same key. The page shows any run of spaces as one.
 fn key_of(name: Str) -> Text {
-  unicode.name_key(unicode.words(name).join(" ")).replace("’", "'")
+  var key = unicode.name_key(unicode.words(name).join(" "))
+  for mark in other_apostrophes { key = key.replace(mark, "'") }
+  key
 }

@@ -92,3 +92,9 @@ test "a journal takes dates from 1900 until today" {
   expect date_problem(day("2027-01-09"), today) == "hasn't come yet"
   expect date_problem(day("1899-12-31"), today) == "is before 1900"
 }
+
+test "joined counts come to 1,000,000 at most" {
+  var journal = journal_of([("2024-03-01", "Anna's", 600_000), ("2024-03-01", "Annaʼs", 400_001)])
+  journal.join_spellings()
+  expect journal == journal_of([("2024-03-01", "Anna's", 1_000_000)])
+}

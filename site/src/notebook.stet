@@ -21,12 +21,19 @@ fn stored_text() -> Text? { Storage.get(:unsent, "journal") }
 
 live example = sample_journal()
 
-pub live own = @saved.value
+pub live own = joined(@saved.value)
 pub live is_sample = @own.days.is_empty()
 pub live shown = if @is_sample { @example } else { @own }
 pub live can_undo = @history.can_undo()
 pub live is_unreadable = @saved.is_unreadable
 pub live is_unsaved = @saved.has_failed
+
+// The slot's `from_text` could do this, but it would then keep the old text too, and so leave a
+// large journal no room to grow.
+fn joined(take journal: Journal) -> Journal {
+  journal.join_spellings()
+  journal
+}
 
 // How many changes are waiting for their turn.
 var waiting = 0
@@ -115,6 +122,7 @@ pub action undo_change() {
 // journal over one that another tab has saved since.
 fn save(_turn: Turn, make_change: pure fn(edit Journal)) -> Journal {
   before = @saved.change(it => {
+    it.join_spellings()
     was = copy it
     make_change(edit it)
     was

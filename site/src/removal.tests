@@ -278,6 +278,10 @@ test "Undo goes back through a run of changes, and each time the journal is just
   }
 
   expect listed(tab) == "Starling | House Sparrow, Rufous"
+
+  // The two spellings joined as the journal opened, which Undo doesn't take back.
+  journal.join_spellings()
+  saved[0] = json.encode(journal)
   for text in reverse saved {
     tab.click("Undo")
     expect tab.stored(:unsent, "journal") == text
@@ -340,4 +344,8 @@ test "an older journal's spellings join, and one that has counts leaves the remo
   tab.reload()
   expect seasons(tab) == ["‘I‘iwi | Mar 1 – Mar 2 | 4 of 4 sightings | 2 days"]
   expect listed(tab) == "‘I‘iwi |"
+  expect open_file(tab, "Date,'I'iwi\n2024-03-02,4") == "Read 1 day, changing 1 count that you had."
+  expect stored_journal(tab)
+    == journal_of([("2024-03-01", "‘I‘iwi", 1), ("2024-03-02", "‘I‘iwi", 4)])
+  expect tab.stored_keys(:unsent) == ["journal"]
 }

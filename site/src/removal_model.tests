@@ -113,3 +113,27 @@ test "in a file, the form and the removed list, just the apostrophes count as ea
   journal.update(read_journal("Date,{typed}\n2024-03-01,2", [], date_of(0)))
   expect journal.species().is_empty() == is_same
 }
+
+type Had = Int where it == 1 or it == 2 or it == 999_999
+
+test "an older journal's spellings join, and their counts add up" (
+  rows: List<(Choice, Name, Had)>,
+  removed: List<Name>,
+) {
+  var journal = Journal { removed: removed.map(it => it.written()) }
+  for (number, name, count) in rows {
+    journal.days.get_or_insert(date_of(number), Map())[name.written()] = count
+  }
+
+  var model = model_of(journal)
+  for _, edit counts in model.days {
+    for bird, edit count in counts {
+      count = min(count, 1_000_000)
+      if count > 0 { model.is_removed[bird] = false }
+    }
+  }
+
+  journal.join_spellings()
+  expect model_of(journal) == model
+  expect journal.species().size == Set.of(rows.map(((_, name, _)) => name.bird)).size
+}
