@@ -209,6 +209,10 @@ and keeping two tabs in step; and telling which spellings are one species.
   changes the list. Allow again takes just that bird off the list, and changes no count. Logging a
   day takes off just the birds that she counted. The number of days in the question, and erasing, are
   only tested.
+- **Joining spellings** (journal.stet). Afterward no species has counts under two spellings, and each
+  day's count is the sum of its spellings', up to 1,000,000. No watched day changes, and just the
+  species that have counts leave the removed list. That a saved journal is joined, and that picks
+  follow, are only tested.
 - **The form** (entry.stet). When the form is brought up to date, what she typed stays, and every other
   line gets the journal's count. It's only tested that every species has a line, that this is done at
   the right times, and that Save turns the lines into the right counts.
@@ -234,7 +238,8 @@ and keeping two tabs in step; and telling which spellings are one species.
   outlook_model.tests compares the words of "This year" with a slow model, on 400 random journals.
 - That Undo gives back exactly what a removal took. removal.tests compares the saved text after each
   Undo in a run of changes. removal_model.tests compares random runs of removals, files and logged
-  days with a plain model, under three spellings of each name.
+  days with a plain model, under three spellings of each name. It also tries every pair of the seven
+  apostrophes, three other marks and none, in a file, the form and the removed list.
 - That a red bird's feathers have a contrast of at least 3 with their shade in Arrivals, for two reds,
   and that twenty counts fit the close-up, and their names the dialog, at 1280 and 360 points.
 - That the wheel and the row of days stay put, and a click keeps the day shown. test/steady_wheel.py
