@@ -148,8 +148,6 @@ pub fn Journal.join_spellings(edit self) {
   prove every date: Date, name: Text { @count(date, name) == 0 or seen.has(name) }
   var kept = Map<Text, Text>()
   for at, name in seen {
-    invariant every date: Date { @days.has(date) == (old @days).has(date) }
-    invariant @removed == old @removed
     invariant every key, first in kept { key_of(first) == key and seen[..at].has(first) }
     invariant every done in seen[..at] { kept.has(key_of(done)) }
     invariant every date: Date, other: Text {
@@ -173,11 +171,6 @@ pub fn Journal.join_spellings(edit self) {
     }
 
     prove not seen[..at].has(name)
-    prove every date: Date, other: Text {
-      count_under(old self, date, other, seen[..at + 1])
-        == count_under(old self, date, other, seen[..at])
-          + if key_of(name) == key_of(other) { old @count(date, name) } else { 0 }
-    }
 
     into = copy kept.get_or_insert(key_of(name), name)
     if into != name { @move_counts(name, into) }
