@@ -6,7 +6,7 @@ pages are experimental, and it has only been tried in Chromium.
 
     stet run --watch    # serves the page
     stet test           # runs the tests, which need Chromium
-    stet test --scripts # also drives the built site in real tabs, which needs Python
+    stet test --scripts # also drives the built site in real tabs, which needs Python 3.10
     stet prove          # proves the claims
     stet release        # writes the site to site/dist
 
@@ -106,8 +106,8 @@ Where the brief is silent, the page decides as follows.
 - A tab that couldn't save keeps its journal, with a warning, and can download it. If another tab
   then saves, the first one's Undo ends, and it saves nothing more until it's reloaded.
 - Tabs take turns to change the journal. While one opens a large file, another's change waits, and
-  is then made to the result. A form stays open until its day is saved, and closing it with Escape
-  no longer stops that. The browser asks before leaving a change that's still waiting.
+  is then made to the result. Once Save is pressed the form waits, and even Escape doesn't stop the
+  day from being saved. The browser asks before leaving a change that's still waiting.
 - Taking turns needs the browser's locks, which it only gives to https and localhost. Over plain
   http, a change can be lost if it's made while another tab is busy with one.
 - A tab waits two seconds to hear of the last turn's save, which takes a few milliseconds. If the
@@ -152,6 +152,13 @@ Where the brief is silent, the page decides as follows.
   current year's lane says "none yet" until the bird comes. A year-round bird's lanes have just their
   days, and its closed ring is a full circle.
 - Every bird's stays have the same deep blue-green shade, since red feathers are lost on dark red.
+
+### Known limits
+
+- A year that she began watching in mid-season can read late in Rings.
+- A bird can be due on February 29 of a common year.
+- Of two columns that could be the species, the first is taken.
+- A ditto mark (") in a file is read as CSV's quote, and can swallow rows.
 
 ## What's proved
 
@@ -252,7 +259,7 @@ and keeping two tabs in step; and telling which spellings are one species.
 
 ## The code
 
-It's all in site/src.
+It's all in site/src. The scripts in test/ and slow/ drive the built site, through test/chromium.py.
 
 | Part | Files |
 |-|-|
