@@ -98,6 +98,10 @@ pub fn Journal.remove(edit self, species: Str) {
   }
 
   spellings = @spellings_of(species)
+  prove every date: Date, name: Text {
+    @count(date, name) == 0 or spellings.has(name) == (key_of(name) == key_of(species))
+  }
+
   for _, edit counts in @days { counts.retain((name, _) => not spellings.has(name)) }
   if not @is_removed(species) { @removed.push(species) }
 }
@@ -171,7 +175,6 @@ pub fn Journal.join_spellings(edit self) {
     }
 
     prove not seen[..at].has(name)
-
     into = copy kept.get_or_insert(key_of(name), name)
     if into != name { @move_counts(name, into) }
   }
