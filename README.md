@@ -52,7 +52,8 @@ follow the arrow keys.
 10. A change that the page said was saved is never lost to another tab's file or Undo, except as
     "Saving" says below.
 11. A click on the wheel keeps the day that the close-up showed. Going from day to day moves neither
-    the wheel nor the close-up's row of days, so the day's counts are below that row.
+    the wheel nor the close-up's row of days, so the day's counts are below that row. Only a wheel
+    that's too large for its window scrolls, to follow the arrow keys.
 
 Where the brief is silent, the page decides as follows.
 
