@@ -1,5 +1,5 @@
 import test_tabs { css, open_tab, wait }
-import ./driving { open_page, seasons }
+import ./driving { drop, open_page, seasons }
 import ./helpers { day }
 
 with test_tabs
@@ -27,8 +27,7 @@ test "thirty years of daily counts open, and outlast a reload" {
   }
 
   tab = open_page()
-  tab.add_file("life.csv", "text/csv", text.bytes)
-  tab.drop_files(css("h1"), ["life.csv"])
+  drop(tab, text)
   tab.reload()
   expect tab.has_text(css(".whose"), "with 10,957 days watched") and seasons(tab).size == 8
   tab.click("Rings")

@@ -1,21 +1,18 @@
 import ./calendar { slot_name }
 import ./flock { Bird, birds_of }
-import ./helpers { day, journal_of }
+import ./helpers { Stretch, day, journal_of, see, watch }
 
 // A wren is seen on each of `seen`, and the yard is watched through each of `watches` too. These
 // verdicts are against the first day of `usual`, so that one year alone can be early or late.
-fn report(seen: [Str], watches: [(Str, Str)], usual: Run) -> List<Text> {
+fn report(seen: [Str], watches: [Stretch], usual: Run) -> List<Text> {
   var log = journal_of(seen.map(date => (date, "Wren", 1)))
-  for (from, to) in watches {
-    for date in day(from).through(day(to)) { _ = log.days.get_or_insert(date, Map()) }
-  }
-
+  watch(edit log, watches)
   found = visits(log.sightings_of("Wren"), usual, 100, Watched.of(log))
   found.map(it => "{it.name(usual)}: {it.timing.label()}")
 }
 
 const april = Run { first: 91, length: 30 }
-const always: [(Str, Str); 1] = [("2021-06-01", "2024-10-01")]
+const always: [Stretch; 1] = [("2021-06-01", "2024-10-01")]
 
 test "each year is early, late, on time or missed" {
   expect report(["2022-03-29", "2022-04-20", "2024-04-02"], always, april)
@@ -102,20 +99,11 @@ test "every sighting is in exactly one visit" (places: List<u16>, usual: Run, sh
   }
 }
 
-// The first and last of a stretch of days.
-type Stretch = (Str, Str)
-
 // One wren is seen on each day of `stays`, and its season holds them all.
 fn wren(stays: [Stretch], watches: [Stretch]) -> Bird {
   var log = Journal {}
-  for (from, to) in watches {
-    for date in day(from).through(day(to)) { log.days[date] = Map() }
-  }
-
-  for (from, to) in stays {
-    for date in day(from).through(day(to)) { log.days.get_or_insert(date, Map())["Wren"] = 1 }
-  }
-
+  watch(edit log, watches)
+  see(edit log, "Wren", stays)
   birds_of(log, ["Wren"], 100)[0]
 }
 

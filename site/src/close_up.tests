@@ -1,7 +1,8 @@
-import json
 import test_tabs { BrowserTab, css, wait }
 import ./calendar { place_of }
-import ./driving { is_all_readable, on_wheel, open_journal, open_page, point_toward, wheel }
+import ./driving {
+  is_all_readable, on_wheel, open_journal, open_page, point_toward, save_in_another_tab, wheel,
+}
 import ./helpers { big_day, day, journal_of }
 
 with test_tabs
@@ -43,7 +44,7 @@ test "the marker stays between two rows of beads, for any number of turns, on an
   for turns in 1..=12 {
     last = day("{2014 + turns}-{turns.zero_pad(2)}-15")
     journal = journal_of([("2015-01-01", "Wren", 1), ("{last}", "Wren", 0)])
-    tab.store(:unsent, "journal", json.encode(journal))
+    save_in_another_tab(tab, journal)
     pitch = 256.0 / F64(turns + 1)
     row = 160.0 + pitch * F64(place_of(last) - 2015 * 366) / 366.0
     for (width, height) in [(1280, 800), (320, 568)] {

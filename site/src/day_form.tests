@@ -1,7 +1,8 @@
-import json
 import random
 import test_tabs { BrowserTab, css, role }
-import ./driving { open_journal, open_page, seasons, stored_journal }
+import ./driving {
+  from_menu, open_journal, open_page, save_in_another_tab, seasons, stored_journal,
+}
 import ./helpers { day, journal_of }
 import ./journal { Count }
 
@@ -188,8 +189,6 @@ test "saving changes just the counts that were typed, whatever happened while th
   for round in 0..12 {
     tab.click("Log a day")
     var journal = stored_journal(tab), date = dates[0], typed = Counts()
-
-    // A tab that's asleep doesn't hear of another's save.
     var steps = ["count", "count", "date", "heard save", "unheard save"]
     rng.shuffle(edit steps)
     for step in steps {
@@ -206,7 +205,7 @@ test "saving changes just the counts that were typed, whatever happened while th
         else => {
           species = if rng.chance(0.3) { "Gull {round % 3}" } else { "{name}" }
           journal.days.get_or_insert(dates[rng.below(2)], Counts())[species] = 10 + round
-          tab.store(:unsent, "journal", json.encode(journal), is_heard: step == "heard save")
+          save_in_another_tab(tab, journal, is_heard: step == "heard save")
         }
       }
     }
@@ -234,8 +233,7 @@ test "the browser asks before typed counts are left, and not once they're saved"
 test "erasing asks first, brings the sample back, and can be undone" {
   tab = open_wrens()
   for (answer, species) in [("Cancel", 1), ("Erase", 6)] {
-    tab.click("More")
-    tab.click("Erase my journal")
+    from_menu(tab, "Erase my journal")
     tab.click(answer)
     expect seasons(tab).size == species
   }

@@ -34,9 +34,14 @@ pub fn point_toward(tab: BrowserTab, slot: Int, radius: F64) {
 
 pub fn lit_name(tab: BrowserTab) -> Text { tab.texts(css(".hub strong")).join(" and ") }
 
+// A tab that's asleep doesn't hear of the save.
+pub fn save_in_another_tab(tab: BrowserTab, journal: Journal, is_heard: Bool = true) {
+  tab.store(:unsent, "journal", json.encode(journal), is_heard: is_heard)
+}
+
 pub fn open_journal(journal: Journal) -> BrowserTab {
   tab = open_page()
-  tab.store(:unsent, "journal", json.encode(journal))
+  save_in_another_tab(tab, journal)
   tab
 }
 
@@ -46,12 +51,22 @@ pub fn open_arrivals(journal: Journal) -> BrowserTab {
   tab
 }
 
-pub fn drop(tab: BrowserTab, text: Str) {
-  tab.add_file("birds.csv", "text/csv", text.bytes)
-  tab.drop_files(css("h1"), ["birds.csv"])
+pub fn drop(tab: BrowserTab, contents: [u8], name: Str = "birds.csv") {
+  tab.add_file(name, "text/csv", contents)
+  tab.drop_files(css("h1"), [name])
 }
 
 pub fn latest_message(tab: BrowserTab) -> Text { tab.texts(css(".toast"))[0].replace(" ×", "") }
+
+pub fn from_menu(tab: BrowserTab, item: Str) {
+  tab.click("More")
+  tab.click(item)
+}
+
+pub fn downloaded(tab: BrowserTab) -> Text {
+  from_menu(tab, "Download as CSV")
+  tab.downloads().last()?.text() else panic("a file was downloaded")
+}
 
 pub fn stored_journal(tab: BrowserTab) -> Journal {
   json.decode<Journal>(tab.stored(:unsent, "journal") else panic("a journal was saved"))

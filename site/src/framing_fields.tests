@@ -1,7 +1,7 @@
 import random
 import test_tabs { BrowserTab, css, role }
-import ./driving { noon_on, open_journal, point_toward, seasons, wheel }
-import ./helpers { busy_yard, journal_of }
+import ./driving { drop, noon_on, open_journal, point_toward, seasons, wheel }
+import ./helpers { busy_yard, journal_of, see }
 
 with test_tabs
 
@@ -10,7 +10,7 @@ fn names(tab: BrowserTab) -> Text { tab.texts(css(".season .name")).join(" ") }
 test "of many species, the most counted are shown until others are picked" {
   common = ["Crow", "Dove", "Emu", "Finch", "Gull", "Hawk", "Ibis", "Jay"]
   var journal = journal_of(common.map(name => ("2024-05-01", name, 2)))
-  journal.merge(journal_of([("2024-05-02", "Auk", 1)]))
+  see(edit journal, "Auk", [("2024-05-02", "2024-05-02")])
   tab = open_journal(journal)
   expect names(tab) == common.join(" ")
   expect tab.is_visible("Showing the 8 most counted of your 9 species.")
@@ -66,10 +66,7 @@ test "whatever moves the years or the day, the day in the close-up is one on the
         tab.type("Date", "{rng.between(1970, 2026)}-01-01")
         tab.click("Save")
       }
-      else => {
-        tab.add_file("more.csv", "text/csv", "Date,Wren\n{rng.between(1970, 2026)}-12-31,1".bytes)
-        tab.drop_files(css("h1"), ["more.csv"])
-      }
+      else => drop(tab, "Date,Wren\n{rng.between(1970, 2026)}-12-31,1")
     }
 
     last = tab.value("Last year on the wheel").to_int() else panic("a slider has a number")

@@ -13,13 +13,24 @@ pub fn journal_of(rows: [(Str, Str, Count)]) -> Journal {
   journal
 }
 
-// Every day from `first` to `last` is watched, and no bird is seen.
-pub fn watched_daily(first: Str, last: Str) -> Journal {
-  Journal { days: Map.of(day(first).through(day(last)), date => (date, Counts())) }
+// The first and last of a stretch of days.
+pub type Stretch = (Str, Str)
+
+// Each of these days becomes watched, and keeps any counts that it had.
+pub fn watch(edit journal: Journal, stretches: [Stretch]) {
+  for (first, last) in stretches {
+    for date in day(first).through(day(last)) { _ = journal.days.get_or_insert(date, Counts()) }
+  }
 }
 
-// Each stretch is its first day and its last.
-pub fn see(edit journal: Journal, species: Str, stretches: [(Str, Str)], count: Count = 1) {
+// Every day from `first` to `last` is watched, and no bird is seen.
+pub fn watched_daily(first: Str, last: Str) -> Journal {
+  var journal = Journal {}
+  watch(edit journal, [(first, last)])
+  journal
+}
+
+pub fn see(edit journal: Journal, species: Str, stretches: [Stretch], count: Count = 1) {
   for (first, last) in stretches {
     for date in day(first).through(day(last)) {
       journal.days.get_or_insert(date, Map())[species] = count

@@ -1,7 +1,7 @@
 import json
 import random
 import test_tabs { BrowserTab, css }
-import ./driving { drop, latest_message, open_page, seasons }
+import ./driving { downloaded, drop, latest_message, open_page, save_in_another_tab, seasons }
 import ./helpers { day, journal_of }
 import ./journal { Journal }
 
@@ -18,9 +18,7 @@ test "both shapes in the help mean what it says, and download the same" {
   )
   expect tab.is_visible("Read 2 days.")
   expect tab.is_visible("Mar 2, 2024: saw none") and tab.is_visible("Mar 3, 2024: didn't watch")
-  tab.click("More")
-  tab.click("Download as CSV")
-  expect tab.downloads()[0].text()
+  expect downloaded(tab)
     == "\u{feff}Date,Species,Count\r\n2024-03-01,Rufous,2\r\n2024-03-01,Anna's,1\r\n2024-03-02,,0\r\n"
 }
 
@@ -72,7 +70,7 @@ test "a file's zero replaces a count, but a blank or a zero with no species does
 test "a file is laid over what another tab has saved, even if this one hasn't heard" {
   tab = open_page()
   theirs = journal_of([("2024-03-01", "Wren", 2), ("2024-03-01", "Jay", 7)])
-  tab.store(:unsent, "journal", json.encode(theirs), is_heard: each(true, false))
+  save_in_another_tab(tab, theirs, is_heard: each(true, false))
   drop(tab, "Date,WREN\n2024-03-01,3")
   expect totals(tab) == ["Jay: 7 of 7 sightings", "Wren: 3 of 3 sightings"]
   expect latest_message(tab) == "Read 1 day, changing 1 count that you had."
@@ -164,9 +162,7 @@ test "a journal that can't be saved says so, and can still be undone and downloa
   for date in ["2024-03-01", "2024-03-02", "2024-03-03"] { drop(tab, "Date,Wren\n{date},2") }
   tab.click("Undo")
   expect tab.has_text(css(".whose"), "couldn't save your journal")
-  tab.click("More")
-  tab.click("Download as CSV")
-  expect tab.downloads()[0].text().ends_with("2024-03-01,Wren,2\r\n2024-03-02,Wren,2\r\n")
+  expect downloaded(tab).ends_with("2024-03-01,Wren,2\r\n2024-03-02,Wren,2\r\n")
 }
 
 test "after a failed save, Undo ends when another tab saves, and the journal can be downloaded" {
@@ -180,9 +176,7 @@ test "after a failed save, Undo ends when another tab saves, and the journal can
   drop(second, "Date,Wren\n2024-03-02,9")
   expect not first.is_visible("Undo")
   expect first.has_text(css(".whose"), "couldn't save your journal")
-  first.click("More")
-  first.click("Download as CSV")
-  expect first.downloads()[0].text().contains("2023-05-01,Warbler,1")
+  expect downloaded(first).contains("2023-05-01,Warbler,1")
   first.reload()
   expect totals(first) == ["House Sparrow: 1 of 1 sighting", "Wren: 12 of 12 sightings"]
 }
@@ -205,8 +199,7 @@ test "a damaged journal isn't passed off as an empty one" {
 
 test "a refused file's example is in sight, though it's at the end of the help" {
   tab = open_page()
-  tab.add_file("bad.csv", "text/csv", "Date,Wren\nsoon,1".bytes)
-  tab.drop_files(css("h1"), ["bad.csv"])
+  drop(tab, "Date,Wren\nsoon,1")
   tab.click("See an example")
   (dialog, shapes) = (tab.bounding_box(css(".help")), tab.bounding_box(css(".shapes")))
   expect shapes.y + shapes.height <= dialog.y + dialog.height

@@ -1,5 +1,5 @@
 import ./calendar { place_of }
-import ./helpers { day, junco_yard, miss, rufous_yard, see, watched_daily }
+import ./helpers { day, junco_yard, miss, rufous_yard, see, watch, watched_daily }
 import ./journal { Journal }
 import ./season { season_of }
 
@@ -36,11 +36,11 @@ test "firsts on both sides of New Year's Day have their middle between them" {
 test "a bird is expected if it came in half of the past years that have any watched day" {
   var journal = watched_daily("2015-02-01", "2016-12-01")
   see(edit journal, "Bunting", [("2015-07-03", "2015-07-03")])
-  journal.merge(watched_daily("2024-02-01", "2024-04-01"))
+  watch(edit journal, [("2024-02-01", "2024-04-01")])
   expect migration_on("2024-04-01", journal).is_expected()
 
   // This day is far from the bunting's season, so Rings doesn't list its year.
-  journal.merge(watched_daily("2020-11-01", "2020-11-01"))
+  watch(edit journal, [("2020-11-01", "2020-11-01")])
   expect not migration_on("2024-04-01", journal).is_expected()
 }
 

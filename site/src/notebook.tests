@@ -1,9 +1,8 @@
-import json
 import random
 import test_tabs { css }
 import time { Date }
-import ./driving { drop, open_journal, stored_journal }
-import ./helpers { day, journal_of }
+import ./driving { drop, open_journal, save_in_another_tab, stored_journal }
+import ./helpers { day, journal_of, see }
 
 with test_tabs
 
@@ -40,9 +39,9 @@ test "no file or Undo loses another tab's day, and Undo reaches back just to tha
       }
       step => {
         var journal = stored_journal(tab)
-        journal.merge(journal_of([("{date}", "Jay", 9)]))
+        see(edit journal, "Jay", [("{date}", "{date}")], count: 9)
         has_missed = step == :miss_their_save
-        tab.store(:unsent, "journal", json.encode(journal), is_heard: not has_missed)
+        save_in_another_tab(tab, journal, is_heard: not has_missed)
         theirs.push(date)
         undoable = 0
       }

@@ -3,7 +3,7 @@ import test_tabs { BrowserTab, TestColor, wait }
 import ./calendar { place_of }
 import ./driving { noon_on, open_arrivals }
 import ./flock { birds_of }
-import ./helpers { day, miss, rufous_yard, see, watched_daily }
+import ./helpers { day, miss, rufous_yard, see, watch, watched_daily }
 import ./journal { Journal }
 import ./outlook { outlooks_of }
 import ./stage { color, has_dash, paint, sharp }
@@ -98,7 +98,7 @@ test "an unsure end is an arrowhead, and an unsure first has no bar" {
 test "this year's last is unfinished, however long ago it was" with Clock = noon_on("2024-08-01") {
   set_time_limit(120s)
   var journal = late_yard()
-  journal.merge(watched_daily("2024-04-26", "2024-08-01"))
+  watch(edit journal, [("2024-04-26", "2024-08-01")])
   see(edit journal, "Rufous", [("2024-05-10", "2024-05-10")])
   expect end_mark(sharp(open_arrivals(journal)), 2024, 130, 1) == "arrow"
 }

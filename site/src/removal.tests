@@ -1,7 +1,8 @@
 import json
 import test_tabs { BrowserTab, css, role }
 import ./driving {
-  drop, is_all_readable, latest_message, noon_on, open_journal, open_page, seasons, stored_journal,
+  downloaded, drop, from_menu, is_all_readable, latest_message, noon_on, open_journal, open_page,
+  save_in_another_tab, seasons, stored_journal,
 }
 import ./helpers { big_day, day, journal_of, see }
 import ./journal { Journal }
@@ -29,11 +30,6 @@ fn open_file(tab: BrowserTab, text: Str) -> Text {
   latest_message(tab)
 }
 
-fn from_menu(tab: BrowserTab, item: Str) {
-  tab.click("More")
-  tab.click(item)
-}
-
 fn remove_species(tab: BrowserTab, name: Str) {
   from_menu(tab, "Remove a species")
   tab.click("Remove {name}")
@@ -53,11 +49,6 @@ fn listed(tab: BrowserTab) -> Text {
   (kept, removed) = (tab.texts(css(".kept span")), tab.texts(css(".removed span")))
   tab.click("Close")
   "{kept.join(", ")} | {removed.join(", ")}".trim()
-}
-
-fn downloaded(tab: BrowserTab) -> Text {
-  from_menu(tab, "Download as CSV")
-  tab.downloads().last()?.text() else panic("a file was downloaded")
 }
 
 fn without_sparrow() -> BrowserTab {
@@ -164,12 +155,12 @@ test "a removal is laid over what another tab saves, even if this one hasn't hea
   from_menu(tab, "Remove a species")
   var theirs = march()
   see(edit theirs, "House Sparrow", [("2024-04-01", "2024-04-01")])
-  tab.store(:unsent, "journal", json.encode(theirs), is_heard: false)
+  save_in_another_tab(tab, theirs, is_heard: false)
   tab.click("Remove House Sparrow")
   expect tab.is_visible("Its counts on 32 days will go.")
   see(edit theirs, "House Sparrow", [("2024-04-02", "2024-04-02")])
   see(edit theirs, "Jay", [("2024-04-02", "2024-04-02")])
-  tab.store(:unsent, "journal", json.encode(theirs), is_heard: each(true, false))
+  save_in_another_tab(tab, theirs, is_heard: each(true, false))
   tab.click(css("button.danger"))
   tab.click("Close")
   expect listed(tab) == "Jay, Rufous, Starling | House Sparrow"
@@ -235,7 +226,7 @@ test "a tab that hasn't heard of a removal still keeps the bird out" {
   tab = open_journal(march())
   var theirs = march()
   theirs.remove("House Sparrow")
-  tab.store(:unsent, "journal", json.encode(theirs), is_heard: false)
+  save_in_another_tab(tab, theirs, is_heard: false)
   expect open_file(tab, april) == "Read 2 days. Left out House Sparrow."
   expect stored_journal(tab).species() == ["Rufous", "Starling"]
 }
@@ -257,7 +248,7 @@ test "saving a form doesn't bring back a bird that was removed unheard" {
   tab.click("Edit this day")
   var theirs = march()
   theirs.remove("House Sparrow")
-  tab.store(:unsent, "journal", json.encode(theirs), is_heard: false)
+  save_in_another_tab(tab, theirs, is_heard: false)
   tab.click("Save")
   expect stored_journal(tab) == theirs
 }

@@ -1,7 +1,7 @@
 // These read back the figures and the canvas for a journal whose answers were worked out by hand.
 import test_tabs { BrowserTab, TestColor, css, wait }
 import ./driving { on_wheel, open_journal, seasons }
-import ./helpers { day, journal_of }
+import ./helpers { Stretch, day, journal_of, see, watch, watched_daily }
 
 with test_tabs
 
@@ -17,10 +17,7 @@ fn open_yard() -> BrowserTab {
     ("2024-12-31", "Junco", 1),
     ("2025-01-03", "Junco", 1),
   ])
-  for date in day("2023-01-01").through(day("2025-12-31")) {
-    if date != day("2024-03-02") { _ = journal.days.get_or_insert(date, Map()) }
-  }
-
+  watch(edit journal, [("2023-01-01", "2024-03-01"), ("2024-03-03", "2025-12-31")])
   sharp(open_journal(journal))
 }
 
@@ -185,13 +182,9 @@ test "the dashed line marks the usual opening, and stops short of each row of be
 }
 
 // Every day from `first` to `last` is watched, and a wren is seen on each day of its stays.
-fn open_rings(first: Str, last: Str, stays: [(Str, Str)]) -> BrowserTab {
-  var journal = journal_of([])
-  for date in day(first).through(day(last)) {
-    edit counts = journal.days.get_or_insert(date, Map())
-    if stays.any(((from, to)) => day(from) <= date <= day(to)) { counts["Wren"] = 1 }
-  }
-
+fn open_rings(first: Str, last: Str, stays: [Stretch]) -> BrowserTab {
+  var journal = watched_daily(first, last)
+  see(edit journal, "Wren", stays)
   tab = sharp(open_journal(journal))
   tab.type("Share of sightings", "100")
   press(tab, "Rings")

@@ -1,6 +1,7 @@
-import json
 import test_tabs { BrowserTab, css, open_blank_tab, role, wait }
-import ./driving { is_all_readable, lit_name, noon_on, open_arrivals, seasons, this_year }
+import ./driving {
+  is_all_readable, lit_name, noon_on, open_arrivals, save_in_another_tab, seasons, this_year,
+}
 import ./helpers { busy_yard, rufous_yard, see, watched_daily }
 
 with test_tabs, Clock = noon_on("2024-04-20")
@@ -68,7 +69,7 @@ test "a guest joins her picks or displaces the oldest, and she loses none of the
 test "a guest leaves the wheel if another tab takes it out of the journal" {
   tab = open_arrivals(busy_yard())
   choose(tab, "Bunting")
-  tab.store(:unsent, "journal", json.encode(rufous_yard("2024-04-20")))
+  save_in_another_tab(tab, rufous_yard("2024-04-20"))
   expect on_wheel(tab) == "Rufous" and lit_name(tab) == "Rufous"
 }
 
@@ -100,7 +101,7 @@ test "a page that's left open moves on at her own midnight" with Clock = noon_on
   tab.set_time_zone("Australia/Brisbane")
   tab.visit("/")
   tab.set_frame_rate(4)
-  tab.store(:unsent, "journal", json.encode(rufous_yard("2024-04-15")))
+  save_in_another_tab(tab, rufous_yard("2024-04-15"))
   tab.click("Arrivals")
   wait(2h - 2s)
   expect this_year(tab) == ["Rufous: Due Apr 15"]
