@@ -103,3 +103,40 @@ test "the longest words of the firsts and lasts fit a phone" {
   expect rows(tab)[0] == "2023–24 | Aug 28, 104 days early | May 20 or later"
   expect is_all_readable(tab, ".arrivals", width)
 }
+
+test "Opened sorts the years of Rings both ways, and one without the bird stays last" {
+  var journal = watched_daily("2021-01-01", "2024-12-31")
+  see(edit journal, "Wren", ["2021-04-20", "2022-04-10", "2024-04-15"].map(it => (it, it)))
+  tab = open_journal(journal)
+  tab.click("Rings")
+  expect rows(tab) == [
+    "2024 | Apr 15 | on time",
+    "2023 | – | not seen",
+    "2022 | Apr 10 | 5 days early",
+    "2021 | Apr 20 | 5 days late",
+  ]
+  for years in ["2022 2024 2021 2023", "2021 2024 2022 2023"] {
+    tab.click(css("th button", showing: "Opened"))
+    expect tab.texts(css(".arrivals tbody tr > :first-child")).join(" ") == years
+  }
+}
+
+// This is one of README.md's known limits.
+test "a year that she began watching in mid-season reads late in Rings, but unsure in Arrivals" {
+  var journal = watched_daily("2022-01-01", "2024-12-31")
+  for year in 2022..=2024 {
+    see(edit journal, "Wren", [("{year}-03-01", "{year}-04-10")], count: 10)
+    see(edit journal, "Wren", [("{year}-03-11", "{year}-03-31")], count: 1)
+  }
+
+  miss(edit journal, "2022-01-01", "2022-03-10")
+  tab = open_journal(journal)
+  tab.click("Rings")
+  expect rows(tab) == [
+    "2024 | Mar 1 – Apr 6 | on time",
+    "2023 | Mar 1 – Apr 6 | on time",
+    "2022 | Apr 1 – Apr 10 | 31 days late",
+  ]
+  tab.click("Arrivals")
+  expect rows(tab).last() == "2022 | by Mar 11 | Apr 10"
+}

@@ -1,7 +1,7 @@
 import random
 import test_tabs { BrowserTab, css, role }
 import ./driving {
-  from_menu, open_journal, open_page, save_in_another_tab, seasons, stored_journal,
+  drop, from_menu, open_journal, open_page, save_in_another_tab, seasons, stored_journal,
 }
 import ./helpers { day, journal_of }
 import ./journal { Count }
@@ -80,6 +80,20 @@ test "putting the date right neither wipes that day's counts nor brings today's 
   tab.type("Date", "2027-02-28")
   tab.click("Save")
   expect close_up(tab) == ["Feb 28, 2027", "7 Junco, 2 Crow"]
+}
+
+test "Escape closes the form, and drops what was typed" {
+  tab = open_page()
+  drop(tab, "Date,Wren\n2024-03-01,2")
+  tab.reload()
+  tab.click("Edit this day")
+  tab.type(role(:field, "Wren"), "9")
+  expect tab.is_visible("Save")
+  tab.press("escape")
+  expect not tab.is_visible("Save") and not tab.is_visible("Undo")
+  expect close_up(tab) == ["Mar 1, 2024", "2 Wren"]
+  tab.click("Edit this day")
+  expect tab.value(role(:field, "Wren")) == "2"
 }
 
 test "a mistake is explained, and saves nothing" {

@@ -2,7 +2,7 @@
 import clock { FakeClock }
 import json
 import math { tau }
-import test_tabs { BrowserTab, css, open_tab }
+import test_tabs { BrowserTab, css, open_tab, role }
 import ./helpers { day }
 import ./journal { Journal }
 import ./spiral { Point }
@@ -91,4 +91,13 @@ pub fn is_all_readable(tab: BrowserTab, part: Str, window_width: Int) -> Bool {
     and not tab.overflows_horizontally(
       css("html, {part} :is(div, ul, td, th:not(:has(button)), button, span)")
     )
+}
+
+pub fn pick(tab: BrowserTab, names: Str) {
+  for name in names.words() {
+    tab.type("Species on the wheel", name)
+    tab.click(role(:option, name))
+  }
+
+  tab.press("escape")
 }

@@ -1,6 +1,6 @@
 import random
 import test_tabs { BrowserTab, css, role }
-import ./driving { drop, noon_on, open_journal, point_toward, seasons, wheel }
+import ./driving { drop, noon_on, open_journal, open_page, pick, point_toward, seasons, wheel }
 import ./helpers { busy_yard, journal_of, see }
 
 with test_tabs
@@ -18,6 +18,16 @@ test "of many species, the most counted are shown until others are picked" {
   tab.click(role(:option, "Auk"))
   tab.reload()
   expect names(tab) == "Auk"
+}
+
+test "a ninth pick pushes out the oldest, and the rest outlast a reload" {
+  set_time_limit(120s)
+  tab = open_page()
+  drop(tab, "Date,Auk,Crow,Dove,Emu,Finch,Gull,Hawk,Ibis,Jay\n2024-03-01,1,1,1,1,1,1,1,1,1")
+  pick(tab, "Auk Crow Dove Emu Finch Gull Hawk Ibis Jay")
+  expect names(tab) == "Crow Dove Emu Finch Gull Hawk Ibis Jay"
+  tab.reload()
+  expect names(tab) == "Crow Dove Emu Finch Gull Hawk Ibis Jay"
 }
 
 test "expected birds take the wheel's places before the most counted"

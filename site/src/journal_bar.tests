@@ -1,7 +1,9 @@
 import json
 import random
 import test_tabs { BrowserTab, css }
-import ./driving { downloaded, drop, latest_message, open_page, save_in_another_tab, seasons }
+import ./driving {
+  downloaded, drop, from_menu, latest_message, open_page, save_in_another_tab, seasons,
+}
 import ./helpers { day, journal_of }
 import ./journal { Journal }
 
@@ -146,10 +148,12 @@ test "any file changes just the counts that it gives, and says how many she had"
   }
 }
 
+fn refusals(tab: BrowserTab) -> List<Text> { tab.texts(css(".alert p")) }
+
 test "a file with one bad line changes nothing, and says which" {
   tab = open_page()
   drop(tab, "Date,Wren\n2024-03-01,2\n3/2/24,1")
-  expect tab.texts(css(".alert p"))
+  expect refusals(tab)
     == ["Nothing was taken from birds.csv. On line 3, “3/2/24” isn't a date such as 2024-03-01."]
   expect seasons(tab).size == 6
   drop(tab, "Date,Wren\n2024-03-01,2")
@@ -203,4 +207,41 @@ test "a refused file's example is in sight, though it's at the end of the help" 
   tab.click("See an example")
   (dialog, shapes) = (tab.bounding_box(css(".help")), tab.bounding_box(css(".shapes")))
   expect shapes.y + shapes.height <= dialog.y + dialog.height
+}
+
+const a_csv = "Date,Wren\n2024-03-01,2"
+
+test "of three files opened at once, just the bad one is refused, and Undo takes back one file" {
+  tab = open_page()
+  tab.add_file("a.csv", "text/csv", a_csv)
+  tab.add_file("b.csv", "text/csv", "Date,Wren\n2024-03-02,lots")
+  tab.add_file("c.csv", "text/csv", "Date,Jay\n2024-03-03,1")
+  tab.drop_files(css("h1"), ["a.csv", "b.csv", "c.csv"])
+  expect tab.has_text(css(".whose"), "with 2 days watched")
+  expect totals(tab) == ["Jay: 1 of 1 sighting", "Wren: 2 of 2 sightings"]
+  expect refusals(tab)
+    == ["Nothing was taken from b.csv. On line 2, “lots” isn't a count from 0 to 1,000,000."]
+  tab.click(css(".refusals button", text: "Dismiss"))
+  expect refusals(tab) == []
+  tab.click("Undo")
+  expect tab.has_text(css(".whose"), "with 1 day watched")
+  expect totals(tab) == ["Wren: 2 of 2 sightings"]
+}
+
+test "a file in Latin-1 is refused, and the same in UTF-8 opens, even with tabs for commas" {
+  tab = open_page()
+  sample = seasons(tab)
+  drop(tab, concat(["Date,", [0xc9], "meu\n2024-03-01,2"]), name: "old.csv")
+  expect refusals(tab) == ["Nothing was taken from old.csv. Save it as CSV in UTF-8 first."]
+  expect seasons(tab) == sample and tab.has_text(css(".whose"), "This is a made-up yard")
+  drop(tab, "Date\tÉmeu\n2024-03-01\t2", name: "old.csv")
+  expect refusals(tab) == [] and seasons(tab) == ["Émeu | Mar 1 | 2 of 2 sightings | 1 day"]
+}
+
+test "a download's name says whether it's the sample or her own journal" {
+  tab = open_page()
+  from_menu(tab, "Download as CSV")
+  drop(tab, a_csv, name: "a.csv")
+  from_menu(tab, "Download as CSV")
+  expect tab.downloads().map(it => it.name) == ["sample-journal.csv", "bird-journal.csv"]
 }

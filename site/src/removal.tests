@@ -212,6 +212,20 @@ test "a file brings a bird in once it's allowed again, or the journal is erased"
   expect seasons(tab).has("HOUSE SPARROW | Apr 1 | 9 of 9 sightings | 1 day")
 }
 
+test "the list outlasts her last day, though the sample returns"
+    with Clock = noon_on("2027-01-08") {
+  set_time_limit(120s)
+  tab = open_page()
+  sample = seasons(tab)
+  drop(tab, "Date,Wren,Starling\n2024-03-01,3,1")
+  remove_species(tab, "Starling")
+  tab.click("Edit this day")
+  tab.click("I didn't watch")
+  expect seasons(tab) == sample and tab.has_text(css(".whose"), "This is a made-up yard")
+  expect open_file(tab, "Date,Wren,Starling\n2024-03-02,2,5") == "Read 1 day. Left out Starling."
+  expect seasons(tab) == ["Wren | Mar 2 | 2 of 2 sightings | 1 day"]
+}
+
 test "a second tab drops the bird too, and keeps it out" {
   set_time_limit(120s)
   (first, second) = (open_journal(march()), open_page())

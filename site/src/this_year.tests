@@ -1,6 +1,6 @@
 import test_tabs { BrowserTab, css, open_blank_tab, role, wait }
 import ./driving {
-  is_all_readable, lit_name, noon_on, open_arrivals, save_in_another_tab, seasons, this_year,
+  is_all_readable, lit_name, noon_on, open_arrivals, pick, save_in_another_tab, seasons, this_year,
 }
 import ./helpers { busy_yard, rufous_yard, see, watched_daily }
 
@@ -25,15 +25,6 @@ fn on_wheel(tab: BrowserTab) -> Text { tab.texts(css(".on-wheel .name")).join(" 
 fn choose(tab: BrowserTab, name: Str) {
   tab.click(css(".outlook", showing: name))
   expect lit_name(tab) == name
-}
-
-fn pick(tab: BrowserTab, names: Str) {
-  for name in names.words() {
-    tab.type("Species on the wheel", name)
-    tab.click(role(:option, name))
-  }
-
-  tab.press("escape")
 }
 
 test "choosing a bird that's off the wheel displaces just one other" {
