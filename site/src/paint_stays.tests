@@ -6,7 +6,7 @@ import ./flock { birds_of }
 import ./helpers { day, miss, rufous_yard, see, watch, watched_daily }
 import ./journal { Journal }
 import ./outlook { outlooks_of }
-import ./stage { color, has_dash, paint, sharp }
+import ./pixels { color_at, has_dash, is_pale, is_shaded, mark_at, sharp }
 
 with test_tabs, Clock = noon_on("2024-04-25")
 
@@ -20,11 +20,6 @@ fn late_yard() -> Journal {
 // The radius of the bar and the ends in one of the four lanes.
 fn middle(year: Int) -> F64 { 194.0 + 64.0 * F64(year - 2021) }
 
-fn is_pale(tab: BrowserTab, slot: Int, radius: F64) -> Bool {
-  found = color(tab, slot, radius)
-  min(min(found.r, found.g), min(found.b, found.a)) > 110 and found.g > 190
-}
-
 // The mark at an end, read on the days beyond it. `way` is -1 for a first, and 1 for a last.
 fn end_mark(tab: BrowserTab, year: Int, slot: Int, way: Int) -> Str {
   if is_pale(tab, slot + way, middle(year)) { return "dot" }
@@ -35,8 +30,6 @@ fn end_mark(tab: BrowserTab, year: Int, slot: Int, way: Int) -> Str {
   }
 }
 
-fn is_shaded(tab: BrowserTab, slot: Int, radius: F64) -> Bool { color(tab, slot, radius).a > 0 }
-
 test "each lane is shaded from its first to its last, and a bar joins the first to the usual one" {
   set_time_limit(120s)
   tab = sharp(open_arrivals(late_yard()))
@@ -45,8 +38,8 @@ test "each lane is shaded from its first to its last, and a bar joins the first 
   expect [114, 115, 116].map(slot => is_shaded(tab, slot, middle(2024) + 23.0))
     == [false, true, false]
   expect [104, 105, 106].map(slot => has_dash(tab, slot, 358.5)) == [false, true, false]
-  expect [104, 105].map(slot => paint(tab, slot, middle(2021)) == "early") == [true, false]
-  expect [104, 105, 112].map(slot => paint(tab, slot, middle(2024))) == ["none", "late", "late"]
+  expect [104, 105].map(slot => mark_at(tab, slot, middle(2021)) == "early") == [true, false]
+  expect [104, 105, 112].map(slot => mark_at(tab, slot, middle(2024))) == ["none", "late", "late"]
   expect [end_mark(tab, 2024, 115, -1), end_mark(tab, 2023, 268, 1)] == ["dot", "dot"]
 }
 
@@ -79,10 +72,12 @@ test "each of a red bird's feathers stands out from its shade" {
   tab = open_arrivals(journal)
   tab.click("Rufous")
   _ = sharp(tab)
-  shade = color(tab, 70, 390.0)
-  expect shade.a == 255 and shade.r < shade.b and color(tab, 20, 390.0).a == 0
+  shade = color_at(tab, 70, 390.0)
+  expect shade.a == 255 and shade.r < shade.b and color_at(tab, 20, 390.0).a == 0
   root = 162.0 + 256.0 * F64(others) / F64(others + 11)
-  for slot in 32..110 by 2 { expect contrast(color(tab, slot, root + 56.0), shade) >= 3.0 }
+  for slot in 32..110 by 2 {
+    expect contrast(color_at(tab, slot, root + 56.0), shade) >= 3.0
+  }
 }
 
 test "an unsure end is an arrowhead, and an unsure first has no bar" {
@@ -92,7 +87,7 @@ test "an unsure end is an arrowhead, and an unsure first has no bar" {
   miss(edit journal, "2024-04-04", "2024-04-11")
   tab = sharp(open_arrivals(journal))
   expect [end_mark(tab, 2024, 115, -1), end_mark(tab, 2023, 268, 1)] == ["arrow", "arrow"]
-  expect [105, 108, 111].map(slot => paint(tab, slot, middle(2024))) == ["none", "none", "none"]
+  expect [105, 108, 111].map(slot => mark_at(tab, slot, middle(2024))) == ["none", "none", "none"]
 }
 
 test "this year's last is unfinished, however long ago it was" with Clock = noon_on("2024-08-01") {
@@ -121,7 +116,7 @@ test "a first year has no dashed line, and a year-round bird has only its days"
   var journal = watched_daily("2021-01-01", "2021-12-31")
   see(edit journal, "Wren", [("2021-03-01", last)])
   tab = sharp(open_arrivals(journal))
-  expect [paint(tab, 50, 162.0), paint(tab, 100, 200.0)] == ["bead", "violet"]
+  expect [mark_at(tab, 50, 162.0), mark_at(tab, 100, 200.0)] == ["bead", "violet"]
   expect not has_dash(tab, 60, 166.5)
   expect is_shaded(tab, 100, 350.0) == is_migrant and is_pale(tab, 59, 290.0) == is_migrant
 }
@@ -134,8 +129,8 @@ test "a closed ring is a 90% season whatever the slider says, or all the year fo
   tab = open_arrivals(journal)
   tab.click("Rufous")
   _ = sharp(tab)
-  expect [10, 100, 190, 280, 340, 360].all(slot => color(tab, slot, 177.0).a == 255)
-  expect [334, 335, 343, 344].map(slot => color(tab, slot, 413.0).a == 255)
+  expect [10, 100, 190, 280, 340, 360].all(slot => color_at(tab, slot, 177.0).a == 255)
+  expect [334, 335, 343, 344].map(slot => color_at(tab, slot, 413.0).a == 255)
     == [false, true, true, false]
 }
 

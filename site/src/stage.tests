@@ -2,6 +2,7 @@
 import test_tabs { BrowserTab, TestColor, css, wait }
 import ./driving { on_wheel, open_journal, seasons }
 import ./helpers { Stretch, day, journal_of, see, watch, watched_daily }
+import ./pixels { color_at, has_dash, mark_at, sharp }
 
 with test_tabs
 
@@ -21,32 +22,9 @@ fn open_yard() -> BrowserTab {
   sharp(open_journal(journal))
 }
 
-// With three pixels to the point, even a bead has one that's all its own.
-pub fn sharp(tab: BrowserTab) -> BrowserTab {
-  tab.resize(1280, 800, pixel_ratio: 3.0)
-  wait(3s)
-  expect tab.attribute(css("#wheel"), "width") == "2388"
-  tab
-}
-
 fn press(tab: BrowserTab, label: Str) {
   tab.click(label)
   wait(3s)
-}
-
-pub fn color(tab: BrowserTab, slot: Int, radius: F64) -> TestColor {
-  at = on_wheel(tab, slot, radius)
-  tab.color_at(css("#wheel"), at.x, at.y)
-}
-
-pub fn paint(tab: BrowserTab, slot: Int, radius: F64) -> Text {
-  TestColor { r, g, b, a } = color(tab, slot, radius)
-  if a < 128 { return "none" }
-  if max(r, max(g, b)) < 190 { return "dim" }
-  if (r - 207).abs() < 20 and (g - 216).abs() < 20 and (b - 230).abs() < 20 { return "bead" }
-  if (r, g, b) == (143, 227, 255) { return "early" }
-  if (r, g, b) == (255, 212, 121) { return "late" }
-  if g > b { "green" } else { "violet" }
 }
 
 // Three years leave 64 units between turns.
@@ -67,40 +45,40 @@ test "the list gives each season for the share that's chosen" {
 
 test "a zero is a bead and an unwatched day is a gap, in the spiral and in the rings" {
   tab = open_yard()
-  expect [60, 61, 62].map(slot => paint(tab, slot, turn(2024, slot))) == ["bead", "none", "bead"]
+  expect [60, 61, 62].map(slot => mark_at(tab, slot, turn(2024, slot))) == ["bead", "none", "bead"]
   press(tab, "Wren")
   press(tab, "Rings")
-  expect [59, 61, 62].map(slot => paint(tab, slot, 261.5)) == ["bead", "none", "bead"]
+  expect [59, 61, 62].map(slot => mark_at(tab, slot, 261.5)) == ["bead", "none", "bead"]
 }
 
 test "the zeros show even before any bird has been seen" {
   tab = sharp(open_journal(journal_of([("2023-03-01", "Wren", 0), ("2025-03-01", "Wren", 0)])))
-  expect [60, 61].map(slot => paint(tab, slot, turn(2025, slot))) == ["bead", "none"]
+  expect [60, 61].map(slot => mark_at(tab, slot, turn(2025, slot))) == ["bead", "none"]
   expect tab.has_text(css(".notes"), "No birds yet.")
 }
 
 test "March 1 is on one spoke every year, and only a leap year fills the slot before it" {
   tab = open_yard()
   years = [2023, 2024, 2025]
-  expect years.map(year => paint(tab, 59, turn(year, 59))) == ["none", "bead", "none"]
+  expect years.map(year => mark_at(tab, 59, turn(year, 59))) == ["none", "bead", "none"]
 
   // These are the widest parts of the feathers for 1, 4 and 9 birds.
   for (year, out) in [(2023, 20.0), (2024, 31.0), (2025, 43.0)] {
-    expect color(tab, 60, turn(year, 60) + out).a == 255
-    expect paint(tab, 60, turn(year, 60) + out * 1.4) == "none"
-    expect [58, 62].map(slot => paint(tab, slot, turn(year, slot) + out)) == ["none", "none"]
+    expect color_at(tab, 60, turn(year, 60) + out).a == 255
+    expect mark_at(tab, 60, turn(year, 60) + out * 1.4) == "none"
+    expect [58, 62].map(slot => mark_at(tab, slot, turn(year, slot) + out)) == ["none", "none"]
   }
 }
 
 test "only the lit species flashes, and its season is marked to the day" {
   tab = open_yard()
   (junco, wren) = (turn(2024, 1) + 54.0, turn(2025, 60) + 54.0)
-  expect [paint(tab, 1, junco), paint(tab, 60, wren)] == ["violet", "dim"]
-  expect [361, 362, 1, 2].map(slot => paint(tab, slot, 421.0))
+  expect [mark_at(tab, 1, junco), mark_at(tab, 60, wren)] == ["violet", "dim"]
+  expect [361, 362, 1, 2].map(slot => mark_at(tab, slot, 421.0))
     == ["none", "violet", "violet", "none"]
   press(tab, "Wren")
-  expect [paint(tab, 1, junco), paint(tab, 60, wren)] == ["dim", "green"]
-  expect [1, 59, 60, 61].map(slot => paint(tab, slot, 421.0)) == ["none", "none", "green", "none"]
+  expect [mark_at(tab, 1, junco), mark_at(tab, 60, wren)] == ["dim", "green"]
+  expect [1, 59, 60, 61].map(slot => mark_at(tab, slot, 421.0)) == ["none", "none", "green", "none"]
 }
 
 // The name is at the top of the rim. Its eights come first, and take more ink than its dots.
@@ -115,7 +93,7 @@ test "a name on the rim runs the way that its script does" {
   ink = [359, 1].map(from => {
     var sum = 0
     for slot in from..from + 6 {
-      for radius in 478..486 { sum += color(tab, slot, F64(radius)).a }
+      for radius in 478..486 { sum += color_at(tab, slot, F64(radius)).a }
     }
 
     sum
@@ -128,7 +106,7 @@ test "a closed ring is exactly its species' season" {
   tab = open_yard()
   press(tab, "Wren")
   press(tab, "Rings")
-  expect [361, 362, 1, 2].map(slot => paint(tab, slot, 174.0))
+  expect [361, 362, 1, 2].map(slot => mark_at(tab, slot, 174.0))
     == ["none", "violet", "violet", "none"]
 }
 
@@ -146,15 +124,15 @@ test "the rings and their table agree on which winters were early and late" {
 
   // These are December 17, 23, 24 and 30. The bar of 2023–24 is at 250, and the next at 308.7.
   slots = [351, 357, 358, 364]
-  expect slots.map(slot => paint(tab, slot, 308.7)) == ["none", "early", "dim", "dim"]
-  expect slots.map(slot => paint(tab, slot, 250.0)) == ["none", "none", "late", "dim"]
+  expect slots.map(slot => mark_at(tab, slot, 308.7)) == ["none", "early", "dim", "dim"]
+  expect slots.map(slot => mark_at(tab, slot, 250.0)) == ["none", "none", "late", "dim"]
 
   // The winters now open on January 2 and December 31.
   tab.type("Share of sightings", "55")
   wait(1s)
   expect tab.texts(css(".arrivals tbody tr"))[2] == "2023–24 Jan 2 1 day late"
   expect tab.is_visible("Usually opens Jan 1")
-  expect paint(tab, 0, 250.0) == "late" and paint(tab, 358, 250.0) == "none"
+  expect mark_at(tab, 0, 250.0) == "late" and mark_at(tab, 358, 250.0) == "none"
 }
 
 test "each lane is shaded for its own year's season, with a dot where that opens" {
@@ -162,15 +140,8 @@ test "each lane is shaded for its own year's season, with a dot where that opens
   press(tab, "Rings")
 
   // December 24 is in the season of 2024–25, which opens on the 20th, but not in the one before.
-  expect [paint(tab, 358, 325.0), paint(tab, 358, 266.0)] == ["dim", "none"]
-  expect paint(tab, 354, 312.5) == "early"
-}
-
-// Whether the dashed line runs between this slot and the one before it.
-pub fn has_dash(tab: BrowserTab, slot: Int, radius: F64) -> Bool {
-  (before, after) = (on_wheel(tab, slot - 1, radius), on_wheel(tab, slot, radius))
-  found = tab.color_at(css("#wheel"), (before.x + after.x) / 2.0, (before.y + after.y) / 2.0)
-  min(found.g, found.a) > 200
+  expect [mark_at(tab, 358, 325.0), mark_at(tab, 358, 266.0)] == ["dim", "none"]
+  expect mark_at(tab, 354, 312.5) == "early"
 }
 
 test "the dashed line marks the usual opening, and stops short of each row of beads" {
