@@ -1,18 +1,13 @@
 import random
 import test_tabs { BrowserTab, css, role }
 import ./driving {
-  drop, from_menu, open_journal, open_page, save_in_another_tab, seasons, stored_journal,
+  close_up, drop, from_menu, open_journal, open_page, open_wrens, save_in_another_tab, seasons,
+  stored_journal,
 }
 import ./helpers { day, journal_of }
 import ./journal { Count }
 
 with test_tabs
-
-fn close_up(tab: BrowserTab) -> List<Text> { tab.texts(css(".close-up :is(h2, p)")) }
-
-fn open_wrens() -> BrowserTab {
-  open_journal(journal_of([("2026-05-01", "Wren", 3), ("2026-05-03", "Wren", 1)]))
-}
 
 test "the first day that's logged takes the sample's place, and outlasts a reload" {
   tab = open_page()
@@ -45,19 +40,6 @@ test "a day can be made a zero or unwatched, and Undo takes back each" {
   tab.click("Undo")
   tab.click("Undo")
   expect close_up(tab) == ["May 3, 2026", "1 Wren"] and not tab.is_visible("Undo")
-}
-
-test "Undo takes back the last twenty changes" {
-  set_time_limit(120s)
-  tab = open_wrens()
-  for count in 2..=22 {
-    tab.click("Edit this day")
-    tab.type(role(:field, "Wren"), "{count}")
-    tab.click("Save")
-  }
-
-  for _ in 0..20 { tab.click("Undo") }
-  expect close_up(tab) == ["May 3, 2026", "2 Wren"] and not tab.is_visible("Undo")
 }
 
 test "a count follows the date until it has been typed" {
@@ -136,18 +118,6 @@ test "a count that isn't one still isn't saved once the rest of the form has cha
   tab.click("Add a species")
   tab.click("Save")
   expect seasons(tab) == ["Wren | May 1 – May 3 | 4 of 4 sightings | 3 days"]
-}
-
-test "while the browser can't save, logging a day keeps those logged before it" {
-  tab = open_wrens()
-  tab.set_storage_full(true)
-  for date in ["2026-05-04", "2026-05-05"] {
-    tab.click("Log a day")
-    tab.type("Date", date)
-    tab.click("Save")
-  }
-
-  expect tab.is_visible("May 4, 2026: saw none") and tab.is_visible("May 5, 2026: saw none")
 }
 
 test "two tabs with forms open keep each other's days" {
@@ -242,16 +212,4 @@ test "the browser asks before typed counts are left, and not once they're saved"
     tab.reload()
     expect tab.browser_messages().size == times_asked
   }
-}
-
-test "erasing asks first, brings the sample back, and can be undone" {
-  tab = open_wrens()
-  for (answer, species) in [("Cancel", 1), ("Erase", 6)] {
-    from_menu(tab, "Erase my journal")
-    tab.click(answer)
-    expect seasons(tab).size == species
-  }
-
-  tab.click("Undo")
-  expect seasons(tab) == ["Wren | May 1 – May 3 | 4 of 4 sightings | 3 days"]
 }

@@ -3,7 +3,7 @@ import clock { FakeClock }
 import json
 import math { tau }
 import test_tabs { BrowserTab, css, open_tab, role }
-import ./helpers { day }
+import ./helpers { day, journal_of }
 import ./journal { Journal }
 import ./spiral { Point }
 
@@ -100,4 +100,15 @@ pub fn pick(tab: BrowserTab, names: Str) {
   }
 
   tab.press("escape")
+}
+
+pub fn close_up(tab: BrowserTab) -> List<Text> { tab.texts(css(".close-up :is(h2, p)")) }
+
+pub fn open_wrens() -> BrowserTab {
+  open_journal(journal_of([("2026-05-01", "Wren", 3), ("2026-05-03", "Wren", 1)]))
+}
+
+// Such as "Wren: 2 of 2 sightings".
+pub fn totals(tab: BrowserTab) -> List<Text> {
+  tab.texts(css(".season :is(.name, .held)")).chunks(2).map(row => row.join(": ")).sorted()
 }

@@ -1,6 +1,8 @@
 import random
 import test_tabs { BrowserTab, css, role }
-import ./driving { drop, noon_on, open_journal, open_page, pick, point_toward, seasons, wheel }
+import ./driving {
+  close_up, drop, noon_on, open_journal, open_page, pick, point_toward, seasons, wheel,
+}
 import ./helpers { busy_yard, journal_of, see }
 
 with test_tabs
@@ -45,7 +47,7 @@ test "a long journal shows twelve years at a time, and its seasons count them al
   expect seasons(tab) == ["Wren | Mar 1 – Mar 5 | 2 of 2 sightings | 5 days"]
   tab.type("Last year on the wheel", "2001")
   point_toward(tab, 60, 166.0)
-  expect tab.texts(css(".close-up :is(h2, p)")) == ["Mar 1, 1990", "1 Wren"]
+  expect close_up(tab) == ["Mar 1, 1990", "1 Wren"]
   tab.click("Log a day")
   tab.click("Save")
   expect tab.has_text(css(".notes"), "The wheel shows 2016 to 2027")

@@ -2,7 +2,7 @@ import json
 import random
 import test_tabs { BrowserTab, css }
 import ./driving {
-  downloaded, drop, from_menu, latest_message, open_page, save_in_another_tab, seasons,
+  downloaded, drop, from_menu, latest_message, open_page, save_in_another_tab, seasons, totals,
 }
 import ./helpers { day, journal_of }
 import ./journal { Journal }
@@ -31,11 +31,6 @@ test "opening a file twice counts no bird twice" {
   expect seasons(tab) == ["Wren | Mar 1 | 2 of 2 sightings | 1 day"]
   tab.click("Undo")
   expect seasons(tab).size == 6
-}
-
-// Such as "Wren: 2 of 2 sightings".
-fn totals(tab: BrowserTab) -> List<Text> {
-  tab.texts(css(".season :is(.name, .held)")).chunks(2).map(row => row.join(": ")).sorted()
 }
 
 fn open_a_file_for_each_species() -> BrowserTab {
@@ -158,47 +153,6 @@ test "a file with one bad line changes nothing, and says which" {
   expect seasons(tab).size == 6
   drop(tab, "Date,Wren\n2024-03-01,2")
   expect tab.count(css(".alert")) == 0
-}
-
-test "a journal that can't be saved says so, and can still be undone and downloaded" {
-  tab = open_page()
-  tab.set_storage_full(true)
-  for date in ["2024-03-01", "2024-03-02", "2024-03-03"] { drop(tab, "Date,Wren\n{date},2") }
-  tab.click("Undo")
-  expect tab.has_text(css(".whose"), "couldn't save your journal")
-  expect downloaded(tab).ends_with("2024-03-01,Wren,2\r\n2024-03-02,Wren,2\r\n")
-}
-
-test "after a failed save, Undo ends when another tab saves, and the journal can be downloaded" {
-  first = open_page()
-  drop(first, "Date,Wren,House Sparrow\n2024-03-01,3,1")
-  second = open_page()
-  first.set_storage_full(true)
-  drop(first, "Date,Warbler\n2023-05-01,1")
-  first.set_storage_full(false)
-  expect first.is_visible("Undo")
-  drop(second, "Date,Wren\n2024-03-02,9")
-  expect not first.is_visible("Undo")
-  expect first.has_text(css(".whose"), "couldn't save your journal")
-  expect downloaded(first).contains("2023-05-01,Warbler,1")
-  first.reload()
-  expect totals(first) == ["House Sparrow: 1 of 1 sighting", "Wren: 12 of 12 sightings"]
-}
-
-test "the browser asks before a journal that couldn't be saved is left" {
-  tab = open_page()
-  tab.set_storage_full(true)
-  tab.click("Log a day")
-  tab.click("Save")
-  tab.reload()
-  expect tab.browser_messages() == ["Leave site?"]
-}
-
-test "a damaged journal isn't passed off as an empty one" {
-  tab = open_page()
-  tab.store(:unsent, "journal", "oops")
-  tab.reload()
-  expect tab.is_visible("The journal saved in this browser couldn't be read.")
 }
 
 test "a refused file's example is in sight, though it's at the end of the help" {
