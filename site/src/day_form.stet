@@ -4,8 +4,9 @@ import router
 import time { Date }
 import widgets/dialog
 import ./calendar { date_name }
+import ./date_limits { date_problem }
 import ./entry { Line, counts_of, refreshed }
-import ./journal { Counts, Journal, date_problem }
+import ./journal { Counts, Journal }
 import ./notebook
 import ./viewing
 

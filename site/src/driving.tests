@@ -112,3 +112,24 @@ pub fn open_wrens() -> BrowserTab {
 pub fn totals(tab: BrowserTab) -> List<Text> {
   tab.texts(css(".season :is(.name, .held)")).chunks(2).map(row => row.join(": ")).sorted()
 }
+
+// Returns the page's message.
+pub fn open_file(tab: BrowserTab, text: Str) -> Text {
+  drop(tab, text)
+  latest_message(tab)
+}
+
+pub fn remove_species(tab: BrowserTab, name: Str) {
+  from_menu(tab, "Remove a species")
+  tab.click("Remove {name}")
+  tab.click(css("button.danger"))
+  tab.click("Close")
+}
+
+// The dialog's two lists, with a bar between them.
+pub fn listed(tab: BrowserTab) -> Text {
+  from_menu(tab, "Remove a species")
+  (kept, removed) = (tab.texts(css(".kept span")), tab.texts(css(".removed span")))
+  tab.click("Close")
+  "{kept.join(", ")} | {removed.join(", ")}".trim()
+}

@@ -1,5 +1,6 @@
 // Turns what was typed in the form for one day into that day's counts.
-import ./journal { Count, Counts, Spellings }
+import ./journal { Count, Counts }
+import ./species_names { Spellings }
 
 // A line is the journal's until she types over its count. She names a new species' line herself.
 pub type Source = journal | typed_over | new_species

@@ -2,9 +2,9 @@
 import json { Json }
 import storage
 import ./calendar { place_of }
-import ./journal { Spellings }
 import ./notebook
 import ./outlook { outlooks_of, wheel_order }
+import ./species_names { Spellings }
 import ./spiral { Spiral }
 
 pub const most_species = 8

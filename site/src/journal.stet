@@ -1,10 +1,9 @@
 // A birder's journal, which keeps a day that she didn't watch apart from one when she saw nothing.
 import json { Json }
-import text_search
 import time { Date }
-import unicode
 import ./calendar { Place, date_at, place_of }
 import ./season { Sighting, total }
+import ./species_names { alphabetical, is_among, key_of }
 
 pub type Count = Int where 0 <= it <= 1_000_000, "Enter a whole number from 0 to 1,000,000."
 
@@ -428,48 +427,4 @@ pub fn Journal.sightings(self) -> Map<Text, List<Sighting>> {
   }
 
   by_species
-}
-
-// A date before this is taken for a slip of the fingers.
-pub const earliest_year = 1900
-
-// Why a date can't go in the journal, as the end of a sentence about it.
-pub fn date_problem(date: Date, today: Date) -> Text? {
-  if date > today { return "hasn't come yet" }
-  if date.year < earliest_year { return "is before {earliest_year}" }
-  none
-}
-
-// Gives each species one spelling, which is the first that it meets.
-pub type Spellings { by_key: Map<Text, Text> }
-
-pub fn Spellings.new(known: [Text]) -> Spellings {
-  Spellings { by_key: Map.of(known, name => (key_of(name), name)) }
-}
-
-pub fn Spellings.spell(edit self, typed: Str) -> Text {
-  @by_key.get_or_insert(key_of(typed), unicode.trim(typed))
-}
-
-// Each species once, in an order that ignores case and accents.
-pub fn alphabetical(names: [Text]) -> List<Text> {
-  Spellings(names).by_key.values().sorted_by(name => text_search.fold(name))
-}
-
-fn is_among(species: Str, names: [Text]) -> Bool {
-  claim result == any name in names { key_of(name) == key_of(species) }
-
-  key = key_of(species)
-  names.any(name => key_of(name) == key)
-}
-
-// A phone types a curly apostrophe where a spreadsheet has a straight one, and a Hawaiian name's
-// ʻokina is typed in any of these ways.
-const other_apostrophes = ["\u{2019}", "\u{2018}", "\u{2bc}", "\u{2bb}", "\u{b4}", "`"]
-
-// Two names are one species if they have the same key. The page shows any run of spaces as one.
-fn key_of(name: Str) -> Text {
-  var key = unicode.name_key(unicode.words(name).join(" "))
-  for mark in other_apostrophes { key = key.replace(mark, "'") }
-  key
 }

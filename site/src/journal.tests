@@ -68,31 +68,6 @@ test "only birds that were seen are species and sightings" {
   expect journal.sightings_of("Rufous") == [Sighting { place: 2023 * 366 + 121, count: 3 }]
 }
 
-test "a species keeps its first spelling" {
-  var spellings = Spellings(["Anna's"])
-  expect spellings.spell(" ANNA’S ") == "Anna's"
-  expect spellings.spell(" Rufous") == "Rufous"
-  expect spellings.spell("rufous") == "Rufous"
-}
-
-const spaces = [" ", "  ", "\t", "\n", "\u{a0}", " \u{3000}"]
-
-test "two names are one species exactly when they have the same words" (a: u8, b: u8) {
-  names = ["House Wren", "Winter Wren", "House Wren chick", "Housewren"]
-  (first, second) = (names[each(0..4)], names[each(0..4)])
-  known = first.replace(" ", spaces[a % 6])
-  var spellings = Spellings([known])
-  typed = " {second} ".upper_ascii().replace(" ", spaces[b % 6])
-  expect (spellings.spell(typed) == known) == (first == second)
-}
-
-test "a journal takes dates from 1900 until today" {
-  today = day("2027-01-08")
-  expect date_problem(day(each("1900-01-01", "2027-01-08")), today) is none
-  expect date_problem(day("2027-01-09"), today) == "hasn't come yet"
-  expect date_problem(day("1899-12-31"), today) == "is before 1900"
-}
-
 test "joined counts come to 1,000,000 at most" {
   var journal = journal_of([("2024-03-01", "Anna's", 600_000), ("2024-03-01", "Annaʼs", 400_001)])
   journal.join_spellings()

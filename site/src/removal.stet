@@ -1,7 +1,7 @@
 // The dialog in which a species is removed from the journal, or allowed again.
 import widgets/dialog
-import ./journal { alphabetical }
 import ./notebook
+import ./species_names { alphabetical }
 
 action remove(species: Text) {
   skip if running

@@ -1,8 +1,8 @@
 import json
 import test_tabs { BrowserTab, css, role }
 import ./driving {
-  downloaded, drop, from_menu, is_all_readable, latest_message, noon_on, open_journal, open_page,
-  save_in_another_tab, seasons, stored_journal,
+  downloaded, drop, from_menu, is_all_readable, latest_message, listed, noon_on, open_file,
+  open_journal, open_page, remove_species, save_in_another_tab, seasons, stored_journal,
 }
 import ./helpers { big_day, day, journal_of, see }
 import ./journal { Journal }
@@ -24,31 +24,10 @@ const starling = "Starling | Mar 1 – Mar 8 | 8 of 10 sightings | 8 days"
 const april =
   "Date,Species,Count\n2024-04-01,Rufous,3\n2024-04-01,HOUSE SPARROW,9\n2024-04-02,Rufous,1"
 
-// Returns the page's message.
-fn open_file(tab: BrowserTab, text: Str) -> Text {
-  drop(tab, text)
-  latest_message(tab)
-}
-
-fn remove_species(tab: BrowserTab, name: Str) {
-  from_menu(tab, "Remove a species")
-  tab.click("Remove {name}")
-  tab.click(css("button.danger"))
-  tab.click("Close")
-}
-
 fn allow_again(tab: BrowserTab, name: Str) {
   from_menu(tab, "Remove a species")
   tab.click("Allow again: {name}")
   tab.click("Close")
-}
-
-// The dialog's two lists, with a bar between them.
-fn listed(tab: BrowserTab) -> Text {
-  from_menu(tab, "Remove a species")
-  (kept, removed) = (tab.texts(css(".kept span")), tab.texts(css(".removed span")))
-  tab.click("Close")
-  "{kept.join(", ")} | {removed.join(", ")}".trim()
 }
 
 fn without_sparrow() -> BrowserTab {
@@ -314,43 +293,4 @@ test "a long dialog needs no sideways scrolling, and keeps its place after a rem
   expect top < 0.0 and tab.bounding_box(css(".lists")).y.is_near(top, 1.0)
   expect tab.count(css(".removed li")) == 1 and is_all_readable(tab, ".removal", width)
   expect not tab.overflows_horizontally(css("dialog"))
-}
-
-const iiwi = "Date,Species,Count\n2024-03-01,'I'iwi,2\n2024-03-02,‘I‘iwi,3"
-
-test "a name with another apostrophe is the same bird, and is left out once that's removed" {
-  tab = open_page()
-  drop(tab, iiwi)
-  expect seasons(tab) == ["'I'iwi | Mar 1 – Mar 2 | 5 of 5 sightings | 2 days"]
-  tab.click("Undo")
-  drop(tab, "Date,Species,Count\n2024-03-01,'I'iwi,2")
-  remove_species(tab, "'I'iwi")
-  expect open_file(tab, "Date,Species,Count\n2024-03-02,‘I‘iwi,3") == "Read 1 day. Left out 'I'iwi."
-  expect seasons(tab) == []
-}
-
-test "all seven apostrophes are one, but a name without its apostrophe is another bird" {
-  tab = open_page()
-  names = ["Anna's", "Anna’s", "Anna‘s", "Annaʼs", "Annaʻs", "Anna´s", "Anna`s", "Annas"]
-  drop(tab, "Date,Species,Count{names.map(name => "\n2024-03-01,{name},1").join("")}")
-  expect seasons(tab)
-    == ["Anna's | Mar 1 | 7 of 7 sightings | 1 day", "Annas | Mar 1 | 1 of 1 sighting | 1 day"]
-}
-
-test "an older journal's spellings join, and one that has counts leaves the removed list" {
-  tab = open_page()
-  days = `{"2024-03-01":{"'I'iwi":2,"‘I‘iwi":1},"2024-03-02":{"‘I‘iwi":3}}`
-  tab.store(:unsent, "journal", "\{\"days\":{days},\"removed\":[]}")
-  tab.reload()
-  expect seasons(tab) == ["'I'iwi | Mar 1 – Mar 2 | 6 of 6 sightings | 2 days"]
-
-  days_left = `{"2024-03-01":{"‘I‘iwi":1},"2024-03-02":{"‘I‘iwi":3}}`
-  tab.store(:unsent, "journal", "\{\"days\":{days_left},\"removed\":[\"'I'iwi\"]}")
-  tab.reload()
-  expect seasons(tab) == ["‘I‘iwi | Mar 1 – Mar 2 | 4 of 4 sightings | 2 days"]
-  expect listed(tab) == "‘I‘iwi |"
-  expect open_file(tab, "Date,'I'iwi\n2024-03-02,4") == "Read 1 day, changing 1 count that you had."
-  expect stored_journal(tab)
-    == journal_of([("2024-03-01", "‘I‘iwi", 1), ("2024-03-02", "‘I‘iwi", 4)])
-  expect tab.stored_keys(:unsent) == ["journal"]
 }

@@ -1,7 +1,9 @@
 // Reads and writes a journal as CSV. A file is taken whole or not at all.
 import csv
 import time { Date }
-import ./journal { Count, Counts, Journal, Spellings, date_problem }
+import ./date_limits { date_problem }
+import ./journal { Count, Counts, Journal }
+import ./species_names { Spellings }
 
 pub data BadFile { message: Text }
 

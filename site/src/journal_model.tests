@@ -1,4 +1,4 @@
-// Compares removals, files and logged days with a plain model, which numbers its birds.
+// Compares removals, files, logged days and joins with a plain model, which numbers its birds.
 import time { Date }
 import ./entry { Line, counts_of }
 import ./helpers { day }
@@ -88,30 +88,6 @@ test "a removed bird stays out until it's allowed or logged, and no other is tou
 
     expect model_of(journal) == model and journal.removed.size == model.is_removed.count(it => it)
   }
-}
-
-const apostrophes = ["\u{27}", "\u{2019}", "\u{2018}", "\u{2bc}", "\u{2bb}", "\u{b4}", "\u{60}"]
-const other_marks = ["", "-", "\u{2032}", "\u{201d}"]
-
-test "in a file, the form and the removed list, just the apostrophes count as each other" {
-  marks = apostrophes[..] + other_marks
-  (one, other) = (marks[each(0..marks.size)], marks[each(0..marks.size)])
-  is_same = one == other or (apostrophes.has(one) and apostrophes.has(other))
-  (known, typed) = ("{one}Akiapōlā{one}au", "{other}AKIAPŌLĀ{other}AU")
-
-  text = "Date,Species,Count\n2024-03-01,{known},1\n2024-03-01,{typed},2"
-  expect (read_journal(text, [], date_of(0)).species() == [known]) == is_same
-
-  lines = [
-    Line { species: known, source: :journal },
-    Line { species: typed, count: 1, source: :new_species },
-  ]
-  expect counts_of(lines).has(known) == is_same
-
-  var journal = Journal {}
-  journal.remove(known)
-  journal.update(read_journal("Date,{typed}\n2024-03-01,2", [], date_of(0)))
-  expect journal.species().is_empty() == is_same
 }
 
 type Had = Int where it == 1 or it == 2 or it == 999_999
