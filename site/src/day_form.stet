@@ -53,7 +53,7 @@ pub view DayForm(first_date: Date, on.close) {
         return
       }
 
-      notebook.write(turn, Journal { days: Map.of([day], it => (it, counts)) })
+      notebook.log_day(turn, day, counts)
       viewing.choose_day(day)
       _ = on.close()
     })

@@ -61,25 +61,23 @@ pub fn Journal.forget(edit self, date: Date) {
   _ = @days.swap_remove(date)
 }
 
-// Each of the other journal's days replaces that date here, so merging twice counts no bird twice.
-// A removed species that's counted there is allowed again.
-pub fn Journal.merge(edit self, other: Journal) {
-  claim every date, counts in other.days { @days.get(date) == counts }
-  claim every date: Date {
-    other.days.has(date) or @days.get(date) == (old @days).get(date)
-  }
-
+// Takes in the form's day, which replaces all that the journal had for its date. A removed species
+// that's counted there is allowed again.
+pub fn Journal.log_day(edit self, date: Date, counts: Counts) {
+  claim @days.get(date) == counts
+  claim every other: Date { other == date or @days.get(other) == (old @days).get(other) }
   claim every name: Text {
-    @is_removed(name) == (old @is_removed(name) and not is_among(name, other.species()))
+    is_counted = any species, count in counts { count > 0 and key_of(species) == key_of(name) }
+    @is_removed(name) == (old @is_removed(name) and not is_counted)
   }
 
   // A species that stays on the list gains no count.
-  claim every date: Date, name: Text {
-    not @is_removed(name) or @count(date, name) <= old @count(date, name)
+  claim every day: Date, name: Text {
+    not @is_removed(name) or @count(day, name) <= old @count(day, name)
   }
 
-  for date, counts in other.days { @days[date] = counts }
-  counted = other.species()
+  @days[date] = counts
+  counted = counts.filter((_, count) => count > 0).keys()
   @removed.retain(name => not is_among(name, counted))
 }
 
@@ -237,7 +235,7 @@ fn Journal.spellings_of(self, species: Str) -> List<Text> {
 
 // Each given count is there, a zero too, unless its species was removed. A species that isn't given
 // under any spelling keeps the count that it had.
-spec fn is_update(counts: Counts, had: Counts?, given: Counts, removed: [Text]) -> Bool {
+spec fn is_day_after_file(counts: Counts, had: Counts?, given: Counts, removed: [Text]) -> Bool {
   every species, count in given {
     (counts.get(species) else 0) == if is_among(species, removed) { 0 } else { count }
   }
@@ -249,9 +247,10 @@ spec fn is_update(counts: Counts, had: Counts?, given: Counts, removed: [Text]) 
 
 // Takes in a file's counts, but for those of removed species. Its days become watched, and no count
 // that it doesn't give changes.
-pub fn Journal.update(edit self, file: Journal) {
+pub fn Journal.apply_file(edit self, file: Journal) {
   claim every date, given in file.days {
-    @days.get(date) is some(counts) and is_update(counts, (old @days).get(date), given, @removed)
+    @days.get(date) is some(counts)
+      and is_day_after_file(counts, (old @days).get(date), given, @removed)
   }
 
   claim every date: Date {
@@ -270,7 +269,7 @@ pub fn Journal.update(edit self, file: Journal) {
     invariant every other: Date {
       if file.days.get(other) is some(done) and not _rest.has(other) {
         @days.get(other) is some(counts)
-          and is_update(counts, (old @days).get(other), done, @removed)
+          and is_day_after_file(counts, (old @days).get(other), done, @removed)
       } else {
         identical(@days.get(other), (old @days).get(other))
       }
@@ -280,7 +279,7 @@ pub fn Journal.update(edit self, file: Journal) {
       not @is_removed(name) or @count(other, name) <= old @count(other, name)
     }
 
-    @days[date] = updated(@days.get(date), given, unwanted)
+    @days[date] = day_after_file(@days.get(date), given, unwanted)
   }
 }
 
@@ -290,7 +289,7 @@ pub fn Journal.left_out_of(self, file: Journal) -> List<Text> {
   alphabetical(@removed.filter(name => is_among(name, seen)))
 }
 
-fn updated(had: Counts?, given: Counts, unwanted: Set<Text>) -> Counts {
+fn day_after_file(had: Counts?, given: Counts, unwanted: Set<Text>) -> Counts {
   claim every species, count in given {
     (result.get(species) else 0) == if unwanted.has(species) { 0 } else { count }
   }

@@ -19,10 +19,13 @@ test "a forgotten day goes back to being unwatched" {
   expect readings(journal, "2023-05-01", 2) == [:unwatched, :seen(1)]
 }
 
-test "a merge replaces whole days, and leaves the others" {
+fn counts_from(pairs: List<(Text, Count)>) -> Counts { Map.of_pairs(pairs) }
+
+test "logging a day replaces all of it, and leaves the others" {
   var journal = journal_of([("2023-05-01", "Rufous", 3), ("2023-05-02", "Rufous", 1)])
   for _ in 0..2 {
-    journal.merge(journal_of([("2023-05-02", "Anna's", 1), ("2023-05-03", "Rufous", 4)]))
+    journal.log_day(day("2023-05-02"), counts_from([("Anna's", 1)]))
+    journal.log_day(day("2023-05-03"), counts_from([("Rufous", 4)]))
     expect readings(journal, "2023-05-01", 3) == [:seen(3), :zero, :seen(4)]
   }
 }
@@ -33,7 +36,7 @@ test "a file's count replaces both spellings in an older journal, so no bird is 
     ("2023-05-01", "House  Wren", 2),
     ("2023-05-01", "Rufous", 4),
   ])
-  journal.update(journal_of([("2023-05-01", "House Wren", 3)]))
+  journal.apply_file(journal_of([("2023-05-01", "House Wren", 3)]))
   expect journal == journal_of([("2023-05-01", "House Wren", 3), ("2023-05-01", "Rufous", 4)])
 }
 
@@ -53,7 +56,7 @@ test "a removal takes both spellings in an older journal, and its days stay watc
 
 test "a day's count allows a removed bird again under any spelling, but a zero doesn't" {
   var journal = Journal { removed: ["Anna's", "Jay", "Wren"] }
-  journal.merge(journal_of([("2023-05-01", "ANNA’S", 1), ("2023-05-01", "Jay", 0)]))
+  journal.log_day(day("2023-05-01"), counts_from([("ANNA’S", 1), ("Jay", 0)]))
   expect journal.removed == ["Jay", "Wren"]
 }
 

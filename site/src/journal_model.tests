@@ -62,7 +62,7 @@ test "a removed bird stays out until it's allowed or logged, and no other is tou
         expect journal.left_out_of(file).map(name => bird_of(name)) == [0, 1, 2].filter(
           bird => model.is_removed[bird] and rows.any(it => it.name.bird == bird and it.count > 0)
         )
-        journal.update(file)
+        journal.apply_file(file)
         for it in rows {
           model.days.get_or_insert(date_of(it.day), [0, 0, 0])[it.name.bird] = 0
         }
@@ -75,7 +75,7 @@ test "a removed bird stays out until it's allowed or logged, and no other is tou
       }
       :log(row) => {
         line = Line { species: row.name.written(), count: row.count, source: :typed_over }
-        journal.merge(Journal { days: Map.of([row], it => (date_of(it.day), counts_of([line]))) })
+        journal.log_day(date_of(row.day), counts_of([line]))
         model.days[date_of(row.day)] =
           List.filled_by(3, bird => if bird == row.name.bird { Int(row.count) } else { 0 })
         if row.count > 0 { model.is_removed[row.name.bird] = false }

@@ -4,7 +4,7 @@ import router
 import storage
 import time { Date }
 import extra/undo
-import ./journal { Journal }
+import ./journal { Counts, Journal }
 import ./sample { sample_journal }
 import ./turns { Turn, take_turn }
 
@@ -74,11 +74,11 @@ pub fn in_turn(work: fn(Turn)) {
   })
 }
 
-// Each of these days replaces what the journal had for its date.
-pub fn write(turn: Turn, days: Journal) { change(turn, it => it.merge(days)) }
+// The form's counts replace all that the journal had for that date.
+pub fn log_day(turn: Turn, date: Date, counts: Counts) { change(turn, it => it.log_day(date, counts)) }
 
 // Each of the file's counts replaces the journal's, and the rest of its day stays.
-pub fn update(turn: Turn, file: Journal) { change(turn, it => it.update(file)) }
+pub fn apply_file(turn: Turn, file: Journal) { change(turn, it => it.apply_file(file)) }
 
 pub action forget(date: Date) {
   queue if running

@@ -43,7 +43,7 @@ test "in a file, the form and the removed list, just the apostrophes count as ea
 
   var journal = Journal {}
   journal.remove(known)
-  journal.update(read_journal("Date,{typed}\n2024-03-01,2", [], day("2024-03-01")))
+  journal.apply_file(read_journal("Date,{typed}\n2024-03-01,2", [], day("2024-03-01")))
   expect journal.species().is_empty() == is_same
 }
 

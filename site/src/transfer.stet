@@ -24,7 +24,7 @@ fn take_in(turn: Turn, contents: Text?) {
   text = contents else fail BadFile { message: "Save it as CSV in UTF-8 first." }
   before = notebook.own
   found = read_journal(text, before.species(), notebook.today())
-  notebook.update(turn, found)
+  notebook.apply_file(turn, found)
   changed = notebook.own.counts_changed_since(before)
   days = found.days.size.with_noun("day", "days")
   overlap = if changed == 0 {
