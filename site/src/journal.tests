@@ -30,7 +30,7 @@ test "logging a day replaces all of it, and leaves the others" {
   }
 }
 
-test "a file's count replaces both spellings in an older journal, so no bird is counted twice" {
+test "a file's count replaces both spellings in a journal that isn't joined" {
   var journal = journal_of([
     ("2023-05-01", "House Wren", 1),
     ("2023-05-01", "House  Wren", 2),
@@ -40,7 +40,7 @@ test "a file's count replaces both spellings in an older journal, so no bird is 
   expect journal == journal_of([("2023-05-01", "House Wren", 3), ("2023-05-01", "Rufous", 4)])
 }
 
-test "a removal takes both spellings in an older journal, and its days stay watched" {
+test "a removal takes both spellings in a journal that isn't joined, and its days stay watched" {
   var journal = journal_of([
     ("2023-05-01", "House Wren", 1),
     ("2023-05-01", "House  Wren", 2),
