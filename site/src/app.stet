@@ -15,6 +15,7 @@ import ./stage { Stage }
 import ./this_year { ThisYear }
 import ./transfer
 import ./viewing
+import ./wall_clock
 import ./wheel
 
 view Page() {
@@ -31,7 +32,7 @@ view Page() {
       </header>
       <Stage/>
       <Notes>
-        <JournalBar on.log={@logging = notebook.today()}/>
+        <JournalBar on.log={@logging = wall_clock.today()}/>
         if framing.has_many_species { <SpeciesPicker/> }
         if framing.turns != framing.all_years { <YearSlider/> }
         if viewing.layout == :arrivals { <ThisYear/> } else { <SeasonList/> }

@@ -9,6 +9,7 @@ import ./entry { Line, counts_of, refreshed }
 import ./journal { Counts, Journal }
 import ./notebook
 import ./viewing
+import ./wall_clock
 
 fn lines_on(date: Date, so_far: [Line]) -> List<Line> {
   lines = refreshed(so_far, notebook.own.species(), notebook.own.days.get(date) else Counts())
@@ -41,19 +42,19 @@ pub view DayForm(first_date: Date, on.close) {
 
   fn save() {
     day = @date else return
-    if date_problem(day, notebook.today()) is some(reason) {
+    if date_problem(day, wall_clock.today()) is some(reason) {
       @problem = "{date_name(day)} {reason}."
       return
     }
 
-    await notebook.in_turn(turn => {
+    await notebook.while_locked(lock => {
       @lines = lines_on(day, @lines)
       counts = counts_of(@lines) catch mistake {
         @problem = mistake.message
         return
       }
 
-      notebook.log_day(turn, day, counts)
+      notebook.log_day(lock, day, counts)
       viewing.choose_day(day)
       _ = on.close()
     })

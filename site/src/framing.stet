@@ -6,6 +6,7 @@ import ./notebook
 import ./outlook { outlooks_of, wheel_order }
 import ./species_names { Spellings }
 import ./spiral { Spiral }
+import ./wall_clock
 
 pub const most_species = 8
 pub const most_turns = 12
@@ -29,7 +30,7 @@ fn still_seen(names: [Text], seen: [Text]) -> List<Text> {
   Set.of(names.map(name => spellings.spell(name))).keys().filter(name => seen.has(name))
 }
 
-pub live outlooks = outlooks_of(notebook.shown, place_of(notebook.current_day))
+pub live outlooks = outlooks_of(notebook.shown, place_of(wall_clock.current_day))
 
 // Picks only count while the field that changes them is on the page.
 live regulars: List<Text> = if not @has_many_species {

@@ -1,12 +1,11 @@
 // The person's own journal, which is kept in the browser. The sample stands in while it's empty.
-import locale
 import router
 import storage
 import time { Date }
 import extra/undo
 import ./journal { Counts, Journal }
 import ./sample { sample_journal }
-import ./turns { Turn, take_turn }
+import ./tab_lock { Lock, with_lock }
 
 var history = undo.History<Journal>.new(max_steps: 20)
 
@@ -35,27 +34,13 @@ fn joined(take journal: Journal) -> Journal {
   journal
 }
 
-// How many changes are waiting for their turn.
+// How many changes are waiting for the lock.
 var waiting = 0
 
 task guard_unsaved_journal {
   run while (@is_unsaved and not @is_sample) or @waiting > 0
 
   await router.ask_before_leaving("Leave without saving your journal?")
-}
-
-pub fn today() -> Date { locale.local_date(Clock.now()) else time.date(Clock.now()) }
-
-// Today, for what the page shows.
-pub var current_day = today()
-
-// A sleep until midnight would miss it if the device slept or changed its zone, so this looks as
-// each minute begins.
-task follow_the_date {
-  loop {
-    await sleep(1m - Duration.from_ms(Clock.now().ms().floor_mod(60_000)))
-    if today() != @current_day { @current_day = today() }
-  }
 }
 
 // A tab that was asleep may not have heard of another's save.
@@ -65,62 +50,64 @@ pub fn catch_up() {
 }
 
 // While the work runs, `own` is the latest journal, and no other tab can change it.
-pub fn in_turn(work: fn(Turn)) {
+pub fn while_locked(work: fn(Lock)) {
   @waiting += 1
-  await take_turn(turn => {
+  await with_lock(lock => {
     @waiting -= 1
     catch_up()
-    work(turn)
+    work(lock)
   })
 }
 
 // The form's counts replace all that the journal had for that date.
-pub fn log_day(turn: Turn, date: Date, counts: Counts) { change(turn, it => it.log_day(date, counts)) }
+pub fn log_day(lock: Lock, date: Date, counts: Counts) {
+  change(lock, it => it.log_day(date, counts))
+}
 
 // Each of the file's counts replaces the journal's, and the rest of its day stays.
-pub fn apply_file(turn: Turn, file: Journal) { change(turn, it => it.apply_file(file)) }
+pub fn apply_file(lock: Lock, file: Journal) { change(lock, it => it.apply_file(file)) }
 
 pub action forget(date: Date) {
   queue if running
 
-  await in_turn(turn => change(turn, it => it.forget(date)))
+  await while_locked(lock => change(lock, it => it.forget(date)))
 }
 
 pub action remove(species: Text) {
   queue if running
 
-  await in_turn(turn => change(turn, it => it.remove(species)))
+  await while_locked(lock => change(lock, it => it.remove(species)))
 }
 
 pub action allow(species: Text) {
   queue if running
 
-  await in_turn(turn => change(turn, it => it.allow(species)))
+  await while_locked(lock => change(lock, it => it.allow(species)))
 }
 
 pub action erase() {
   queue if running
 
-  await in_turn(turn => change(turn, it => it = Journal {}))
+  await while_locked(lock => change(lock, it => it = Journal {}))
 }
 
-fn change(turn: Turn, make_change: pure fn(edit Journal)) {
-  before = save(turn, make_change)
+fn change(lock: Lock, make_change: pure fn(edit Journal)) {
+  before = save(lock, make_change)
   if before != @own { @history.record(before) }
 }
 
 pub action undo_change() {
   queue if running
 
-  await in_turn(turn => {
+  await while_locked(lock => {
     var earlier = copy @own
-    if @history.undo(edit earlier) { _ = save(turn, it => it = copy earlier) }
+    if @history.undo(edit earlier) { _ = save(lock, it => it = copy earlier) }
   })
 }
 
 // Returns the journal as it was. Unlike the slot's `set`, its `change` won't write an unsaved
 // journal over one that another tab has saved since.
-fn save(_turn: Turn, make_change: pure fn(edit Journal)) -> Journal {
+fn save(_lock: Lock, make_change: pure fn(edit Journal)) -> Journal {
   before = @saved.change(it => {
     it.join_spellings()
     was = copy it

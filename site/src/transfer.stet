@@ -3,7 +3,8 @@ import browser
 import widgets/toasts
 import ./notebook
 import ./spreadsheet { BadFile, read_journal, write_journal }
-import ./turns { Turn }
+import ./tab_lock { Lock }
+import ./wall_clock
 
 // Why each of the latest files was refused.
 pub var refusals = List<Text>()
@@ -14,17 +15,17 @@ pub action open_files(files: List<File>) {
   @refusals = []
   for file in files {
     text = await Files.read_text(file)
-    await notebook.in_turn(turn => take_in(turn, text) catch problem {
+    await notebook.while_locked(lock => take_in(lock, text) catch problem {
       @refusals.push("Nothing was taken from {Files.name(file)}. {problem.message}")
     })
   }
 }
 
-fn take_in(turn: Turn, contents: Text?) {
+fn take_in(lock: Lock, contents: Text?) {
   text = contents else fail BadFile { message: "Save it as CSV in UTF-8 first." }
   before = notebook.own
-  found = read_journal(text, before.species(), notebook.today())
-  notebook.apply_file(turn, found)
+  found = read_journal(text, before.species(), wall_clock.today())
+  notebook.apply_file(lock, found)
   changed = notebook.own.counts_changed_since(before)
   days = found.days.size.with_noun("day", "days")
   overlap = if changed == 0 {

@@ -10,6 +10,7 @@ import ./pose { Pose }
 import ./spiral { Point, Spiral, bead_clearance, middle_angle, polar, wheel_radius }
 import ./tilt { eye_distance, lean }
 import ./viewing { Layout }
+import ./wall_clock
 
 // With fewer of the screen's pixels across the wheel, some gaps can't be told from zeros.
 const least_pixels = 550
@@ -31,7 +32,7 @@ live goal = Pose {
 live almanac: Almanac? = if viewing.layout == :arrivals {
   on_wheel = framing.outlooks.filter(it => framing.species.has(it.name))
   Almanac {
-    today: slot_of(notebook.current_day),
+    today: slot_of(wall_clock.current_day),
     migrations: Map.of_pairs(on_wheel.filter_map(it => (it.name, try it.migration))),
   }
 } else {
