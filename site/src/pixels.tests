@@ -39,4 +39,6 @@ pub fn is_pale(tab: BrowserTab, slot: Int, radius: F64) -> Bool {
   min(min(found.r, found.g), min(found.b, found.a)) > 110 and found.g > 190
 }
 
-pub fn is_shaded(tab: BrowserTab, slot: Int, radius: F64) -> Bool { color_at(tab, slot, radius).a > 0 }
+pub fn is_shaded(tab: BrowserTab, slot: Int, radius: F64) -> Bool {
+  color_at(tab, slot, radius).a > 0
+}
