@@ -34,7 +34,7 @@ view Page() {
       <Notes>
         <JournalBar on.log={@logging = wall_clock.today()}/>
         if framing.has_many_species { <SpeciesPicker/> }
-        if framing.turns != framing.all_years { <YearSlider/> }
+        if framing.shown_years != framing.all_years { <YearSlider/> }
         if viewing.layout == :arrivals { <ThisYear/> } else { <SeasonList/> }
         if viewing.lit_bird is some(bird) {
           if viewing.layout == :rings { <ArrivalTable bird={bird}/> }

@@ -1,8 +1,8 @@
 // All that the wheel shows, worked out once so that each frame only has to paint it.
-import ./arrivals { Visit }
 import ./calendar { Place, slots_per_year }
 import ./flock { Bird }
 import ./journal { Journal, Reading }
+import ./openings { Visit }
 import ./spiral { Spiral }
 import ./tilt { Sectors }
 

@@ -1,8 +1,9 @@
 // Gathers all that the page shows about each species.
-import ./arrivals { Arrivals, Visit, Watched, are_arrivals, are_balanced }
 import ./calendar { Slot, slot_at }
 import ./journal { Journal }
+import ./openings { Openings, Visit, are_balanced, are_openings }
 import ./season { Season, Share, Sighting, is_season, season_of, total }
+import ./watched { Watched }
 
 pub data Bird {
   key name: Text,
@@ -24,7 +25,7 @@ pub fn Bird.usual_opening(self) -> Slot? { slot_at(@season.run.first + (try @usu
 // Its season, and each year's season and verdict, are those of its own sightings.
 pub spec fn has_own_seasons(it: Bird, share: Share, watched: Watched) -> Bool {
   is_season(it.season, it.sightings, share)
-    and are_arrivals(it.visits, it.usual_wait, it.sightings, it.season.run, share, watched)
+    and are_openings(it.visits, it.usual_wait, it.sightings, it.season.run, share, watched)
 }
 
 const violet = 275.0
@@ -62,7 +63,7 @@ fn bird(name: Str, take sightings: List<Sighting>, share: Share, watched: Watche
 
   usual = try season_of(sightings, share)
   busiest = (try season_of(sightings, 50)).run
-  Arrivals { visits, usual_wait } = Arrivals.of(sightings, usual.run, share, watched)
+  Openings { visits, usual_wait } = Openings.of(sightings, usual.run, share, watched)
   Bird {
     name,
     record: try sightings.map(it => Int(it.count)).max(),

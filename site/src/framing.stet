@@ -9,7 +9,7 @@ import ./spiral { Spiral }
 import ./wall_clock
 
 pub const most_species = 8
-pub const most_turns = 12
+pub const most_years = 12
 
 data Picks { species: List<Text> = [] }
 Picks is Json
@@ -57,7 +57,7 @@ fn latest(names: [Text]) -> List<Text> { names[max(names.size - most_species, 0)
 
 live years = notebook.shown.days.keys().map(date => date.year)
 pub live all_years = Spiral { first_year: @years.min() else 0, last_year: @years.max() else 0 }
-pub live turns = @all_years.window(most_turns, @last_year else @all_years.last_year)
+pub live shown_years = @all_years.window(most_years, @last_year else @all_years.last_year)
 
 // One too many pushes out the oldest pick.
 pub fn pick(names: [Text]) {
@@ -72,5 +72,5 @@ pub fn bring_onto_wheel(name: Str) {
 pub fn end_at(year: Int) { @last_year = year }
 
 pub fn bring_into_view(year: Int) {
-  if not (@turns.first_year <= year <= @turns.last_year) { end_at(year) }
+  if not (@shown_years.first_year <= year <= @shown_years.last_year) { end_at(year) }
 }

@@ -1,7 +1,7 @@
 // The fields for choosing species and years, which only a large journal needs.
 import text_search
 import widgets/combobox { Option }
-import ./framing { most_species, most_turns }
+import ./framing { most_species, most_years }
 
 fn option(name: Text) -> Option { Option { value: name, label: name } }
 
@@ -34,16 +34,16 @@ pub view SpeciesPicker() {
 }
 
 pub view YearSlider() {
-  (turns, all) = (framing.turns, framing.all_years)
+  (shown, all) = (framing.shown_years, framing.all_years)
 
   <label>
-    "The wheel shows {turns.first_year} to {turns.last_year}"
+    "The wheel shows {shown.first_year} to {shown.last_year}"
     <input
       type="range"
       aria-label="Last year on the wheel"
-      min={all.first_year + most_turns - 1}
+      min={all.first_year + most_years - 1}
       max={all.last_year}
-      value={turns.last_year}
+      value={shown.last_year}
       on.input={framing.end_at(value)}
     />
     <small>"Seasons count every year, from {all.first_year} to {all.last_year}."</small>

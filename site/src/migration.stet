@@ -1,8 +1,9 @@
 // When one species usually comes and goes, judged by its past years, and whether to expect it.
-import ./arrivals { Timing, Watched, is_in_year, visit_year }
 import ./calendar { Place, Run, new_year, slot_at, slot_name, slots_per_year }
 import ./median { is_median, median }
+import ./openings { Timing, is_in_year, visit_year }
 import ./stays { End, Seen, Stay, are_stays, stays_of }
+import ./watched { Watched }
 
 pub data Migration {
   // This divides and names its years.

@@ -1,11 +1,12 @@
 // What to say of each species this year: who's due, who came, and who's always here.
 import text_search
-import ./arrivals { Watched, is_in_year }
 import ./calendar { Place, slot_at, slot_name, year_at }
 import ./journal { Journal }
 import ./migration { Migration, first_name, is_migration }
+import ./openings { is_in_year }
 import ./season { Season, Share, Sighting, is_season, season_of, total }
 import ./stays { End, Seen, shows_absence }
+import ./watched { Watched }
 
 // Arrivals divides the years by the season that holds this share, whatever the slider says.
 pub const arrivals_share: Share = 90

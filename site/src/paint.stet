@@ -5,7 +5,7 @@ import ./chart { Chart, Day }
 import ./dial { paint_months, paint_rim, paint_season, paint_today, paint_track }
 import ./marks { Feather, Pen, Quill, Theme, add_bead, pearl, trace_spiral, write_tag }
 import ./migration { Migration }
-import ./paint_rings { paint_arrivals, paint_closed_ring, paint_lanes }
+import ./paint_rings { paint_openings, paint_closed_ring, paint_lanes }
 import ./paint_stays { paint_firsts_and_lasts, paint_stays }
 import ./plumage { feather_color, feather_size }
 import ./pose { Pose, blend }
@@ -81,7 +81,7 @@ fn paint_lit(pen: Pen, chart: Chart, lit: Int, pose: Pose, almanac: Almanac?, th
   faded(pen, 1.0 - pose.fan, () => paint_years(pen, chart.spiral))
   faded(pen, pose.fan * pose.glow(lit), () => match almanac {
     some(it) => paint_firsts_and_lasts(pen, strand, it.migrations.get(strand.bird.name), ring)
-    none => paint_arrivals(pen, strand, ring)
+    none => paint_openings(pen, strand, ring)
   })
 
   pen.global_alpha = blend(1.0, theme.ring_bead_opacity, pose.fan)

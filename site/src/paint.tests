@@ -121,7 +121,7 @@ test "every gap in a full spiral is darker than every zero" {
   expect unclear_gaps_on_any_screen("Spiral", yard.journal(), lit) == []
 }
 
-test "every gap in the innermost ring is darker than every zero, even among words and arrivals" {
+test "every gap in the innermost ring is darker than every zero, even among words and openings" {
   set_time_limit(240s)
   expect unclear_gaps_on_any_screen("Rings", each(Yard.winter, :summer).journal(), 0) == []
 }

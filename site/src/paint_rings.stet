@@ -46,7 +46,7 @@ pub fn paint_lanes(pen: Pen, strand: Strand, ring: Band) {
 }
 
 // A dashed line marks the usual opening, and a bar joins each year's opening to it.
-pub fn paint_arrivals(pen: Pen, strand: Strand, ring: Band) {
+pub fn paint_openings(pen: Pen, strand: Strand, ring: Band) {
   season = strand.bird.season.run
   for index, visit in strand.lanes {
     (lane, delay) = (ring.lane(index, strand.lanes.size), visit.timing.days_late())

@@ -1,7 +1,8 @@
 // Finds each year's first and last bird of a species, and whether she can be sure of them.
-import ./arrivals { Watched, is_in_year, visit_year, week }
 import ./calendar { Place, Run }
+import ./openings { is_in_year, visit_year }
 import ./season { Sighting }
+import ./watched { Watched, week }
 
 // A first or a last.
 pub data End { place: Place, is_sure: Bool }

@@ -3,8 +3,7 @@
 //
 // The lock can reach a tab before its last holder's save does. So each holder takes the next
 // number, and writes it twice when it's done: as a file, which all tabs see at once, and as a text,
-// which travels behind the save. Once a tab's text has caught up with the file, it has the save
-// too.
+// which travels behind the save. A tab whose text has caught up with the file has the save too.
 import browser
 
 // These are three separate things. Tabs of an older build use the same names, so they have to stay.

@@ -31,7 +31,7 @@ var chosen_day: Date? = none
 
 live wheel_share: Share = if @layout == :arrivals { arrivals_share } else { @share }
 pub live birds = birds_of(notebook.shown, framing.species, @wheel_share)
-pub live drawn = chart_of(notebook.shown, @birds, framing.turns)
+pub live drawn = chart_of(notebook.shown, @birds, framing.shown_years)
 
 // The index of the one species that flashes.
 pub live lit: Int = @pointed_index else @birds.find_where(bird => bird.name == @chosen_name) else 0
@@ -62,8 +62,8 @@ pub live nearby_days =
 
 // This is always on the wheel, since the keys walk from it.
 live resting_day: Date = match @chosen_day {
-  some(date) if framing.turns.has(place_of(date)) => date
-  else => latest_day(notebook.shown, framing.turns)
+  some(date) if framing.shown_years.has(place_of(date)) => date
+  else => latest_day(notebook.shown, framing.shown_years)
 }
 
 fn latest_day(journal: Journal, spiral: Spiral) -> Date {
@@ -71,7 +71,7 @@ fn latest_day(journal: Journal, spiral: Spiral) -> Date {
   journal.days.keys().filter(date => spiral.has(place_of(date))).max() else last
 }
 
-live pointed_day: Date? = if @layout == :spiral { day_under(@pointer, framing.turns) } else { none }
+live pointed_day: Date? = if @layout == :spiral { day_under(@pointer, framing.shown_years) } else { none }
 
 fn day_under(pointer: Point?, spiral: Spiral) -> Date? {
   date_at(try spiral.place_at(point_under(try pointer)))
@@ -98,7 +98,7 @@ pub fn choose_day(date: Date) {
 // This is for the keys, which take over from a pointer that's resting on the wheel.
 pub fn walk(days: Int, years: Int) {
   date = @day.plus_days(days)?.plus_months(12 * years) else return
-  if not framing.turns.has(place_of(date)) { return }
+  if not framing.shown_years.has(place_of(date)) { return }
   choose_pointed()
   point_away()
   choose_day(date)

@@ -7,6 +7,7 @@ import ./calendar {
 import ./journal { Journal }
 import ./median { is_median, median }
 import ./season { Season, Share, Sighting, is_season, season_ends_are_sightings, season_of, total }
+import ./watched { Watched, was_watched }
 
 // How a year's own opening compares with the usual opening.
 pub type Timing =
@@ -26,98 +27,7 @@ pub fn Visit.end(self) -> Place { @from + slots_per_year }
 
 // All of a species' years. Its usual opening is `usual_wait` days after its usual season's first
 // day, or before it if that's negative. It has none unless some year is early, on time or late.
-pub data Arrivals { visits: List<Visit>, usual_wait: Int? }
-
-// The places of the days that were watched.
-pub data Watched { places: Set<Place> }
-
-// Nobody can watch on February 29 of a common year, so by itself that's no break in the watching.
-pub spec fn was_watched(place: Place, journal: Journal) -> Bool {
-  journal.has_day_at(place)
-    or (is_empty_leap_day(place)
-      and journal.has_day_at(place - 1)
-      and journal.has_day_at(place + 1))
-}
-
-pub fn Watched.of(journal: Journal) -> Watched {
-  claim every place: Place { result.places.has(place) == was_watched(place, journal) }
-
-  logged = Set.of(journal.places())
-  var places = copy logged
-  for place in logged {
-    invariant every other: Place {
-      places.has(other)
-        == (logged.has(other) or (was_watched(other, journal) and not _rest.has(other - 1)))
-    }
-
-    if is_empty_leap_day(place + 1) and logged.has(place + 2) { places.add(place + 1) }
-  }
-
-  Watched { places }
-}
-
-pub spec fn Watched.is_break(self, start: Int, end: Int) -> Bool {
-  every place in start..end { not @places.has(place) }
-}
-
-// Whether a single break in the watching took up more than `most` of these days.
-pub spec fn Watched.breaks_for_over(self, most: Int, from: Int, days: Int) -> Bool {
-  any last in from..from + days {
-    any first in from..=last { last + 1 - first > most and @is_break(first, last + 1) }
-  }
-}
-
-// One break took over half of the season, or fewer than one in ten of its days were watched.
-spec fn Watched.misses_season(self, due: Int, days: Int) -> Bool {
-  @breaks_for_over(days / 2, due, days)
-    or range_list(due, due + days).count(place => @places.has(place)) * 10 < days
-}
-
-// One break took over half of the wait and over seven days of it, or else none of the eight days
-// before the opening was watched. The wait is negative if the bird came before it was due.
-spec fn Watched.misses_opening(self, due: Int, wait: Int) -> Bool {
-  @breaks_for_over(max(wait / 2, 7), due, wait) or @is_break(due + wait - 8, due + wait)
-}
-
-pub fn Watched.has_break_over(self, most: Size, from: Place, days: Int) -> Bool {
-  claim result == @breaks_for_over(most, from, days)
-  claim result or days <= most or any place in from..from + days { @places.has(place) }
-
-  var missed = 0
-  for place in from..from + days {
-    // `missed` is the length of the break that reaches up to this place.
-    invariant missed <= most
-    invariant 0 <= missed <= place - from and @is_break(place - missed, place)
-    invariant missed == place - from or @places.has(place - missed - 1)
-
-    missed = if @places.has(place) { 0 } else { missed + 1 }
-    prove @is_break(place + 1 - missed, place + 1)
-    if missed > most { return true }
-  }
-
-  false
-}
-
-fn Watched.covers_season(self, due: Place, days: Length) -> Bool {
-  claim result == not @misses_season(due, days)
-
-  var count = 0
-  for place in due..due + days {
-    if @places.has(place) { count += 1 }
-  }
-
-  count * 10 >= days and not @has_break_over(days / 2, due, days)
-}
-
-// A break of this many days before an opening is let pass, so that a weekend watcher gets verdicts.
-pub const week = 7
-
-fn Watched.covers_opening(self, due: Place, wait: Int) -> Bool {
-  claim result == not @misses_opening(due, wait)
-
-  not @has_break_over(max(wait / 2, week), due, wait)
-    and not @has_break_over(week, due + wait - week - 1, week + 1)
-}
+pub data Openings { visits: List<Visit>, usual_wait: Int? }
 
 // How many days before the usual season a species' year begins.
 fn lead(usual: Run) -> Int {
@@ -202,7 +112,7 @@ spec fn waits_of(found: [Visit], usual_wait: Int) -> [Int] {
 }
 
 // The years are measured against the usual opening, which is the median of their own.
-pub spec fn are_arrivals(
+pub spec fn are_openings(
   found: [Visit],
   usual_wait: Int?,
   sightings: [Sighting],
@@ -216,20 +126,20 @@ pub spec fn are_arrivals(
 }
 
 // `usual` is the season of all the years together.
-pub fn Arrivals.of(sightings: [Sighting], usual: Run, share: Share, watched: Watched) -> Arrivals {
-  claim are_arrivals(result.visits, result.usual_wait, sightings, usual, share, watched)
+pub fn Openings.of(sightings: [Sighting], usual: Run, share: Share, watched: Watched) -> Openings {
+  claim are_openings(result.visits, result.usual_wait, sightings, usual, share, watched)
   claim are_balanced(result.visits)
 
   found = visits(sightings, usual, share, watched)
   usual_wait = median(found.filter_map(it => it.timing.days_late()))
-    else return Arrivals { visits: found, usual_wait: none }
+    else return Openings { visits: found, usual_wait: none }
   measured = found.map(it => Visit { ..it, timing: it.timing.against(usual_wait) })
   proof measuring_keeps_waits(found, measured, usual_wait)
   prove every at, it in measured {
     it.year == found[at].year and is_visit(it, sightings, usual, usual_wait, share, watched)
   }
 
-  Arrivals { visits: measured, usual_wait }
+  Openings { visits: measured, usual_wait }
 }
 
 proof fn measuring_keeps_waits(found: [Visit], measured: [Visit], usual_wait: Int) {
