@@ -1,57 +1,123 @@
 // Paints one frame of the wheel.
 import browser
-import ./calendar { Place, Slot, new_year, slot_at, slots_per_year, whole_year }
-import ./chart { Chart, Day }
+import ./calendar { Place, Run, Slot, new_year, slot_at, slots_per_year, whole_year }
+import ./chart { Chart, Day, Strand }
 import ./dial { paint_months, paint_rim, paint_season, paint_today, paint_track }
 import ./marks { Feather, Pen, Quill, Theme, add_bead, pearl, trace_spiral, write_tag }
 import ./migration { Migration }
-import ./paint_rings { paint_openings, paint_closed_ring, paint_lanes }
-import ./paint_stays { paint_firsts_and_lasts, paint_stays }
+import ./paint_arrivals { paint_firsts_and_lasts, paint_stays }
+import ./paint_rings { paint_openings, paint_own_seasons }
 import ./plumage { feather_color, feather_size }
 import ./pose { Pose, blend }
-import ./rings { perch, ring_of }
+import ./ring_marks { paint_closed_ring }
+import ./rings { Band, perch, ring_of }
 import ./spiral { Point, Spiral, middle_angle, wheel_radius }
 
 const longest_feather = 64.0
 
-// What Arrivals shows in place of the lit bird's seasons. The migrations are by species, and a
-// year-round one has none.
-pub data Almanac { today: Slot, migrations: Map<Text, Migration> }
+// Which view is painted. Spiral and Rings are one picture, which the pose fans out. Arrivals'
+// migrations are by species, and a year-round one has none.
+pub type Scene = spiral_or_rings | arrivals(today: Slot, migrations: Map<Text, Migration>)
+
+// `lit` is the index of the species that flashes, which is painted over the others.
+pub data Frame {
+  pen: Pen,
+  undercoat: HTMLCanvasElement,
+  chart: read Chart,
+  lit: Int,
+  pose: read Pose,
+  theme: Theme,
+}
+
+// This and the next two functions list each view's layers, from the back to the front.
+pub fn paint_wheel(frame: Frame, scene: Scene) {
+  begin_picture(frame.pen)
+  frame.paint_dial()
+  match scene {
+    :spiral_or_rings => frame.paint_spiral_or_rings()
+    :arrivals(today, migrations) => frame.paint_arrivals(today, migrations)
+  }
+
+  frame.paint_zeros()
+}
+
+fn Frame.paint_spiral_or_rings(self) {
+  for index, strand in @chart.strands {
+    paint_season(@pen, strand.bird, @pose.glow(index) * (1.0 - @pose.fan / 2.0))
+    @in_open_ring(index, ring => paint_own_seasons(@pen, strand, ring))
+    @paint_closed(index, strand.bird.season.run)
+  }
+
+  @paint_all_feathers()
+  if @chart.strands.get(@lit) is some(strand) {
+    @in_open_ring(@lit, ring => paint_openings(@pen, strand, ring))
+  }
+}
+
+fn Frame.paint_arrivals(self, today: Slot, migrations: Map<Text, Migration>) {
+  faded(@pen, @pose.fan, () => paint_today(@pen, today))
+  for index, strand in @chart.strands {
+    migration: read Migration? = migrations.get(strand.bird.name)
+    @in_open_ring(index, ring => paint_stays(@pen, strand, migration, ring))
+    @paint_closed(index, if migration is none { whole_year } else { strand.bird.season.run })
+  }
+
+  @paint_all_feathers()
+  if @chart.strands.get(@lit) is some(strand) {
+    migration: read Migration? = migrations.get(strand.bird.name)
+    @in_open_ring(@lit, ring => paint_firsts_and_lasts(@pen, strand, migration, ring))
+  }
+}
+
+fn Frame.paint_dial(self) {
+  paint_months(@pen)
+  paint_rim(@pen, @chart, @pose)
+  faded(@pen, 1.0 - @pose.fan, () => paint_track(@pen, @chart.spiral))
+}
+
+// What's painted here shows as far as the spiral has fanned out, and this species is lit.
+fn Frame.in_open_ring(self, index: Int, paint: fn(Band)) {
+  faded(@pen, @pose.fan * @pose.glow(index), () => paint(ring_of(index, @pose)))
+}
+
+// The closed ring fades as its species is lit.
+fn Frame.paint_closed(self, index: Int, run: Run) {
+  faded(@pen, @pose.fan * (1.0 - @pose.glow(index)), () => {
+    bird = @chart.strands[index].bird
+    paint_closed_ring(@pen, bird, run, ring_of(index, @pose), @pose.toward, @theme)
+  })
+}
+
+// The years' tags go over the feathers, and fade with the spiral if there's a bird to fan out.
+fn Frame.paint_all_feathers(self) {
+  faded(@pen, 1.0 - @pose.fan, () => lay_undercoat(@pen, @undercoat, @chart.spiral, @pose))
+  for index in 0..@chart.strands.size {
+    if index != @lit and @pose.glow(index) > 0.05 { paint_feathers(@pen, @chart, index, @pose) }
+  }
+
+  if @lit < @chart.strands.size {
+    paint_feathers(@pen, @chart, @lit, @pose)
+    faded(@pen, 1.0 - @pose.fan, () => paint_years(@pen, @chart.spiral))
+  } else {
+    paint_years(@pen, @chart.spiral)
+  }
+}
+
+fn Frame.paint_zeros(self) {
+  (spiral, color) = (@chart.spiral, @theme.bead_color)
+  strand = @chart.strands.get(@lit)
+    else return paint_beads(@pen, @chart.bare_days, color, place => spiral.radius_at(place))
+  ring = ring_of(@lit, @pose)
+  @pen.global_alpha = blend(1.0, @theme.ring_bead_opacity, @pose.fan)
+  days = wound_days(strand.days, @pose)
+  paint_beads(@pen, days, color, place => perch(place, strand, spiral, ring, @pose.fan)?.inner)
+}
 
 // Every feather on the spiral, unlit. Painting this once leaves each frame only those that flash.
 pub fn paint_undercoat(pen: Pen, chart: Chart) {
   begin_picture(pen)
   unlit = Pose { glows: List.filled(chart.strands.size, 0.0), wound: 1.0 }
   for index in 0..chart.strands.size { paint_feathers(pen, chart, index, unlit) }
-}
-
-// `lit` is the index of the species that flashes, which is painted over the others.
-pub fn paint_wheel(
-  pen: Pen,
-  undercoat: HTMLCanvasElement,
-  chart: Chart,
-  lit: Int,
-  pose: Pose,
-  almanac: Almanac?,
-  theme: Theme,
-) {
-  begin_picture(pen)
-  paint_months(pen)
-  paint_rim(pen, chart, pose)
-  faded(pen, 1.0 - pose.fan, () => paint_track(pen, chart.spiral))
-  if almanac is some(it) { faded(pen, pose.fan, () => paint_today(pen, it.today)) }
-  paint_seasons(pen, chart, pose, almanac, theme)
-  faded(pen, 1.0 - pose.fan, () => lay_undercoat(pen, undercoat, chart.spiral, pose))
-  for index in 0..chart.strands.size {
-    if index != lit and pose.glow(index) > 0.05 { paint_feathers(pen, chart, index, pose) }
-  }
-
-  if lit < chart.strands.size {
-    paint_lit(pen, chart, lit, pose, almanac, theme)
-  } else {
-    paint_years(pen, chart.spiral)
-    paint_beads(pen, chart.bare_days, theme.bead_color, place => chart.spiral.radius_at(place))
-  }
 }
 
 fn begin_picture(pen: Pen) {
@@ -74,53 +140,11 @@ fn lay_undercoat(pen: Pen, undercoat: HTMLCanvasElement, spiral: Spiral, pose: P
   pen.restore()
 }
 
-fn paint_lit(pen: Pen, chart: Chart, lit: Int, pose: Pose, almanac: Almanac?, theme: Theme) {
-  strand = chart.strands[lit]
-  ring = ring_of(lit, pose)
-  paint_feathers(pen, chart, lit, pose)
-  faded(pen, 1.0 - pose.fan, () => paint_years(pen, chart.spiral))
-  faded(pen, pose.fan * pose.glow(lit), () => match almanac {
-    some(it) => paint_firsts_and_lasts(pen, strand, it.migrations.get(strand.bird.name), ring)
-    none => paint_openings(pen, strand, ring)
-  })
-
-  pen.global_alpha = blend(1.0, theme.ring_bead_opacity, pose.fan)
-  days = wound_days(strand.days, pose)
-  paint_beads(
-    pen,
-    days,
-    theme.bead_color,
-    place => perch(place, strand, chart.spiral, ring, pose.fan)?.inner,
-  )
-}
-
 fn faded(pen: Pen, opacity: F64, paint: fn()) {
   if opacity == 0.0 { return }
   pen.global_alpha = opacity
   paint()
   pen.global_alpha = 1
-}
-
-fn paint_seasons(pen: Pen, chart: Chart, pose: Pose, almanac: Almanac?, theme: Theme) {
-  for index, strand in chart.strands {
-    (ring, glow) = (ring_of(index, pose), pose.glow(index))
-    is_year_round = almanac is some(it) and not it.migrations.has(strand.bird.name)
-    run = if is_year_round { whole_year } else { strand.bird.season.run }
-    if almanac is none {
-      paint_season(pen, strand.bird, glow * (1.0 - pose.fan / 2.0))
-    }
-
-    faded(pen, pose.fan * glow, () => match almanac {
-      some(it) => paint_stays(pen, strand, it.migrations.get(strand.bird.name), ring)
-      none => paint_lanes(pen, strand, ring)
-    })
-
-    faded(
-      pen,
-      pose.fan * (1.0 - glow),
-      () => paint_closed_ring(pen, strand.bird, run, ring, pose.toward, theme),
-    )
-  }
 }
 
 fn wound_days(days: [Day], pose: Pose) -> [Day] {

@@ -71,7 +71,11 @@ fn latest_day(journal: Journal, spiral: Spiral) -> Date {
   journal.days.keys().filter(date => spiral.has(place_of(date))).max() else last
 }
 
-live pointed_day: Date? = if @layout == :spiral { day_under(@pointer, framing.shown_years) } else { none }
+live pointed_day: Date? = if @layout == :spiral {
+  day_under(@pointer, framing.shown_years)
+} else {
+  none
+}
 
 fn day_under(pointer: Point?, spiral: Spiral) -> Date? {
   date_at(try spiral.place_at(point_under(try pointer)))

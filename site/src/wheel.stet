@@ -5,7 +5,7 @@ import ./framing
 import ./hub { Hub }
 import ./marks { Theme }
 import ./notebook
-import ./paint { Almanac, paint_undercoat, paint_wheel }
+import ./paint { Frame, Scene, paint_undercoat, paint_wheel }
 import ./pose { Pose }
 import ./spiral { Point, Spiral, bead_clearance, middle_angle, polar, wheel_radius }
 import ./tilt { eye_distance, lean }
@@ -29,14 +29,13 @@ live goal = Pose {
   fan: if viewing.layout == :spiral { 0.0 } else { 1.0 },
 }
 
-live almanac: Almanac? = if viewing.layout == :arrivals {
-  on_wheel = framing.outlooks.filter(it => framing.species.has(it.name))
-  Almanac {
-    today: slot_of(wall_clock.current_day),
-    migrations: Map.of_pairs(on_wheel.filter_map(it => (it.name, try it.migration))),
+live scene: Scene = match viewing.layout {
+  :spiral | :rings => :spiral_or_rings
+  :arrivals => {
+    on_wheel = framing.outlooks.filter(it => framing.species.has(it.name))
+    migrations = Map.of_pairs(on_wheel.filter_map(it => (it.name, try it.migration)))
+    :arrivals(slot_of(wall_clock.current_day), migrations)
   }
-} else {
-  none
 }
 
 task repaint_undercoat {
@@ -50,7 +49,7 @@ task repaint_undercoat {
 // This paints until the picture has come to rest, so a still wheel costs nothing.
 task repaint {
   run while @pixels > 0
-  restart on viewing.drawn, @almanac, @goal, @pixels, @theme
+  restart on viewing.drawn, @scene, @goal, @pixels, @theme
 
   is_calm = Window.matches_media("(prefers-reduced-motion: reduce)")
   var last_frame: F64? = none
@@ -61,7 +60,16 @@ task repaint {
     @pose = if is_calm { @goal } else { @pose.eased(@goal, seconds) }
     pen = document.element("canvas#wheel").get_context("2d") else return
     undercoat = document.element("canvas#undercoat")
-    paint_wheel(pen, undercoat, viewing.drawn, viewing.lit, @pose, @almanac, @theme)
+    frame = Frame {
+      pen,
+      undercoat,
+      chart: viewing.drawn,
+      lit: viewing.lit,
+      pose: @pose,
+      theme: @theme,
+    }
+
+    paint_wheel(frame, @scene)
     if @pose == @goal { return }
   }
 }

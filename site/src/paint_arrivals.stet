@@ -1,11 +1,11 @@
-// Paints the firsts and lasts on the lit bird's lanes.
+// Paints what Arrivals has on the lit bird's lanes: each year's stay, from its first to its last.
 import browser
 import ./calendar { Run, slot_at }
 import ./chart { Strand }
 import ./marks { Pen, night, pearl, stroke }
 import ./migration { Migration, first_name }
 import ./openings { Timing, Visit }
-import ./paint_rings { paint_bar, paint_dashes, paint_dot, paint_shade, paint_words }
+import ./ring_marks { paint_bar, paint_dashes, paint_dot, paint_shade, paint_words }
 import ./rings { Band }
 import ./spiral { polar, start_angle }
 
