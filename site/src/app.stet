@@ -2,7 +2,6 @@ import time { Date }
 import uploads
 import widgets/dialog
 import widgets/toasts
-import ./arrival_table { ArrivalTable, StayTable }
 import ./close_up { CloseUp }
 import ./day_form { DayForm }
 import ./framing
@@ -17,6 +16,7 @@ import ./transfer
 import ./viewing
 import ./wall_clock
 import ./wheel
+import ./year_table { ArrivalsTable, RingsTable }
 
 view Page() {
   var logging: Date? = none
@@ -37,9 +37,9 @@ view Page() {
         if framing.shown_years != framing.all_years { <YearSlider/> }
         if viewing.layout == :arrivals { <ThisYear/> } else { <SeasonList/> }
         if viewing.lit_bird is some(bird) {
-          if viewing.layout == :rings { <ArrivalTable bird={bird}/> }
+          if viewing.layout == :rings { <RingsTable bird={bird}/> }
           if viewing.lit_outlook?.migration is some(migration) {
-            <StayTable bird={bird} migration={migration}/>
+            <ArrivalsTable bird={bird} migration={migration}/>
           }
         }
         <CloseUp on.log={@logging = viewing.day}/>

@@ -31,9 +31,9 @@ test "thirty years of daily counts open, and outlast a reload" {
   tab.reload()
   expect tab.has_text(css(".whose"), "with 10,957 days watched") and seasons(tab).size == 8
   tab.click("Rings")
-  tab.scroll_by(css(".arrivals"), 0.0, 2000.0)
+  tab.scroll_by(css(".year-table"), 0.0, 2000.0)
   wait(1s)
-  expect tab.texts(css(".arrivals tbody tr > :first-child")).has("1997")
+  expect tab.texts(css(".year-table tbody tr > :first-child")).has("1997")
 }
 
 test "clicking and typing at random breaks nothing" {

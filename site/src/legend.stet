@@ -15,7 +15,7 @@ pub view Legend(children: view()) {
   </div>
 }
 
-pub view OpeningsKey(has_usual_opening: Bool) {
+pub view RingsKey(has_usual_opening: Bool) {
   <ul aria-label="Key to the arrivals">
     if has_usual_opening { <li><i class="usual"></i>"Usually opens"</li> }
     <li><i class="early"></i>"Opened early"</li>
@@ -23,7 +23,7 @@ pub view OpeningsKey(has_usual_opening: Bool) {
   </ul>
 }
 
-pub view StaysKey(has_usual_first: Bool) {
+pub view ArrivalsKey(has_usual_first: Bool) {
   <ul class="stays" aria-label="Key to the firsts and lasts">
     <li><i class="today"></i>"Today"</li>
     <li><i class="reach early"></i>"Came early"</li>

@@ -162,7 +162,7 @@ test "with a full wheel, the list and both year tables fit a phone" {
   tab = open_journal(Yard.winter.journal())
   tab.resize(360, 740)
   tab.click("Rings")
-  expect is_all_readable(tab, ".arrivals", 360)
+  expect is_all_readable(tab, ".year-table", 360)
   tab.click("Arrivals")
-  expect is_all_readable(tab, ".arrivals", 360) and is_all_readable(tab, ".this-year", 360)
+  expect is_all_readable(tab, ".year-table", 360) and is_all_readable(tab, ".this-year", 360)
 }

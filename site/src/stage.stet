@@ -1,7 +1,7 @@
 // The wheel, with its controls and its key in the corners.
 import browser
 import widgets/tabs
-import ./legend { Legend, OpeningsKey, StaysKey }
+import ./legend { ArrivalsKey, Legend, RingsKey }
 import ./viewing { Layout }
 import ./wheel { Wheel }
 
@@ -49,8 +49,8 @@ pub view Stage() {
     <Legend>
       match viewing.layout {
         :spiral => {}
-        :rings => <OpeningsKey has_usual_opening={viewing.lit_bird?.usual_opening() is not none}/>
-        :arrivals => <StaysKey
+        :rings => <RingsKey has_usual_opening={viewing.lit_bird?.usual_opening() is not none}/>
+        :arrivals => <ArrivalsKey
           has_usual_first={viewing.lit_outlook?.migration?.usual_first is not none}
         />
       }

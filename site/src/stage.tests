@@ -113,7 +113,7 @@ test "a closed ring is exactly its species' season" {
 test "the rings and their table agree on which winters were early and late" {
   tab = open_yard()
   press(tab, "Rings")
-  expect tab.texts(css(".arrivals tbody tr")) == [
+  expect tab.texts(css(".year-table tbody tr")) == [
     "2025–26 – not seen",
     "2024–25 Dec 20 – Jan 3 4 days early",
     "2023–24 Dec 28 – Jan 2 4 days late",
@@ -130,7 +130,7 @@ test "the rings and their table agree on which winters were early and late" {
   // The winters now open on January 2 and December 31.
   tab.type("Share of sightings", "55")
   wait(1s)
-  expect tab.texts(css(".arrivals tbody tr"))[2] == "2023–24 Jan 2 1 day late"
+  expect tab.texts(css(".year-table tbody tr"))[2] == "2023–24 Jan 2 1 day late"
   expect tab.is_visible("Usually opens Jan 1")
   expect mark_at(tab, 0, 250.0) == "late" and mark_at(tab, 358, 250.0) == "none"
 }
@@ -181,7 +181,7 @@ test "years that are off the wheel count toward the usual opening" {
 
 test "with no year to judge, there's no usual opening and no dashed line" {
   tab = open_rings("2021-04-01", "2021-06-29", [("2021-04-01", "2021-06-29")])
-  expect tab.texts(css(".arrivals tbody tr")) == ["2021 Apr 1 – Jun 29 too little watched"]
+  expect tab.texts(css(".year-table tbody tr")) == ["2021 Apr 1 – Jun 29 too little watched"]
   expect not tab.has_text(css("main"), "Usually opens") and not has_dash(tab, 91, 166.5)
 }
 

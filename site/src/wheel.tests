@@ -54,12 +54,12 @@ test "lifting a finger chooses a species, but an interrupted touch doesn't" {
 test "the rings come with a table of the lit species' years" {
   tab = open_page()
   tab.click("Rings")
-  expect tab.texts(css(".arrivals tbody tr > :first-child")).first() == "2026–27"
+  expect tab.texts(css(".year-table tbody tr > :first-child")).first() == "2026–27"
   point_toward(tab, 289, 300.0)
-  expect tab.texts(css(".arrivals tbody tr > :first-child")).join(" ")
+  expect tab.texts(css(".year-table tbody tr > :first-child")).join(" ")
     == "2026 2025 2024 2023 2022 2021 2020"
   tab.click("Spiral")
-  expect tab.count(css(".arrivals")) == 0
+  expect tab.count(css(".year-table")) == 0
 }
 
 test "the canvas follows the screen's pixels, even if the window keeps its size" {

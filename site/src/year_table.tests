@@ -13,14 +13,14 @@ test "every word of the table fits a phone" {
   tab.resize(width, 740, pixel_ratio: 2.0)
   tab.click("Rings")
   wait(1s)
-  expect tab.texts(css(".arrivals tbody tr")).last() == "2019–20 Jan 1 – Feb 8 too little watched"
-  expect is_all_readable(tab, ".arrivals", width)
+  expect tab.texts(css(".year-table tbody tr")).last() == "2019–20 Jan 1 – Feb 8 too little watched"
+  expect is_all_readable(tab, ".year-table", width)
 }
 
-fn usual_dates(tab: BrowserTab) -> List<Text> { tab.texts(css(".arrivals .usual p")) }
+fn usual_dates(tab: BrowserTab) -> List<Text> { tab.texts(css(".year-table .usual p")) }
 
 fn rows(tab: BrowserTab) -> List<Text> {
-  tab.texts(css(".arrivals tbody tr > *")).chunks(3).map(row => row.join(" | "))
+  tab.texts(css(".year-table tbody tr > *")).chunks(3).map(row => row.join(" | "))
 }
 
 test "Arrivals has each past year's first and last, whatever the slider says"
@@ -87,7 +87,7 @@ test "a year-round bird has no table, but keeps its season elsewhere"
   var journal = watched_daily("2021-01-01", "2021-12-31")
   see(edit journal, "Wren", [("2021-03-01", "2021-12-26")])
   tab = open_arrivals(journal)
-  expect this_year(tab) == ["Wren: Here all year"] and tab.count(css(".arrivals")) == 0
+  expect this_year(tab) == ["Wren: Here all year"] and tab.count(css(".year-table")) == 0
   tab.click(each("Spiral", "Rings"))
   expect seasons(tab) == ["Wren | Mar 1 – Oct 27 | 241 of 301 sightings | 241 days"]
 }
@@ -101,7 +101,7 @@ test "the longest words of the firsts and lasts fit a phone" {
   tab.resize(width, 740, pixel_ratio: 2.0)
   wait(1s)
   expect rows(tab)[0] == "2023–24 | Aug 28, 104 days early | May 20 or later"
-  expect is_all_readable(tab, ".arrivals", width)
+  expect is_all_readable(tab, ".year-table", width)
 }
 
 test "Opened sorts the years of Rings both ways, and one without the bird stays last" {
@@ -117,7 +117,7 @@ test "Opened sorts the years of Rings both ways, and one without the bird stays 
   ]
   for years in ["2022 2024 2021 2023", "2021 2024 2022 2023"] {
     tab.click(css("th button", showing: "Opened"))
-    expect tab.texts(css(".arrivals tbody tr > :first-child")).join(" ") == years
+    expect tab.texts(css(".year-table tbody tr > :first-child")).join(" ") == years
   }
 }
 
