@@ -6,7 +6,7 @@ import widgets/dialog
 import ./calendar { date_name }
 import ./date_limits { date_problem }
 import ./entry { Line, counts_of, refreshed }
-import ./journal { Counts, Journal }
+import ./journal { Counts }
 import ./notebook
 import ./viewing
 import ./wall_clock

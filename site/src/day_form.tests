@@ -1,8 +1,7 @@
 import random
-import test_tabs { BrowserTab, css, role }
+import test_tabs { css, role }
 import ./driving {
-  close_up, drop, from_menu, open_journal, open_page, open_wrens, save_in_another_tab, seasons,
-  stored_journal,
+  close_up, drop, open_journal, open_page, open_wrens, save_in_another_tab, seasons, stored_journal,
 }
 import ./helpers { day, journal_of }
 import ./journal { Count }

@@ -1,8 +1,7 @@
 // Splits a species' sightings into years, and says whether each year's season opened early or late.
 import time { Date }
 import ./calendar {
-  Length, Place, Run, is_empty_leap_day, new_year, only_leap_days_are_empty, place_of, slot_at,
-  slots_per_year, year_at,
+  Place, Run, new_year, only_leap_days_are_empty, place_of, slot_at, slots_per_year, year_at,
 }
 import ./journal { Journal }
 import ./median { is_median, median }

@@ -1,7 +1,7 @@
 // Paints one frame of the wheel.
 import browser
 import ./calendar { Place, Run, Slot, new_year, slot_at, slots_per_year, whole_year }
-import ./chart { Chart, Day, Strand }
+import ./chart { Chart, Day }
 import ./dial { paint_months, paint_rim, paint_season, paint_today, paint_track }
 import ./marks { Feather, Pen, Quill, Theme, add_bead, pearl, trace_spiral, write_tag }
 import ./migration { Migration }

@@ -1,16 +1,13 @@
 // Paints what Rings has on the lit bird's lanes: each year's season, and when that opened.
 import browser
-import ./calendar { Run, Slot, slot_at, whole_year }
+import ./calendar
 import ./chart { Strand }
-import ./flock { Bird }
-import ./marks {
-  Pen, Theme, night, pearl, stroke, stroke_line, stroke_run, tint, trace_run, write_along,
-  write_round,
-}
-import ./plumage { sheen_color }
+import ./flock
+import ./marks { Pen, tint }
+import ./plumage
 import ./ring_marks { paint_bar, paint_dashes, paint_dot, paint_shade, paint_words }
 import ./rings { Band }
-import ./spiral { Point, polar, start_angle }
+import ./spiral { start_angle }
 
 // This goes behind the feathers.
 pub fn paint_own_seasons(pen: Pen, strand: Strand, ring: Band) {

@@ -1,8 +1,8 @@
 import json
 import test_tabs { BrowserTab, css, role }
 import ./driving {
-  downloaded, drop, from_menu, is_all_readable, latest_message, listed, noon_on, open_file,
-  open_journal, open_page, remove_species, save_in_another_tab, seasons, stored_journal,
+  downloaded, drop, from_menu, is_all_readable, listed, noon_on, open_file, open_journal, open_page,
+  remove_species, save_in_another_tab, seasons, stored_journal,
 }
 import ./helpers { big_day, day, journal_of, see }
 import ./journal { Journal }

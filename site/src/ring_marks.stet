@@ -2,7 +2,7 @@
 import browser
 import math { tau }
 import ./calendar { Run, Slot, slot_at, whole_year }
-import ./chart { Strand }
+import ./chart
 import ./flock { Bird }
 import ./marks {
   Pen, Theme, night, pearl, stroke, stroke_line, stroke_run, tint, trace_run, write_along,

@@ -1,6 +1,6 @@
 // These read back the figures and the canvas for a journal whose answers were worked out by hand.
-import test_tabs { BrowserTab, TestColor, css, wait }
-import ./driving { on_wheel, open_journal, seasons }
+import test_tabs { BrowserTab, css, wait }
+import ./driving { open_journal, seasons }
 import ./helpers { Stretch, day, journal_of, see, watch, watched_daily }
 import ./pixels { color_at, has_dash, mark_at, sharp }
 

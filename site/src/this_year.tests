@@ -1,4 +1,4 @@
-import test_tabs { BrowserTab, css, open_blank_tab, role, wait }
+import test_tabs { BrowserTab, css, open_blank_tab, wait }
 import ./driving {
   is_all_readable, lit_name, noon_on, open_arrivals, pick, save_in_another_tab, seasons, this_year,
 }
