@@ -1,4 +1,5 @@
 // The share that a season has to hold, and each species' season in words.
+import ./bird_row { BirdRow }
 import ./flock { Bird }
 import ./viewing
 
@@ -31,16 +32,7 @@ pub view SeasonList() {
 view SeasonRow(bird: Bird, is_lit: Bool) {
   season = bird.season
 
-  <button
-    type="button"
-    class="season plain"
-    style.--hue={bird.hue}
-    aria-label={bird.name}
-    aria-description={season.run.name()}
-    aria-pressed={is_lit}
-    on.click={viewing.choose(bird.name)}
-  >
-    <span class="name">{bird.name}</span>
+  <BirdRow class="season" name={bird.name} hue={bird.hue} is_lit={is_lit} aria-description={season.run.name()}>
     <span class="dates">{season.run.name()}</span>
     <small class="held">
       "{season.held.with_commas()} of {season.total.with_noun("sighting", "sightings")}"
@@ -49,5 +41,5 @@ view SeasonRow(bird: Bird, is_lit: Bool) {
       {season.run.length.with_noun("day", "days")}
       if season.run.crosses_new_year() { ", across New Year" }
     </small>
-  </button>
+  </BirdRow>
 }

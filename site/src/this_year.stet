@@ -1,4 +1,5 @@
 // Every species in the journal, and whether it's due, has come or is always here.
+import ./bird_row { BirdRow }
 import ./framing
 import ./outlook { Outlook }
 import ./viewing
@@ -20,19 +21,15 @@ pub view ThisYear() {
 view OutlookRow(outlook: Outlook) {
   live hue = viewing.birds.first_where(bird => bird.name == outlook.name)?.hue
 
-  <button
-    type="button"
-    class="outlook plain"
-    class.on-wheel={@hue is not none}
-    style.--hue={@hue else 0.0}
-    aria-label={outlook.name}
+  <BirdRow
+    class="outlook"
+    name={outlook.name}
+    hue={@hue}
+    is_lit={viewing.lit_bird?.name == outlook.name}
     aria-description={outlook.status.label()}
-    aria-pressed={viewing.lit_bird?.name == outlook.name}
-    on.click={viewing.choose(outlook.name)}
   >
-    <span class="name">{outlook.name}</span>
     <span class="news" class.overdue={outlook.status is :overdue(_, _)}>
       {outlook.status.label()}
     </span>
-  </button>
+  </BirdRow>
 }
