@@ -6,8 +6,7 @@
   --font-sans: -apple-system, "Segoe UI", Roboto, Helvetica, Arial, sans-serif;
   --font-heading: "Iowan Old Style", "Palatino Linotype", Palatino, Georgia, "Times New Roman", serif;
   --radius: 10px;
-  --early: #8fe3ff;
-  --late: #ffd479;
+  --plate: #0b0f1b; /* The dark ground behind the wheel's marks. */
 }
 
 :root, body { background: #080b14; }

@@ -3,6 +3,7 @@ import uploads
 import widgets/dialog
 import widgets/toasts
 import ./close_up { CloseUp }
+import ./colors
 import ./day_form { DayForm }
 import ./framing
 import ./framing_fields { SpeciesPicker, YearSlider }
@@ -25,6 +26,10 @@ view Page() {
     <main
       style.--hue={viewing.lit_bird?.hue else 160.0}
       style.--least-wheel="{wheel.least_width}px"
+      style.--pearl={colors.pearl}
+      style.--early={colors.early_color}
+      style.--late={colors.late_color}
+      style.--stay={colors.stay_color}
     >
       <header>
         <h1>"The Hummingbird Year"</h1>

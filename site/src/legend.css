@@ -14,18 +14,20 @@ li { display: flex; align-items: center; gap: 0.5rem; height: 1.35rem; margin: 0
 li svg { width: 0.5rem; height: 1.35rem; }
 li circle { translate: 0 -17px; }
 
+/* A key's color has to match its mark on the canvas, so --pearl, --early, --late and --stay come
+   from colors.stet. The dashes and today's pointer are plain white in both places. */
 .vane { fill: hsl(var(--hue) 95% 62%); }
 .shaft { fill: #080b1480; }
-circle { fill: #cfd8e6; }
+circle { fill: var(--pearl); }
 
 i { width: 0.6rem; height: 0.6rem; border-radius: 50%; }
 .early { background: var(--early); }
 .late { background: var(--late); }
 .usual { height: 0; border-top: 1px dashed white; border-radius: 0; }
 .reach { height: 3px; border-radius: 0; }
-.shade { border-radius: 0; background: #0a2635; }
-.sure { background: #cfd8e6; }
-.unsure { border: solid #cfd8e6; border-width: 2px 2px 0 0; border-radius: 0; rotate: 45deg; scale: 0.8; }
+.shade { border-radius: 0; background: var(--stay); }
+.sure { background: var(--pearl); }
+.unsure { border: solid var(--pearl); border-width: 2px 2px 0 0; border-radius: 0; rotate: 45deg; scale: 0.8; }
 .today { border-radius: 0; background: white; clip-path: polygon(0 0, 100% 0, 50% 100%); }
 
 /* In one column, this key would cover the wheel. */
@@ -43,7 +45,7 @@ i { width: 0.6rem; height: 0.6rem; border-radius: 50%; }
 
 /* The marks keep the wheel's colors and its dark ground, in the close-up too. */
 @media (forced-colors: active) {
-  svg { forced-color-adjust: none; background: #0b0f1b; }
-  .early, .late, .shade, .sure { forced-color-adjust: none; box-shadow: 0 0 0 2px #0b0f1b; }
+  svg { forced-color-adjust: none; background: var(--plate); }
+  .early, .late, .shade, .sure { forced-color-adjust: none; box-shadow: 0 0 0 2px var(--plate); }
   .today { background: CanvasText; }
 }

@@ -2,12 +2,10 @@
 import browser
 import math { tau }
 import ./calendar { Place, Run, slot_at }
+import ./colors { night, pearl }
 import ./spiral { Point, Spiral, day_angle, polar, start_angle, wheel_radius }
 
 pub type Pen = CanvasRenderingContext2D
-
-pub const night = "#080b14"
-pub const pearl = "#cfd8e6"
 
 // On a small wheel a bead covers only part of a pixel, so for high contrast it needs all its light.
 pub table Theme | bead_color: Str | ring_bead_opacity: F64 {

@@ -2,8 +2,9 @@
 import browser
 import ./calendar { Place, Run, Slot, new_year, slot_at, slots_per_year, whole_year }
 import ./chart { Chart, Day }
+import ./colors { pearl }
 import ./dial { paint_months, paint_rim, paint_season, paint_today, paint_track }
-import ./marks { Feather, Pen, Quill, Theme, add_bead, pearl, trace_spiral, write_tag }
+import ./marks { Feather, Pen, Quill, Theme, add_bead, trace_spiral, write_tag }
 import ./migration { Migration }
 import ./paint_arrivals { paint_firsts_and_lasts, paint_stays }
 import ./paint_rings { paint_openings, paint_own_seasons }

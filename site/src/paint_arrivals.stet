@@ -2,23 +2,20 @@
 import browser
 import ./calendar { Run, slot_at }
 import ./chart { Strand }
-import ./marks { Pen, night, pearl, stroke }
+import ./colors { night, pearl, stay_color }
+import ./marks { Pen, stroke }
 import ./migration { Migration, first_name }
 import ./openings { Timing, Visit }
 import ./ring_marks { paint_bar, paint_dashes, paint_dot, paint_shade, paint_words }
 import ./rings { Band }
 import ./spiral { polar, start_angle }
 
-// Red feathers are lost on a shade of their own hue, so every bird has this one. A gray would make
-// the gaps in it too pale to tell from zeros.
-const shade_color = "#0a2635"
-
 // This goes behind the feathers. A year-round bird has no migration, and gets no shade.
 pub fn paint_stays(pen: Pen, strand: Strand, migration: read Migration?, ring: Band) {
   for index, visit in strand.lanes {
     stay = migration?.stays.get(visit.year) else continue
     run = Run { first: slot_at(stay.first.place), length: stay.last.place - stay.first.place + 1 }
-    paint_shade(pen, run, ring.lane(index, strand.lanes.size), shade_color)
+    paint_shade(pen, run, ring.lane(index, strand.lanes.size), stay_color)
   }
 }
 

@@ -3,17 +3,14 @@ import browser
 import math { tau }
 import ./calendar { Run, Slot, slot_at, whole_year }
 import ./chart
+import ./colors { early_color, late_color, night, pearl }
 import ./flock { Bird }
 import ./marks {
-  Pen, Theme, night, pearl, stroke, stroke_line, stroke_run, tint, trace_run, write_along,
-  write_round,
+  Pen, Theme, stroke, stroke_line, stroke_run, tint, trace_run, write_along, write_round,
 }
 import ./plumage { sheen_color }
 import ./rings { Band }
 import ./spiral { Point, polar, start_angle }
-
-const early_color = "#8fe3ff"
-const late_color = "#ffd479"
 
 // A closed ring is only a season, and says nothing of single days.
 pub fn paint_closed_ring(pen: Pen, bird: Bird, run: Run, ring: Band, toward: Point, theme: Theme) {

@@ -32,7 +32,13 @@ pub view SeasonList() {
 view SeasonRow(bird: Bird, is_lit: Bool) {
   season = bird.season
 
-  <BirdRow class="season" name={bird.name} hue={bird.hue} is_lit={is_lit} aria-description={season.run.name()}>
+  <BirdRow
+    class="season"
+    name={bird.name}
+    hue={bird.hue}
+    is_lit={is_lit}
+    aria-description={season.run.name()}
+  >
     <span class="dates">{season.run.name()}</span>
     <small class="held">
       "{season.held.with_commas()} of {season.total.with_noun("sighting", "sightings")}"

@@ -16,7 +16,7 @@
   position: absolute;
   inset: 0;
   border-radius: 50%;
-  background: radial-gradient(closest-side, #111828, #0b0f1b 30%, #0b0f1b 90%, transparent);
+  background: radial-gradient(closest-side, #111828, var(--plate) 30%, var(--plate) 90%, transparent);
   transform: perspective(var(--eye)) rotate3d(var(--axis-x), var(--axis-y), 0, var(--lean));
   pointer-events: none;
 }
@@ -35,5 +35,5 @@ canvas { position: absolute; inset: 0; width: 100%; height: 100%; }
 
 /* Forced colors don't reach into a canvas, so what's painted there keeps its dark ground. */
 @media (forced-colors: active) {
-  .plate { forced-color-adjust: none; background: #0b0f1b; color: white; }
+  .plate { forced-color-adjust: none; background: var(--plate); color: white; }
 }
