@@ -1,14 +1,51 @@
 # The Hummingbird Year
 
-A web page that winds years of bird counts into a spiral of iridescent feathers, one turn to a year,
-and finds each species' season, even when it runs across New Year's Day. It's written in Stet, whose
-pages are experimental, and it has only been tried in Chromium.
+This web page is for a backyard birder who has years of dated counts. It winds them into a spiral of
+iridescent feathers, one turn to a year, and finds each species' season, even when that runs across
+New Year's Day. It also shows which years were early or late, and who's due now. Her journal stays in
+her browser.
 
-    stet run --watch    # serves the page
-    stet test           # runs the tests, which need Chromium
-    stet test --scripts # also drives the built site in real tabs, which needs Python 3.10
-    stet prove          # proves the claims
-    stet release        # writes the site to site/dist
+The page is written in Stet, whose pages are experimental, and it has only been tried in Chromium.
+
+## Find a bird's season
+
+1. Run `stet run` in this folder, and open the address that it prints. You need Stet, and Node 22.15
+   or later. The page begins with a made-up yard.
+2. Save these lines as juncos.csv. The zero says that you watched that day and saw none. A date
+   that's left out wasn't watched.
+
+   ```csv
+   Date,Junco
+   2023-11-01,0
+   2023-11-20,1
+   2023-12-28,3
+   2024-01-02,4
+   2024-01-10,1
+   2024-03-15,1
+   ```
+
+3. Press **Open a CSV**, and choose the file. The page says "Read 6 days." Under "The shortest stretch
+   that holds 80% of sightings", it lists the junco's season:
+
+   ```text
+   Junco                         Dec 28 – Jan 10
+   8 of 10 sightings    14 days, across New Year
+   ```
+
+4. Move the slider to 100%. The season becomes "Nov 20 – Mar 15", with "10 of 10 sightings".
+5. Press **Undo** to take the file back, before you open your own.
+
+## What's proved, in brief
+
+The calculations are proved for every journal. Each season is the shortest run of days that holds the
+chosen share. A leap day never pushes later dates out of line, and a day without watching is never
+read as a zero. Early and late years, firsts and lasts, and who's due all follow the rules below.
+Once a file has been read, it changes only the counts that it gives, and brings back no removed bird.
+
+The rest is only tested. That includes all that's drawn or put into words, such as that a gap looks
+different from a zero. It also includes reading and writing CSV, telling which names are one species,
+saving, Undo and keeping two tabs in step. The details are under [What's proved](#whats-proved) and
+[What's only tested](#whats-only-tested).
 
 ## Using it
 
@@ -257,6 +294,20 @@ and keeping two tabs in step; and telling which spellings are one species.
   and 45 files in three. test/large_file.py saves while a file opens, and slow/races.py tries more.
   notebook.tests takes random runs of files, Undo, full storage and another tab's saves.
 - Reading and writing CSV, the form, saving, Undo, and the pointer, touch and keys.
+
+## Checking and building
+
+    stet run --watch     # serves the page, and follows your edits
+    stet test            # runs the tests, which need Chromium
+    stet test --scripts  # also runs the scripts in test/, which need Python 3.10
+    stet prove           # proves the claims
+    stet release         # writes the site to site/dist
+
+slow/races.py tries more races between tabs than those scripts have time for. Run it by hand after a
+change to saving. It takes some minutes, and prints nothing unless a change was lost.
+
+    stet build
+    SITE=site/tmp/site python3 slow/races.py
 
 ## The code
 

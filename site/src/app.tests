@@ -1,5 +1,5 @@
 import test_tabs { css, open_tab, wait }
-import ./driving { drop, open_page, seasons }
+import ./driving { drop, latest_message, open_page, seasons }
 import ./helpers { day }
 
 with test_tabs
@@ -9,6 +9,30 @@ test "the first screen lists the sample's seasons, in the order of the year" {
   expect tab.texts(css(".season .name")).join(" ")
     == "Costa's Broad-billed Rivoli's Berylline Rufous Anna's"
   expect tab.count(css(".season"), showing: "across New Year") == 1
+}
+
+test "the example in README.md runs as shown" {
+  tab = open_page()
+  expect tab.has_text(css(".whose"), "This is a made-up yard")
+  juncos = """
+    Date,Junco
+    2023-11-01,0
+    2023-11-20,1
+    2023-12-28,3
+    2024-01-02,4
+    2024-01-10,1
+    2024-03-15,1
+    """
+  tab.add_file("juncos.csv", "text/csv", juncos)
+  tab.type("Open a CSV", "juncos.csv")
+  expect latest_message(tab) == "Read 6 days."
+  expect tab.is_visible("The shortest stretch that holds 80% of sightings")
+  expect seasons(tab) == ["Junco | Dec 28 – Jan 10 | 8 of 10 sightings | 14 days, across New Year"]
+  tab.type("Share of sightings", "100")
+  expect seasons(tab)
+    == ["Junco | Nov 20 – Mar 15 | 10 of 10 sightings | 117 days, across New Year"]
+  tab.click("Undo")
+  expect tab.has_text(css(".whose"), "This is a made-up yard")
 }
 
 test "the page fits a phone" {
