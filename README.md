@@ -37,8 +37,8 @@ The page is written in Stet, whose pages are experimental, and it has only been 
 
 ## What's proved, in brief
 
-The calculations are proved for every journal. Each season is the shortest run of days that holds the
-chosen share. A leap day never pushes later dates out of line, and a day without watching is never
+The main calculations are proved for every journal. Each season is the shortest run of days that holds
+the chosen share. A leap day never pushes later dates out of line, and a day without watching is never
 read as a zero. Early and late years, firsts and lasts, and who's due all follow the rules below.
 Once a file has been read, it changes only the counts that it gives, and brings back no removed bird.
 
@@ -62,50 +62,57 @@ saving, Undo and keeping two tabs in step. The details are under [What's proved]
 - **Remove a species,** in the More menu, takes a bird out of your journal, and keeps files from
   bringing it back. The same dialog has **Allow again**.
 
-The wheel shows up to 8 species and 12 years at once. A larger journal gets fields to choose which,
-and its seasons still count every year.
+## The rules and limits
 
-The wheel is never under 550 of the screen's pixels across, since a smaller one loses its gaps. In a
-window that's too short it scrolls with the page, and in one that's too narrow it scrolls sideways.
-There a finger's drag scrolls it in place of tilting it, and a tap chooses. The spiral scrolls to
-follow the arrow keys.
+The rules in **bold** must always hold. The others are what the page decides where the brief, SPEC.md,
+is silent. Each subject ends with any known limits.
 
-## The rules that it keeps
+### Days and counts
 
-1. A day without watching always looks different from a count of zero, in a window of any size, and
-   in a high-contrast theme. There the wheel and the days' marks keep their dark ground, and beads
-   have a contrast of at least 3 with it.
-2. Each season is the shortest circular run of whole days that holds the chosen share of sightings.
-3. Leap days never push later dates out of line.
-4. Opening a file never changes a count of birds that the file doesn't give.
-5. Of a species' years that are early, on time or late, at most half are early and at most half are
-   late. In Arrivals that's of the past years, since the current one has no part in the usual first.
-6. Each first and last is a day when that bird was counted, and none of that year's sightings lies
-   outside them.
-7. In Arrivals, a bird is never over seven days late or overdue unless she watched, and didn't see
-   it, on or after its due day and before any came.
-8. While a species is on the removed list, the journal has no count of it, whatever files she opens.
-9. Undo gives back exactly the counts that a removal took.
-10. A change that the page said was saved is never lost to another tab's file or Undo, except as
-    "Saving" says below.
-11. A click on the wheel keeps the day that the close-up showed. Going from day to day moves neither
-    the wheel nor the close-up's row of days, so the day's counts are below that row. Only a wheel
-    that's too large for its window scrolls, to follow the arrow keys.
-
-Where the brief is silent, the page decides as follows.
-
-- Each bird counted is one sighting. Counts aren't adjusted for how often a date was watched.
+- **A day without watching always looks different from a count of zero,** in a window of any size, and
+  in a high-contrast theme. There the wheel and the days' marks keep their dark ground, and beads have
+  a contrast of at least 3 with it.
+- **Leap days never push later dates out of line.** The calendar has 366 days, and a common year
+  leaves February 29 empty. That empty day counts as watched if the days on both sides of it were.
 - On a day that was watched, a species with no count is a zero. A species that was never seen isn't
-  listed.
-- The calendar has 366 days, and a common year leaves February 29 empty. So a season's length, or a
-  number of days early or late, counts February 29 whenever it spans it.
-- Of equally short seasons, the fullest wins, and then the one that begins first in the year.
+  listed. Days before the journal began weren't watched.
+- Dates run from 1900 to today, and a count is at most 1,000,000.
+- Limit: a season's length, or a number of days early or late, counts February 29 whenever it spans
+  it. So Feb 28 – Mar 1 is "3 days" even in a journal of only 2023, and a bird can be due on
+  February 29 of a common year.
+
+### Seasons
+
+- **Each season is the shortest circular run of whole days that holds the chosen share of sightings.**
+  Of equally short ones, the fullest wins, and then the one that begins first in the year.
+- Each bird counted is one sighting. Counts aren't adjusted for how often a date was watched.
+- A season counts every year, on the wheel or off it.
+
+### The wheel
+
+- **A click on the wheel keeps the day that the close-up showed. Going from day to day moves neither
+  the wheel nor the close-up's row of days,** so the day's counts are below that row. Only a wheel
+  that's too large for its window scrolls, so that the spiral follows the arrow keys.
+- The wheel is never under 550 of the screen's pixels across, since a smaller one loses its gaps. In a
+  window that's too short it scrolls with the page, and in one that's too narrow it scrolls sideways.
+  There a finger's drag scrolls it in place of tilting it, and a tap chooses.
+- It shows up to 8 species and 12 years at once, and a larger journal gets fields to choose which.
+  Until she picks her own, expected birds take the eight places first, and then the others, each by
+  most counted. A ninth pick pushes out the oldest.
+- Choosing a bird that's off the wheel makes it a guest there. It takes the place of the previous
+  guest, or else of the last of the eight, or of her oldest pick. If she has picked fewer than eight,
+  it joins them. It isn't a pick, and leaves when she changes her picks or reloads.
+- The places, the picks and the guest are the same in every view.
+
+### Rings
+
 - A species' year runs from the middle of one off-season to the middle of the next, so a winter stays
   whole. It's early or late by how its own season's first day compares with the usual opening.
-- The usual opening is the median of the own openings of all the years that are early, on time or
-  late, on the wheel or off it, in the order of the species' year. With an even number it's midway
-  between the middle two, or the earlier day if that falls between two. With no such year, Rings has
-  no dashed line, no key for one, and no "Usually opens".
+- **Of a species' years that are early, on time or late, at most half are early and at most half are
+  late.** The usual opening is the median of their own openings, on the wheel or off it, in the order
+  of the species' year. With an even number it's midway between the middle two, or the earlier day if
+  that falls between two. With no such year, Rings has no dashed line, no key for one, and no "Usually
+  opens".
 - A year is "too little watched" exactly when one of these holds. The last two apply only to a year
   that would otherwise be early, on time or late.
   - One break in the watching took over half of the usual season, which is that of all the years.
@@ -113,90 +120,116 @@ Where the brief is silent, the page decides as follows.
   - One break took over half of the wait, and more than seven days of it. The wait runs from the usual
     season's first day to the day before the year's own opening.
   - None of the eight days before the year's own opening was watched.
-- Days before the journal began weren't watched. A common year's empty February 29 counts as watched
-  if the days on both sides of it were.
 - A year gets no lane if it has no sightings and its season wasn't watched at all. A closed ring shows
   only a season, and no single days.
-- Dates run from 1900 to today, and a file writes them as 2024-03-01. In a file, a blank is no count,
-  X is one bird, and rows for the same species and day add up. One bad line refuses it all. Undo
-  takes back the last 20 changes, until the page is reloaded or another tab saves.
-- Each count in a file, a zero too, replaces the journal's for that species and day, unless the
-  species was removed. A row with no species and a zero only makes its day watched. The page says how
-  many counts above zero changed. A download has no zeros for species, so opening an old one doesn't
-  remove a species logged since.
-- A file is refused if two columns could be its date, or its count. With a column for each species,
-  every heading but a few such as Notes and Total is a species, and a count under no heading refuses
-  the file, unless it's in a first column of row numbers.
+- Limit: a year that she began watching in mid-season can read late, even if she saw the bird on her
+  very first day.
+
+### Arrivals
+
+- A species' years, the lit bird's lanes and the closed rings are those of Rings at 90%, so Arrivals
+  has no slider. The current year holds today, which moves on at the device's midnight, and earlier
+  ones are past.
+- A species whose 90% season is over 270 days is year-round, and has no firsts, lasts or table. Its
+  lanes have just their days, and its closed ring is a full circle.
+- **Each first and last is a day when that bird was counted, and none of that year's sightings lies
+  outside them.** A first is sure unless the 21 days before it hold a sighting of that bird, or eight
+  unwatched days in a row. So is a last, by the 21 days after it, where days that haven't come are
+  unwatched.
+- The usual first and last are the medians of the sure ones in past years, taken as for the usual
+  opening. **Of the past years that are early, on time or late, at most half are early and at most
+  half are late.** The current year has no part in that.
+- A bird is expected if it has a usual first, and was seen in at least half of the past years that
+  have any watched day.
+- **A bird is never over seven days late or overdue unless she watched, and didn't see it, on or after
+  its due day and before any came.**
+- "This year" gives every species the first of these that fits: here all year; came; last seen, if
+  it isn't expected; due, up to the day of its usual first; overdue, for 30 days after that, if a
+  first today would be sure; and was due.
+- Overdue and due birds come first, earliest due at the top, and then those that came, latest first.
+  One that "was due" goes with the rest. Ties go by name, whatever its case and accents.
+- The table has each past year that Rings lists at 90%, and the current one once the bird has come.
+  Until then, the current year's lane says "none yet".
+- Every bird's stays have the same deep blue-green shade, since red feathers are lost on dark red.
+
+### Files
+
+- **Opening a file never changes a count of birds that the file doesn't give.** Each count that it
+  does give, a zero too, replaces the journal's for that species and day, unless the species was
+  removed. The page says how many counts above zero changed.
+- A file is in UTF-8, and writes its dates as 2024-03-01. A blank is no count, X is one bird, and rows
+  for the same species and day add up. A row with no species and a zero only makes its day watched.
+- With a column for each species, every heading but a few such as Notes and Total is a species.
+- One bad line refuses the whole file. So do two columns that could be its date, or its count. With a
+  column for each species, so does a count under no heading, unless it's in a first column of row
+  numbers.
+- A download has no zeros for species, so opening an old one doesn't remove a species logged since.
+- Limits, of which the page gives no warning:
+  - Columns of other numbers, such as Temp or Year, become birds.
+  - Of two columns that could be the species, such as Bird and Species, the first is taken.
+  - A row that names a bird but has a blank count is passed over, and doesn't make its day watched.
+  - A row that's in a file twice doubles its count.
+  - A ditto mark (") is read as CSV's quote, and can swallow rows.
+
+### Names
+
 - Names that differ only in case, spacing or the kind of apostrophe are one species. There are seven
   kinds: ' (U+0027), ’ (U+2019), ‘ (U+2018), ʼ (U+02BC), ʻ (U+02BB), ´ (U+00B4) and \` (U+0060). A
   name without its apostrophe is another species.
 - If a saved journal has several such spellings, they join under one as it opens, and a pick follows
   its bird. Their counts on one day add up, to 1,000,000 at most. If one was removed while another
   has counts, the counts stay, and the name leaves the removed list.
-- In the form, a count that was typed stays, and the others follow the date and other tabs' saves.
-  Cancel and Escape drop what was typed. The browser asks before leaving typed counts, or a journal
-  that it couldn't save.
 
-### Saving
+### The form
 
-- A browser saves about 5 million characters, and a count takes five or so more than its bird's name.
-  That's roughly 200,000 counts with full names, such as 20 birds a day for 25 years.
-- A tab that couldn't save keeps its journal, with a warning, and can download it. If another tab
-  then saves, the first one's Undo ends, and it saves nothing more until it's reloaded.
-- Tabs take turns to change the journal. While one opens a large file, another's change waits, and
-  is then made to the result. Once Save is pressed the form waits, and even Escape doesn't stop the
-  day from being saved. The browser asks before leaving a change that's still waiting.
-- Taking turns needs the browser's locks, which it only gives to https and localhost. Over plain
-  http, a change can be lost if it's made while another tab is busy with one.
-- A tab waits two seconds to hear of the last turn's save, which takes a few milliseconds. If the
-  browser were slower than that, the save could be lost. After a crash, one change may wait that long.
+- A count that was typed stays, and the others follow the date and other tabs' saves.
+- Cancel and Escape drop what was typed. But once Save is pressed the form waits for any other tab,
+  and even Escape doesn't stop the day from being saved.
 
 ### Removed species
 
 - Removing a species asks first, and then takes its counts under every spelling. Its days stay
   watched, even those that had no other bird.
-- The removed list is saved with the journal, so every tab has it, and Undo takes back a change to
-  both as one. It isn't in the download.
-- A file's counts of a removed bird are passed over, but their days become watched, and a bad one
-  still refuses the file. If any was above zero, the message ends "Left out House Sparrow.", spelled
-  as on the list. Names there and in the dialog are alphabetical, whatever their case and accents.
+- **While a species is on the removed list, the journal has no count of it, whatever files she opens.**
+  A file's counts of it are passed over, but their days become watched, and a bad one still refuses
+  the file. If any was above zero, the message ends "Left out House Sparrow.", spelled as on the list.
+  Names there and in the dialog are alphabetical, whatever their case and accents.
+- The list is saved with the journal, so every tab has it. It isn't in the download.
 - Allow again restores no counts, but lets files bring the bird in. So does logging at least one by
   hand, even in a form that was open before the removal. Erasing the journal clears the list.
-- If she takes back every day one by one, the sample returns and the list stays. The dialog can be
-  opened again once she has a day.
+- Limits:
+  - A file of just a removed bird gives all the others a zero on each of its new days, and zeros
+    decide who's late or overdue.
+  - If she takes back every day one by one, the sample returns and the list stays. "Remove a species"
+    and "Erase my journal" are then disabled until she has a day again.
 
-### Arrivals
+### Undo
 
-- A species' years are those of Rings at 90%, so Arrivals has no slider. The current year holds
-  today, which moves on at the device's midnight, and earlier ones are past. A species whose 90%
-  season is over 270 days is year-round, and has no firsts, lasts or table.
-- A year's first and last are its earliest and latest sightings. A first is sure unless the 21 days
-  before it hold a sighting of that bird, or eight unwatched days in a row. So is a last, by the 21
-  days after it, where days that haven't come are unwatched. The usual first and last are the medians
-  of the sure ones in past years, taken as for the usual opening.
-- The table has each past year that Rings lists at 90%, and the current one once the bird has come.
-- A bird is expected if it has a usual first, and was seen in at least half of the past years that
-  have any watched day. Until she picks her own, expected birds take the wheel's eight places first,
-  in every view, and then the others, each by most counted.
-- "This year" gives every species the first of these that fits: here all year; came; last seen, if
-  it isn't expected; due, up to the day of its usual first; overdue, for 30 days after that, if a
-  first today would be sure; and was due.
-- Overdue and due birds come first, earliest due at the top, and then those that came, latest first.
-  One that "was due" goes with the rest. Ties go by name, whatever its case and accents.
-- Choosing a bird that's off the wheel makes it a guest there, in every view. It takes the place of
-  the previous guest, or else of the last of the eight, or of her oldest pick. If she has picked fewer
-  than eight, it joins them. It isn't a pick, and leaves when she changes her picks or reloads.
-- The lit bird has the lanes that Rings gives it at 90%, and a closed ring is a 90% season. The
-  current year's lane says "none yet" until the bird comes. A year-round bird's lanes have just their
-  days, and its closed ring is a full circle.
-- Every bird's stays have the same deep blue-green shade, since red feathers are lost on dark red.
+- Undo takes back the last 20 changes, until the page is reloaded or another tab saves. Another tab's
+  save ends it even if this one's last save failed.
+- **Undo gives back exactly the counts that a removal took.** It takes back a change to the counts and
+  the removed list as one.
 
-### Known limits
+### Saving
 
-- A year that she began watching in mid-season can read late in Rings.
-- A bird can be due on February 29 of a common year.
-- Of two columns that could be the species, the first is taken.
-- A ditto mark (") in a file is read as CSV's quote, and can swallow rows.
+- **A change that the page said was saved is never lost to another tab's file or Undo,** except as the
+  last two limits here say. One tab at a time holds a lock to change the journal. While one opens a
+  large file, another's change waits, and is then made to the result.
+- A tab that couldn't save keeps its journal, with a warning, and can download it.
+- The browser asks before she leaves typed counts, a change that's still waiting, or a journal that
+  couldn't be saved.
+- Limits:
+  - A browser saves about 5 million characters, and a count takes five or so more than its bird's
+    name. That's roughly 200,000 counts with full names, such as 20 birds a day for 25 years. The
+    warning doesn't say that size is the cause.
+  - A very large file is slow to open. One of 300 species over 30 years took from 6 to 16 seconds.
+  - If one tab couldn't save and another then does, the first saves nothing more until it's reloaded,
+    even if its journal is made small enough.
+  - The browser only gives locks to https and localhost. Over plain http, a change can be lost if it's
+    made while another tab is busy with one.
+  - A tab that gets the lock waits two seconds to hear of the last holder's save, which takes a few
+    milliseconds. If the browser were slower than that, the save could be lost. After a crash, one
+    change may wait that long.
 
 ## What's proved
 
@@ -210,15 +243,16 @@ and keeping two tabs in step; and telling which spellings are one species.
   right, and there's a season whenever a bird was seen.
 - **Each bird** (flock.stet). Of the species that the page asks for, just those that were seen are
   listed. Each has its own counts from the journal, and the season of those counts.
-- **Each year** (arrivals.stet). A year's own season is the season, as above, of just that year's
+- **Each year** (openings.stet). A year's own season is the season, as above, of just that year's
   sightings. A year is listed exactly when the bird was seen in it or any of its usual season was
   watched. It's listed once, and in order.
-- **Early and late** (arrivals.stet). The number of days is that from the usual opening to the year's
-  own, and the bird really was counted on that day of that year. A year is "too little watched"
-  exactly when the rule above says so, and never if she logged all its days and the eight before.
-  A bird is "not seen" only if she never counted it that year, and watched some of its usual season.
-  It's over seven days late only if she watched on some day from the usual opening until its own.
-- **The usual opening** (arrivals.stet, median.stet). It's the median of the openings of the years
+- **Early and late** (openings.stet, watched.stet). The number of days is that from the usual opening
+  to the year's own, and the bird really was counted on that day of that year. A year is "too little
+  watched" exactly when the rule above says so, and never if she logged all its days and the eight
+  before. A bird is "not seen" only if she never counted it that year, and watched some of its usual
+  season. It's over seven days late only if she watched on some day from the usual opening until its
+  own.
+- **The usual opening** (openings.stet, median.stet). It's the median of the openings of the years
   that are early, on time or late, and there's one exactly when there's such a year. At most half of
   those years are early, and at most half are late. Turning it into a date is only tested.
 - **Firsts and lasts** (stays.stet, outlook.stet). Each is a day when the journal has that bird, and
@@ -243,20 +277,20 @@ and keeping two tabs in step; and telling which spellings are one species.
   for each of its years that touches the wheel's, and with every day of the wheel and of those lanes,
   once and in order. Each day has its own date's reading for that species, as does each day of the
   close-up. The window of years is as full as it can be, and can be moved to any year.
-- **The journal** (journal.stet). A species' sightings are its counts, on the right dates, and nothing
-  else. Its list of species has just those that were seen. Writing or removing days changes no other
-  day.
-- **Files** (journal.stet). Once a file has been read, each of its counts becomes the journal's, unless
-  its species was removed. Every other count stays, and just its days become watched. Reading the
-  file, and the number and names in the message, are only tested.
-- **Removed species** (journal.stet). Removing a species takes all of its counts and puts it on the
-  list, and changes no other bird or watched day. A file never gives a listed bird a count, and never
-  changes the list. Allow again takes just that bird off the list, and changes no count. Logging a
-  day takes off just the birds that she counted. The number of days in the question, and erasing, are
-  only tested.
-- **Joining spellings** (journal.stet). Afterward no species has counts under two spellings, and each
-  day's count is the sum of its spellings', up to 1,000,000. No watched day changes, and just the
-  species that have counts leave the removed list. That a saved journal is joined, and that picks
+- **The journal** (journal.stet, journal/sightings.stet). A species' sightings are its counts, on the
+  right dates, and nothing else. Its list of species has just those that were seen. Logging a day, or
+  taking one back, changes no other day.
+- **Files** (journal/files.stet). Once a file has been read, each of its counts becomes the journal's,
+  unless its species was removed. Every other count stays, and just its days become watched. Reading
+  the file, and the number and names in the message, are only tested.
+- **Removed species** (journal/removals.stet). Removing a species takes all of its counts and puts it
+  on the list, and changes no other bird or watched day. A file never gives a listed bird a count, and
+  never changes the list. Allow again takes just that bird off the list, and changes no count. Logging
+  a day takes off just the birds that she counted. The number of days in the question, and erasing,
+  are only tested.
+- **Joining spellings** (journal/joining.stet). Afterward no species has counts under two spellings,
+  and each day's count is the sum of its spellings', up to 1,000,000. No watched day changes, and just
+  the species that have counts leave the removed list. That a saved journal is joined, and that picks
   follow, are only tested.
 - **The form** (entry.stet). When the form is brought up to date, what she typed stays, and every other
   line gets the journal's count. It's only tested that every species has a line, that this is done at
@@ -268,7 +302,7 @@ and keeping two tabs in step; and telling which spellings are one species.
 - **That a gap looks different from a zero.** paint.tests fills the wheel with 12 years and 8 species,
   watched on every other day, and reads the pixel at each zero and each gap of the lit bird. The
   faintest zero has to be twice as pale as the palest gap. It does so in the spiral, in three of
-  the rings, among their words and arrivals, and in the innermost and outermost rings of Arrivals,
+  the rings, among their words and openings, and in the innermost and outermost rings of Arrivals,
   beside their ends and today's mark. It tries six windows from 1280 × 800 down to 320 × 568. One of
   them has the least wheel. It reads the canvas at rest, and not as it moves or leans. wheel.tests
   checks the least size in 36 windows, and that each side of the wheel can be reached and pointed at.
@@ -282,9 +316,10 @@ and keeping two tabs in step; and telling which spellings are one species.
   their answers into the right words and rows. The species' order and colors on the wheel.
   outlook_model.tests compares the words of "This year" with a slow model, on 400 random journals.
 - That Undo gives back exactly what a removal took. removal.tests compares the saved text after each
-  Undo in a run of changes. removal_model.tests compares random runs of removals, files and logged
-  days with a plain model, under three spellings of each name. It also tries every pair of the seven
-  apostrophes, three other marks and none, in a file, the form and the removed list.
+  Undo in a run of changes. journal_model.tests compares random runs of removals, files and logged
+  days with a plain model, under three spellings of each name.
+- Which names are one species. species_names.tests tries every pair of the seven apostrophes, three
+  other marks and none, in a file, the form and the removed list.
 - That a red bird's feathers have a contrast of at least 3 with their shade in Arrivals, for two reds,
   and that twenty counts fit the close-up, and their names the dialog, at 1280 and 360 points.
 - That the wheel and the row of days stay put, and a click keeps the day shown. test/steady_wheel.py
@@ -293,7 +328,8 @@ and keeping two tabs in step; and telling which spellings are one species.
 - That tabs lose none of each other's changes. test/two_tabs.py races pairs of changes in real tabs,
   and 45 files in three. test/large_file.py saves while a file opens, and slow/races.py tries more.
   notebook.tests takes random runs of files, Undo, full storage and another tab's saves.
-- Reading and writing CSV, the form, saving, Undo, and the pointer, touch and keys.
+- Reading and writing CSV, the form, saving, Undo, and the pointer, touch and keys. app.tests runs the
+  example at the top of this file.
 
 ## Checking and building
 
@@ -313,13 +349,23 @@ change to saving. It takes some minutes, and prints nothing unless a change was 
 
 It's all in site/src. The scripts in test/ and slow/ drive the built site, through test/chromium.py.
 
-| Part | Files |
+| Subject | Files |
 |-|-|
-| Rules | calendar, season, journal, arrivals, median, flock, stays, migration, outlook, entry, spreadsheet, sample |
-| Shapes and colors | spiral, rings, tilt, chart, pose, plumage |
-| Painting | paint, paint_rings, paint_stays, dial, marks |
-| State | notebook, turns, transfer, framing, viewing |
+| The journal | journal and its parts in journal/, species_names, date_limits, sample |
+| Files and the form | spreadsheet, entry |
+| Seasons | calendar, season, flock |
+| A species' years | watched, median, openings for Rings, and stays, migration and outlook for Arrivals |
+| Shapes and colors | spiral, rings, tilt, chart, pose, plumage, colors |
+| Painting | paint, which lists each view's layers; paint_rings, paint_arrivals, ring_marks, dial, marks |
+| State | notebook and its part notebook/saving, tab_lock, wall_clock, transfer, framing, viewing |
 | Views | app, and the rest |
+| What tests share | helpers builds journals, driving works the page, and pixels reads the canvas |
+
+In the code, an *opening* is the first day of a year's own season, which Rings shows. A *stay* runs
+from a year's first bird to its last, which Arrivals shows. A *turn* is a year of the spiral.
+
+Spec functions, slow models and the positions that page tests work out are kept apart from the code
+that they check, however alike they look, so that one slip can't change both.
 
 Of Stet's parts it uses the look, data_table, undo, uploads, icons, dialog, toasts, tabs, menus and
 MultiSelect. It leaves these that might have fit:
