@@ -322,7 +322,7 @@ showing the answers, saving them, or telling which spellings are one species.
     stet release         # writes the site to site/dist
 
 slow/races.py tries more races between tabs than those scripts have time for. Run it by hand after a
-change to saving. It takes some minutes, and prints nothing unless a change was lost.
+change to saving. It takes about two minutes, and prints nothing if all is well.
 
     stet build
     SITE=site/tmp/site python3 slow/races.py

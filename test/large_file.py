@@ -42,7 +42,9 @@ def a_day_is_kept(delay):
         today = type_nine_wrens(second)
         first.start(opening(LARGE_FILE))
         time.sleep(delay)
-        second.click("Save")
+
+        # The file's birds lengthen the form as they arrive, so a click at Save's position can miss.
+        second.run(f"{button('Save')}.click()")
         assert expect_in_both([first, second], "4,750 days")["days"][today] == {"Wren": 9}
 
 
